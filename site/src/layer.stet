@@ -1,0 +1,47 @@
+// A picture is a list of layers, from the bottom up. A layer holds either paint or more layers.
+import ./color { Blend, scale }
+import ./mask { Mask }
+import ./raster { Pixel, Raster }
+
+pub type Percent = Int where 0 <= it <= 100
+
+// A private group blends its layers on a clear sheet, and then lays that sheet down as one layer.
+// The layers of a pass-through group act directly on everything beneath it.
+pub table Grouping | label: Str {
+  private          | "Private"
+  pass_through     | "Pass through"
+}
+
+pub type Content = paint(Frozen<Raster>) | group(Grouping, List<Layer>)
+
+// A pass-through group remembers its `blend`, but doesn't use it.
+pub data Layer {
+  id: Int,
+  name: Text,
+  content: Content,
+  is_visible: Bool = true,
+  opacity: Percent = 100,
+  blend: Blend = :normal,
+  mask: Mask = :unmasked,
+}
+
+pub fn Layer.is_group(self) -> Bool { @content is :group(_, _) }
+
+pub fn Layer.passes_through(self) -> Bool { @content is :group(:pass_through, _) }
+
+pub fn Layer.children(self) -> [Layer] {
+  match @content {
+    :paint(_) => []
+    :group(_, children) => children
+  }
+}
+
+// How much of the layer its opacity and its mask let through at a pixel, out of 255.
+pub fn Layer.strength(self, pixel: Pixel) -> u8 {
+  scale(@mask.level(pixel), u8((@opacity * 255 + 50) / 100))
+}
+
+// Every layer at any depth, from the bottom up, with each group ahead of what it holds.
+pub fn all_layers(layers: [Layer]) -> List<Layer> {
+  layers.flat_map(layer => [layer] + all_layers(layer.children()))
+}

@@ -1,0 +1,27 @@
+// Small layers for tests, whose colors can be worked out by hand.
+import ./color { Blend, Color, clear, rgb }
+import ./layer { Grouping, Layer, Percent }
+import ./raster { pixel_count }
+
+pub const orange = rgb(0xc86400)
+pub const slate = rgb(0x3264c8)
+pub const gray = rgb(0x808080)
+
+// A layer of one color that covers the pixels from `from` up to `to`.
+pub fn wash(
+  id: Int,
+  color: Color,
+  from: Int = 0,
+  to: Int = pixel_count,
+  blend: Blend = :normal,
+  opacity: Percent = 100,
+) -> Layer {
+  colors = List.filled_by(pixel_count, pixel => if from <= pixel < to { color } else { clear })
+  Layer { id, name: "Layer {id}", content: :paint(Frozen.of(colors)), blend, opacity }
+}
+
+pub fn group(id: Int, grouping: Grouping, take children: List<Layer>) -> Layer {
+  Layer { id, name: "Group {id}", content: :group(grouping, children) }
+}
+
+pub fn hidden(take layer: Layer) -> Layer { Layer { ..layer, is_visible: false } }
