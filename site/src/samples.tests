@@ -25,3 +25,16 @@ pub fn group(id: Int, grouping: Grouping, take children: List<Layer>) -> Layer {
 }
 
 pub fn hidden(take layer: Layer) -> Layer { Layer { ..layer, is_visible: false } }
+
+// The ids of some layers from the bottom up, with a group's in brackets, as in "1 4[2 3]".
+pub fn shape(layers: [Layer]) -> Text {
+  layers
+    .map(layer => "{layer.id}" + if layer.is_group() { "[{shape(layer.children())}]" } else { "" })
+    .join(" ")
+}
+
+// Its shape is "1 6[2 5[3 4]] 7".
+pub fn nested() -> List<Layer> {
+  inner = group(5, :private, [wash(3, slate, to: 30), wash(4, gray, to: 20)])
+  [wash(1, orange), group(6, :pass_through, [wash(2, gray, to: 40), inner]), wash(7, slate, to: 10)]
+}

@@ -1,0 +1,90 @@
+part of run
+
+import /site/src/color { Color, clear }
+import /site/src/raster { Pixel, pixel_count }
+import /site/src/render { paper, stacked }
+
+// Whether two lists of layers do the same thing to any backdrop, at every pixel.
+pub spec fn act_alike(one: [Layer], other: [Layer]) -> Bool {
+  every pixel: Pixel {
+    every backdrop: Color {
+      stacked(one, pixel, backdrop) == stacked(other, pixel, backdrop)
+    }
+  }
+}
+
+// Swapping a run for layers that act as it does leaves the whole picture alone.
+pub proof fn swap_keeps_picture(before: [Layer], after: [Layer], run: Run, replacement: [Layer]) {
+  require is_swap(before, after, run.path, run.from, run.to, replacement)
+  require run.to <= level(before, run.path).size
+  require act_alike(level(before, run.path)[run.from..run.to], replacement)
+  claim look_alike(before, after)
+
+  prove every pixel in 0..pixel_count {
+    stacked(before, pixel, paper) == stacked(after, pixel, paper)
+  } by {
+    swap_keeps_pixel(before, after, run.path, run.from, run.to, replacement, pixel, paper)
+  }
+}
+
+proof fn swap_keeps_pixel(
+  before: [Layer],
+  after: [Layer],
+  path: [Size],
+  from: Size,
+  to: Size,
+  replacement: [Layer],
+  pixel: Pixel,
+  backdrop: Color,
+) {
+  require is_swap(before, after, path, from, to, replacement)
+  require from <= to <= level(before, path).size
+  require act_alike(level(before, path)[from..to], replacement)
+  claim stacked(before, pixel, backdrop) == stacked(after, pixel, backdrop)
+
+  if path.is_empty() {
+    split_in_three(before, from, to, pixel, backdrop)
+    split_in_three(after, from, from + replacement.size, pixel, backdrop)
+    prove after[..from] == before[..from]
+    prove after[from..from + replacement.size] == replacement
+    prove after[from + replacement.size..] == before[to..]
+  } else {
+    at = path[0]
+    (old_inside, new_inside) = (before[at].children(), after[at].children())
+    below = stacked(before[..at], pixel, backdrop)
+    base = if before[at].passes_through() { below } else { clear }
+    swap_keeps_pixel(old_inside, new_inside, path[1..], from, to, replacement, pixel, base)
+    prove after[..at] == before[..at]
+    prove after[at + 1..] == before[at + 1..]
+    prove stacked(before[..at + 1], pixel, backdrop) == stacked(after[..at + 1], pixel, backdrop)
+    split(before, at + 1, pixel, backdrop)
+    split(after, at + 1, pixel, backdrop)
+  }
+}
+
+// The upper layers only see the color that the lower ones leave.
+proof fn split(layers: [Layer], at: Int, pixel: Pixel, backdrop: Color) {
+  require 0 <= at <= layers.size
+  claim stacked(layers, pixel, backdrop)
+    == stacked(layers[at..], pixel, stacked(layers[..at], pixel, backdrop))
+
+  if at < layers.size { split(layers[..layers.size - 1], at, pixel, backdrop) }
+}
+
+proof fn split_in_three(layers: [Layer], from: Int, to: Int, pixel: Pixel, backdrop: Color) {
+  require 0 <= from <= to <= layers.size
+
+  spec lower = stacked(layers[..from], pixel, backdrop)
+  claim stacked(layers, pixel, backdrop)
+    == stacked(layers[to..], pixel, stacked(layers[from..to], pixel, lower))
+
+  split(layers, to, pixel, backdrop)
+  split(layers[..to], from, pixel, backdrop)
+}
+
+proof fn hidden_is_empty(layers: [Layer]) {
+  require every layer in layers { not layer.is_visible }
+  claim act_alike(layers, [])
+
+  if not layers.is_empty() { hidden_is_empty(layers[..layers.size - 1]) }
+}

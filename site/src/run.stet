@@ -1,0 +1,112 @@
+// A run is some neighboring layers of one group. Every edit replaces a run with other layers, so
+// this is the only code that has to find its way around the tree.
+import ./layer { Layer }
+import ./render { look_alike }
+
+part proofs/run
+
+// `path` has the position of each group on the way down, and is empty for the top level. The run
+// is that group's layers from position `from` up to, but not including, `to`.
+pub data Run { path: List<Size>, from: Size, to: Size } where from <= to
+
+pub fn Run.size(self) -> Int { @to - @from }
+
+// The layers of the group that a path leads to.
+pub spec fn level(layers: [Layer], path: [Size]) -> [Layer] {
+  decreases path.size
+
+  if path.is_empty() { return layers }
+  if path[0] >= layers.size { return [] }
+  level(layers[path[0]].children(), path[1..])
+}
+
+// Whether `after` is `before` with a run swapped for `replacement`, and nothing else changed.
+pub spec fn is_swap(
+  before: [Layer],
+  after: [Layer],
+  path: [Size],
+  from: Size,
+  to: Size,
+  replacement: [Layer],
+) -> Bool {
+  decreases path.size
+
+  if path.is_empty() {
+    return from <= to <= before.size and after == before[..from] + replacement + before[to..]
+  }
+
+  at = path[0]
+  at < before.size
+    and after.size == before.size
+    and every i in 0..before.size { i == at or after[i] == before[i] }
+    and is_same_group(before[at], after[at])
+    and is_swap(before[at].children(), after[at].children(), path[1..], from, to, replacement)
+}
+
+// Whether these are one group with the same settings, whatever it holds.
+pub spec fn is_same_group(one: Layer, other: Layer) -> Bool {
+  one.is_group()
+    and other.is_group()
+    and one.passes_through() == other.passes_through()
+    and Layer { ..one, content: other.content } == other
+}
+
+pub fn level_at(layers: [Layer], path: [Size]) -> [Layer] {
+  claim result == level(layers, path)
+
+  if path.is_empty() { layers } else { level_at(layers[path[0]].children(), path[1..]) }
+}
+
+pub fn Run.members(self, layers: [Layer]) -> [Layer] { level_at(layers, @path)[@from..@to] }
+
+// The groups that hold the run, from the outermost in.
+pub fn Run.ancestors(self, layers: [Layer]) -> List<Layer> {
+  List.filled_by(@path.size, depth => level_at(layers, @path[..depth])[@path[depth]])
+}
+
+pub fn Run.replace(self, layers: [Layer], replacement: [Layer]) -> List<Layer> {
+  claim is_swap(layers, result, @path, @from, @to, replacement)
+
+  swapped(layers, @path, @from, @to, replacement)
+}
+
+fn swapped(
+  layers: [Layer],
+  path: [Size],
+  from: Size,
+  to: Size,
+  replacement: [Layer],
+) -> List<Layer> {
+  claim is_swap(layers, result, path, from, to, replacement)
+
+  if path.is_empty() {
+    if from > to { panic("a run doesn't end before it begins") }
+    return layers[..from] + replacement + layers[to..]
+  }
+
+  :group(grouping, inside) = layers[path[0]].content else panic("a path only goes through groups")
+  var changed = layers.list()
+  changed[path[0]].content = :group(grouping, swapped(inside, path[1..], from, to, replacement))
+  changed
+}
+
+// The run that has just the layer with this id.
+pub fn find(layers: [Layer], id: Int) -> Run? {
+  for position, layer in layers {
+    if layer.id == id { return Run { path: [], from: position, to: position + 1 } }
+    if find(layer.children(), id) is some(run) { return Run { ..run, path: [position] + run.path } }
+  }
+
+  none
+}
+
+// Deleting hidden layers or groups, at any depth and whatever they hold, changes no pixel.
+pub proof fn hidden_layers_add_nothing(before: [Layer], after: [Layer], run: Run) {
+  require is_swap(before, after, run.path, run.from, run.to, [])
+  require run.to <= level(before, run.path).size
+  require every layer in level(before, run.path)[run.from..run.to] { not layer.is_visible }
+  claim look_alike(before, after)
+
+  hidden_is_empty(level(before, run.path)[run.from..run.to])
+  swap_keeps_picture(before, after, run, [])
+}
