@@ -2,6 +2,7 @@
 import ./color { Blend, Color, clear, rgb }
 import ./layer { Grouping, Layer, Percent }
 import ./raster { pixel_count }
+import ./run { Run, find }
 
 pub const orange = rgb(0xc86400)
 pub const slate = rgb(0x3264c8)
@@ -38,3 +39,5 @@ pub fn nested() -> List<Layer> {
   inner = group(5, :private, [wash(3, slate, to: 30), wash(4, gray, to: 20)])
   [wash(1, orange), group(6, :pass_through, [wash(2, gray, to: 40), inner]), wash(7, slate, to: 10)]
 }
+
+pub fn run_of(layers: [Layer], id: Int) -> Run { find(layers, id) else panic("no layer {id}") }

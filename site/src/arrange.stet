@@ -1,0 +1,95 @@
+// The edits that can be taken back by hand: a layer's settings, grouping, ungrouping and moving.
+import ./color { Blend }
+import ./layer { Content, Grouping, Layer, Percent, all_layers }
+import ./mask { Mask }
+import ./render { look_alike }
+import ./run { Run, find, is_swap, level, level_at, swap_keeps_picture }
+
+part proofs/arrange
+
+pub type Setting = visible(Bool) | opacity(Percent) | blend(Blend) | mask(Mask) | grouping(Grouping)
+
+pub fn with_setting(layer: Layer, setting: Setting) -> Layer {
+  // No setting reaches a group's layers, so each keeps its own visibility while the group is
+  // hidden.
+  claim result.children() == layer.children()
+  claim if setting is :visible(is_visible) { result == Layer { ..layer, is_visible } }
+
+  match setting {
+    :visible(is_visible) => Layer { ..layer, is_visible }
+    :opacity(opacity) => Layer { ..layer, opacity }
+    :blend(blend) => Layer { ..layer, blend }
+    :mask(mask) => Layer { ..layer, mask }
+    :grouping(grouping) if layer.is_group() => Layer {
+      ..layer,
+      content: :group(grouping, layer.children().list()),
+    }
+    :grouping(_) => layer
+  }
+}
+
+// Changes a setting of the layer that `run` starts at.
+pub fn set(layers: [Layer], run: Run, setting: Setting) -> List<Layer> {
+  require run.size() == 1
+  claim is_swap(layers, result, run.path, run.from, run.to, [
+    with_setting(level(layers, run.path)[run.from], setting),
+  ])
+
+  run.replace(layers, [with_setting(run.members(layers)[0], setting)])
+}
+
+// An id that no layer has.
+pub fn next_id(layers: [Layer]) -> Int {
+  (all_layers(layers).map(layer => layer.id).max() else 0) + 1
+}
+
+pub fn group(layers: [Layer], run: Run, grouping: Grouping) -> List<Layer> {
+  // A new pass-through group is always safe, whatever goes in it.
+  claim if grouping == :pass_through { look_alike(layers, result) }
+
+  content = Content.group(grouping, run.members(layers).list())
+  folders: List<Layer> = [Layer { id: next_id(layers), name: next_group_name(layers), content }]
+  grouped = run.replace(layers, folders)
+  if grouping == :pass_through {
+    proof plain_group_acts_like_its_layers(folders[0])
+    proof swap_keeps_picture(layers, grouped, run, folders)
+  }
+
+  grouped
+}
+
+fn next_group_name(layers: [Layer]) -> Text {
+  names = all_layers(layers).map(layer => layer.name)
+  var number = 1
+  while names.has("Group {number}") { number += 1 }
+  "Group {number}"
+}
+
+// The group's own settings are lost, as they are in most paint programs.
+pub fn ungroup(layers: [Layer], run: Run) -> List<Layer> {
+  require run.size() == 1
+
+  folder = run.members(layers)[0]
+  if not folder.is_group() { panic("only a group is ungrouped") }
+  run.replace(layers, folder.children())
+}
+
+// Moves a layer into a group, or to the top level, so that it's just above another layer there, or
+// else at the bottom. It's none if there's no such place, as when a group would go inside itself.
+pub fn move(layers: [Layer], id: Int, into: Int?, above: Int?) -> List<Layer>? {
+  source = try find(layers, id)
+  rest = source.replace(layers, [])
+  path = if into is some(group_id) { try path_into(rest, group_id) } else { [] }
+  position = if above is some(lower_id) {
+    (try level_at(rest, path).find_where(layer => layer.id == lower_id)) + 1
+  } else {
+    0
+  }
+
+  Run { path, from: position, to: position }.replace(rest, source.members(layers))
+}
+
+fn path_into(layers: [Layer], group_id: Int) -> List<Size>? {
+  run = try find(layers, group_id)
+  if run.members(layers)[0].is_group() { run.path + [run.from] } else { none }
+}
