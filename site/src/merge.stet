@@ -1,0 +1,97 @@
+// Merging bakes a run of layers into one layer of paint.
+import ./color { Blend, clear }
+import ./layer { Layer }
+import ./render { render }
+import ./run { Run, is_swap, level }
+
+part proofs/merge
+
+// Whether these layers, and all that they hold, are switched on.
+pub spec fn all_visible(layers: [Layer]) -> Bool {
+  layers.all(layer => match layer.content {
+    :paint(_) => layer.is_visible
+    :group(_, inside) => layer.is_visible and all_visible(inside)
+  })
+}
+
+// Whether no layer in a run is hidden, and nor is any group round it.
+pub spec fn is_on_show(layers: [Layer], path: [Size], from: Size, to: Size) -> Bool {
+  decreases path.size
+
+  if path.is_empty() {
+    return from <= to <= layers.size and all_visible(layers[from..to])
+  }
+
+  path[0] < layers.size
+    and layers[path[0]].is_visible
+    and is_on_show(layers[path[0]].children(), path[1..], from, to)
+}
+
+// Hidden paint is never merged. The picture would match today, and the artist would only find out
+// what had been lost on switching it back on.
+pub fn can_merge(layers: [Layer], run: Run) -> Bool {
+  claim result == (run.size() > 0 and is_on_show(layers, run.path, run.from, run.to))
+
+  run.size() > 0 and shows_run(layers, run.path, run.from, run.to)
+}
+
+fn shows_run(layers: [Layer], path: [Size], from: Size, to: Size) -> Bool {
+  claim result == is_on_show(layers, path, from, to)
+
+  if path.is_empty() {
+    return from <= to <= layers.size and shows_all(layers[from..to])
+  }
+
+  folder = layers.get(path[0]) else return false
+  folder.is_visible and shows_run(folder.children(), path[1..], from, to)
+}
+
+fn shows_all(layers: [Layer]) -> Bool {
+  claim result == all_visible(layers)
+
+  for layer in layers {
+    if not layer.is_visible or not shows_all(layer.children()) { return false }
+  }
+
+  true
+}
+
+// Whether `after` is `before` with one layer of paint in place of a run, and nothing else changed.
+pub spec fn is_merge(before: [Layer], after: [Layer], run: Run) -> Bool {
+  merged = level(after, run.path).get(run.from) else return false
+  not merged.is_group() and is_swap(before, after, run.path, run.from, run.to, [merged])
+}
+
+pub fn merge(layers: [Layer], run: Run) -> List<Layer> {
+  proved require can_merge(layers, run)
+  claim is_merge(layers, result, run)
+
+  merged: List<Layer> = [bake(run.members(layers))]
+  after = run.replace(layers, merged)
+  proof swap_puts_layer(layers, after, run.path, run.from, run.to, merged[0])
+  after
+}
+
+// Opacity and masks go into the paint. As in most paint programs, the lowest layer gives its name.
+fn bake(members: [Layer]) -> Layer {
+  paint = Frozen.of(render(members, clear))
+  Layer {
+    id: members[0].id,
+    name: members[0].name,
+    content: :paint(paint),
+    blend: merged_blend(members),
+  }
+}
+
+// One layer can only have one blend, so it takes the lowest that reached the backdrop.
+pub fn merged_blend(members: [Layer]) -> Blend {
+  outward_layers(members).first()?.blend else :normal
+}
+
+// The layers whose blends act on what's beneath these, which includes those in pass-through groups.
+pub fn outward_layers(layers: [Layer]) -> List<Layer> {
+  layers.flat_map(layer => {
+    if not layer.is_visible { return [] }
+    if layer.passes_through() { outward_layers(layer.children()) } else { [layer] }
+  })
+}
