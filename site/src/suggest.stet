@@ -1,0 +1,99 @@
+// Looks for merges that shrink the stack and leave the picture alone. The search only proposes a
+// run. It becomes a Suggestion by being merged, rendered and compared.
+import ./comparison { Comparison, Picture }
+import ./layer { Layer, all_layers }
+import ./merge { can_merge, is_merge, is_on_show, merge }
+import ./render { look_alike }
+import ./run { Run, level_at }
+
+pub type Suggestion {
+  pub readonly run: Run,
+  pub readonly before: Picture,
+  pub readonly after: Picture,
+}
+  // It merges neighbors in one group, and touches no other layer.
+  claim is_merge(@before.layers, @after.layers, @run)
+  claim look_alike(@before.layers, @after.layers)
+  // Nothing that's hidden is lost to it.
+  claim is_on_show(@before.layers, @run.path, @run.from, @run.to)
+
+// How many fewer rows the outline has afterward.
+pub fn Suggestion.saving(self) -> Int { all_layers(@run.members(@before.layers)).size - 1 }
+
+fn try_merge(picture: Picture, run: Run) -> Suggestion? {
+  claim if result is some(found) { found.before == picture and found.run == run }
+
+  if not can_merge(picture.layers, run) { return none }
+  trial = Comparison(picture, Picture(merge(picture.layers, run)))
+  if trial.verdict() != :safe { return none }
+  Suggestion { run, before: trial.before, after: trial.after }
+}
+
+// The suggestions are in the outline's order, from the top down, and no two share a layer.
+pub fn suggest(picture: Picture) -> List<Suggestion> {
+  claim every suggestion in result { suggestion.before == picture }
+
+  suggest_within(picture, []).reversed()
+}
+
+fn suggest_within(picture: Picture, path: [Size]) -> List<Suggestion> {
+  claim every suggestion in result { suggestion.before == picture }
+
+  layers = level_at(picture.layers, path)
+  var found = List<Suggestion>(), position: Size = 0
+  while position < layers.size {
+    if layers[position].is_group() {
+      found.append(suggest_for_group(picture, path, position))
+      position += 1
+    } else if longest_run(picture, path, position) is some(suggestion) {
+      position = suggestion.run.to
+      found.push(suggestion)
+    } else {
+      position += 1
+    }
+  }
+
+  found
+}
+
+// Only an innermost group is offered whole. Flattening everything is nearly always safe, but it's
+// no help to someone who wants to keep working.
+fn suggest_for_group(picture: Picture, path: [Size], position: Size) -> List<Suggestion> {
+  claim every suggestion in result { suggestion.before == picture }
+
+  inside = level_at(picture.layers, path)[position].children()
+  if not inside.is_empty() and not inside.any(layer => layer.is_group()) {
+    whole = Run { path: path.list(), from: position, to: position + 1 }
+    if try_merge(picture, whole) is some(suggestion) { return [suggestion] }
+  }
+
+  suggest_within(picture, path + [position])
+}
+
+// Takes in layers of paint from `from` upward, for as long as the merge stays safe.
+fn longest_run(picture: Picture, path: [Size], from: Size) -> Suggestion? {
+  claim if result is some(found) { found.before == picture }
+
+  layers = level_at(picture.layers, path)
+  var longest: Suggestion? = none
+  for last in from + 1..layers.size {
+    if layers[last].is_group() { break }
+    longest = try_merge(picture, Run { path: path.list(), from, to: last + 1 }) else break
+  }
+
+  longest
+}
+
+// Makes all the suggested merges. Two merges that are each safe might not be safe together, so each
+// is checked again after those before it, and left out if it has stopped being safe.
+pub fn merge_suggested(picture: Picture) -> Picture {
+  claim look_alike(picture.layers, result.layers)
+
+  // Going from the top down keeps the positions of the runs that are still to come.
+  var tidied = picture
+  for suggestion in suggest(picture) {
+    if try_merge(tidied, suggestion.run) is some(checked) { tidied = checked.after }
+  }
+
+  tidied
+}

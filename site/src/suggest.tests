@@ -1,0 +1,88 @@
+import ./color { Blend, Color, rgb }
+import ./layer { Grouping, Percent }
+import ./samples { gray, group, hidden, nested, orange, shape, slate, wash }
+
+fn suggested(take layers: List<Layer>) -> List<Text> {
+  suggest(Picture(layers))
+    .map(suggestion => shape(suggestion.run.members(suggestion.before.layers)))
+}
+
+test "nothing is suggested for no layers, one layer or an empty group" {
+  expect suggested([]).is_empty() and suggested([wash(1, gray)]).is_empty()
+  expect suggested([group(1, :private, [])]).is_empty()
+}
+
+test "a run stops at the layer that would change the picture" {
+  backdrop = group(9, :private, [group(8, :private, [wash(1, orange)])])
+  shadow = wash(4, gray, to: 99, blend: :multiply)
+  layers = [backdrop, wash(2, slate, to: 5), wash(3, gray, from: 9, to: 12), shadow]
+  expect suggested(layers) == ["2 3", "8[1]"]
+}
+
+test "only an innermost group is suggested whole" {
+  expect suggested(nested()) == ["5[3 4]"]
+  expect suggest(Picture(nested()))[0].saving() == 2
+}
+
+test "a hidden layer isn't merged, or jumped over" {
+  expect suggested([wash(1, orange), hidden(wash(2, gray)), wash(3, slate)]).is_empty()
+  expect suggested([hidden(group(3, :private, [wash(1, gray), wash(2, slate)]))]).is_empty()
+}
+
+test "of two merges that are only safe apart, just one is made" {
+  // Both groups cover the picture in ink, and either becomes a Lighten layer when it's flattened.
+  // That doesn't show, for as long as the other is still there.
+  ink = rgb(0x101010)
+  twins = [1, 2].map(n => {
+    inside = [wash(10 * n, ink, to: 0, blend: :lighten), wash(10 * n + 1, ink)]
+    group(n, :pass_through, inside)
+  })
+
+  picture = Picture([wash(5, orange)] + twins)
+  expect suggest(picture).size == 2
+  tidied = merge_suggested(picture)
+  expect shape(tidied.layers) == "5 1[10 11] 2" and tidied.colors == picture.colors
+}
+
+data Stroke { color: Color, from: u8, blend: Blend, opacity: Percent, is_hidden: Bool }
+type Step = paint(Stroke) | gather(count: u8, grouping: Grouping)
+
+// Each step adds a layer, or puts the top few in a group.
+fn build(steps: [Step]) -> List<Layer> {
+  var layers: List<Layer> = [wash(0, orange)]
+  for index, step in steps {
+    match step {
+      :paint(it) => {
+        layer = wash(index + 1, it.color, it.from, Int(it.from) + 99, it.blend, it.opacity)
+        layers.push(Layer { ..layer, is_visible: not it.is_hidden })
+      }
+      :gather(count, grouping) => {
+        from = max(layers.size - count % 4, 0)
+        layers = layers[..from] + [group(index + 1, grouping, layers[from..].list())]
+      }
+    }
+  }
+
+  layers
+}
+
+type Steps = List<Step> where it.size <= 8
+
+test "suggestions shrink the stack by what they say, and never share a layer" (steps: Steps) {
+  set_time_limit(120s)
+  picture = Picture(build(steps))
+  count = all_layers(picture.layers).size
+  var merged = Set<Int>()
+  for suggestion in suggest(picture) {
+    expect suggestion.saving() > 0
+    expect all_layers(suggestion.after.layers).size == count - suggestion.saving()
+    for layer in all_layers(suggestion.run.members(picture.layers)) {
+      expect not merged.has(layer.id)
+      merged.add(layer.id)
+    }
+  }
+
+  // Merging them all reaches no layer that wasn't listed.
+  left = all_layers(merge_suggested(picture).layers).map(layer => layer.id)
+  expect all_layers(picture.layers).all(layer => left.has(layer.id) or merged.has(layer.id))
+}
