@@ -100,6 +100,11 @@ pub fn find(layers: [Layer], id: Int) -> Run? {
   none
 }
 
+pub fn layer_with_id(layers: [Layer], id: Int) -> Layer {
+  run = find(layers, id) else panic("an id comes from these layers")
+  run.members(layers)[0]
+}
+
 // Deleting hidden layers or groups, at any depth and whatever they hold, changes no pixel.
 pub proof fn hidden_layers_add_nothing(before: [Layer], after: [Layer], run: Run) {
   require is_swap(before, after, run.path, run.from, run.to, [])

@@ -1,0 +1,93 @@
+// Everything that a person can do to the layers, as a value. The same value is tried out for a
+// badge, shown as a preview and then applied, so those three can't disagree.
+import ./arrange { Setting }
+import ./comparison { Comparison, Picture }
+import ./layer { Grouping, Layer }
+import ./merge { can_merge, merge }
+import ./run { Run, layer_with_id }
+import ./suggest { merge_suggested }
+
+pub type Step =
+  | merge(Run)
+  | merge_suggested
+  | group(Run, Grouping)
+  | ungroup(Run)
+  | move(id: Int, into: Int?, above: Int?)
+  | set(Run, Setting)
+
+// A step, and what it does to the picture.
+pub type Change { pub readonly step: Step, pub readonly comparison: Comparison }
+
+// This is none if the step isn't allowed, or would leave the layers just as they are.
+pub fn try_step(picture: Picture, take step: Step) -> Change? {
+  claim if result is some(change) { change.comparison.before == picture }
+
+  after = try outcome(picture, step)
+  if after.layers == picture.layers { return none }
+  Change { step, comparison: Comparison(picture, after) }
+}
+
+fn outcome(picture: Picture, step: Step) -> Picture? {
+  layers = picture.layers
+  match step {
+    :merge(run) => if can_merge(layers, run) { Picture(merge(layers, run)) } else { none }
+    :merge_suggested => merge_suggested(picture)
+    :group(run, grouping) => Picture(arrange.group(layers, run, grouping))
+    :ungroup(run) => Picture(arrange.ungroup(layers, run))
+    :move(id, into, above) => Picture(try arrange.move(layers, id, into, above))
+    :set(run, setting) => Picture(arrange.set(layers, run, setting))
+  }
+}
+
+pub fn Change.title(self) -> Text { @step.title(@comparison.before.layers) }
+
+// Says what the step does to these layers, as in "Merge Boat into Rocks".
+pub fn Step.title(self, layers: [Layer]) -> Text {
+  match self {
+    :merge(run) => merge_title(run.members(layers))
+    :merge_suggested => "Make all the suggested merges"
+    :group(run, :private) => "Group {names(run.members(layers))} privately"
+    :group(run, :pass_through) => "Group {names(run.members(layers))} as pass-through"
+    :ungroup(run) => "Ungroup {names(run.members(layers))}"
+    :move(id, into, above) => move_title(layers, id, into, above)
+    :set(run, setting) => setting_title(names(run.members(layers)), setting)
+  }
+}
+
+fn merge_title(members: [Layer]) -> Text {
+  if members.size == 1 { return "Flatten {members[0].name}" }
+  "Merge {names(members[1..])} into {members[0].name}"
+}
+
+fn move_title(layers: [Layer], id: Int, into: Int?, above: Int?) -> Text {
+  name = layer_with_id(layers, id).name
+  if above is some(lower) {
+    return "Move {name} above {layer_with_id(layers, lower).name}"
+  }
+
+  folder = into else return "Move {name} to the bottom"
+  "Move {name} to the bottom of {layer_with_id(layers, folder).name}"
+}
+
+fn setting_title(name: Str, setting: Setting) -> Text {
+  match setting {
+    :visible(true) => "Show {name}"
+    :visible(false) => "Hide {name}"
+    :opacity(percent) => "Set {name} to {percent}% opacity"
+    :blend(blend) => "Set {name} to {blend.label}"
+    :mask(:unmasked) => "Take the mask off {name}"
+    :mask(mask) => "Give {name} the {mask.label} mask"
+    :grouping(:private) => "Make {name} private"
+    :grouping(:pass_through) => "Let {name} pass through"
+  }
+}
+
+// Names some layers from the top down, as the outline lists them.
+fn names(layers: [Layer]) -> Text {
+  match layers {
+    [only] => only.name
+    [lower, upper] => "{upper.name} and {lower.name}"
+    [lower, middle, upper] => "{upper.name}, {middle.name} and {lower.name}"
+    else => "{layers[layers.size - 1].name} and {layers.size - 1} more"
+  }
+}
