@@ -1,6 +1,57 @@
 @import "stet/look";
 
-/* The build works out the page's colors from this one. `stet doc PAGE-PARTS.look` has the other settings, and the classes. */
-@palette { color: #2a5bd7 }
+@palette { color: #7c8cff; gray: cool }
 
-.pixels { display: block; width: 100%; aspect-ratio: 3 / 2; image-rendering: pixelated }
+:root {
+  --font-size: 14px;
+  --safe: #5fdc9a;
+  --faint: #f5c451;
+  --changed: #ff6b9d;
+}
+
+.app {
+  display: grid;
+  grid-template-rows: auto minmax(0, 1fr);
+  height: 100dvh;
+}
+
+.top-bar {
+  display: flex;
+  flex-wrap: wrap;
+  align-items: center;
+  gap: 0.5rem;
+  padding: 0.5rem 1rem;
+  border-bottom: 1px solid var(--border);
+}
+
+.top-bar h1 {
+  display: flex;
+  align-items: center;
+  gap: 0.5rem;
+  margin: 0 auto 0 0;
+  font-size: 1.15rem;
+}
+
+.workspace {
+  display: grid;
+  grid-template-columns: 21rem minmax(0, 1fr);
+}
+
+.layers-panel {
+  display: flex;
+  flex-direction: column;
+  min-height: 0;
+  border-right: 1px solid var(--border);
+  background: var(--card);
+}
+
+.pixels {
+  display: block;
+  width: 100%;
+  aspect-ratio: 3 / 2;
+  image-rendering: pixelated;
+}
+
+.checkered {
+  background: repeating-conic-gradient(#777b8a 0 25%, #868a99 0 50%) 0 0 / 8px 8px;
+}

@@ -1,12 +1,22 @@
+import icons { Icon }
 import ./canvas { Canvas }
-import ./comparison { Picture }
-import ./scene { Scene }
-
-var picture = Picture(Scene.lighthouse.layers(1))
+import ./outline { Outline }
+import ./studio
 
 view Page() {
-  <main class="dark">
-    <h1>"Layers Safe to Merge"</h1>
-    <Canvas colors={@picture.colors} role="img" aria-label="The picture"/>
-  </main>
+  <div class="app dark">
+    <header class="top-bar">
+      <h1><Icon name={icons.layers}/>"Layers Safe to Merge"</h1>
+      <button class="ghost" disabled={not studio.history.can_undo()} on.click={studio.go_back()}>
+        <Icon name={icons.undo_2}/>"Undo"
+      </button>
+      <button class="ghost" disabled={not studio.history.can_redo()} on.click={studio.go_forward()}>
+        <Icon name={icons.redo_2}/>"Redo"
+      </button>
+    </header>
+    <main class="workspace">
+      <section class="layers-panel" aria-label="Layer outline"><Outline/></section>
+      <Canvas colors={studio.picture.colors} role="img" aria-label="The picture"/>
+    </main>
+  </div>
 }

@@ -1,10 +1,19 @@
-import test_tabs { TestColor, open_tab, role }
-import ./raster { pixel_at }
+import test_tabs { css, open_tab, role }
+import ./driver { drag_row, drawn_color, row, row_names }
 
-test "the canvas shows the rendered picture" with test_tabs {
+with test_tabs
+
+// The tower's red stripe is at (72, 26), where no other layer touches it.
+const stripe_red = "#d8404a"
+
+test "hiding a layer takes it out of the picture, and Undo and Redo follow" {
   tab = open_tab("/")
-  box = tab.bounding_box(role(:img, "The picture"))
-  color = Picture(Scene.lighthouse.layers(1)).colors[pixel_at(74, 26)]
-  expect tab.color_at(role(:img, "The picture"), 74.5 * box.width / 96.0, 26.5 * box.height / 64.0)
-    == TestColor { r: color.red, g: color.green, b: color.blue, a: 255 }
+  picture = role(:img, "The picture")
+  expect tab.is_disabled("Undo") and drawn_color(tab, picture, 72, 26) == stripe_red
+  tab.click("Hide Lighthouse")
+  expect drawn_color(tab, picture, 72, 26) != stripe_red
+  tab.click("Undo")
+  expect tab.is_disabled("Undo") and drawn_color(tab, picture, 72, 26) == stripe_red
+  tab.click("Redo")
+  expect tab.is_disabled("Redo") and tab.is_visible("Show Lighthouse")
 }

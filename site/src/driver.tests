@@ -1,0 +1,25 @@
+// Steps and questions that the page tests share.
+import test_tabs { BrowserTab, css }
+import ./color { Color }
+
+pub fn row(name: Str) -> Text { css(".layer-name", text: name) }
+
+pub fn row_names(tab: BrowserTab) -> List<Text> { tab.texts(css(".layer-name")) }
+
+// Drags a row to a part of another, where 0 is that row's top edge and 1 is its bottom.
+pub fn drag_row(tab: BrowserTab, name: Str, onto: Str, part: F64) {
+  height = tab.bounding_box(row(onto)).height
+  tab.hover(row(name))
+  tab.pointer_down()
+  tab.point_at(row(name), 20.0, 0.0)
+  tab.point_at(row(onto), 10.0, height / 2.0 + (part - 0.5) * 26.0)
+  tab.pointer_up()
+}
+
+// The color that a canvas shows for one of the picture's pixels.
+pub fn drawn_color(tab: BrowserTab, canvas: Str, x: Int, y: Int) -> Text {
+  box = tab.bounding_box(canvas)
+  found =
+    tab.color_at(canvas, (F64(x) + 0.5) * box.width / 96.0, (F64(y) + 0.5) * box.height / 64.0)
+  Color { red: u8(found.r), green: u8(found.g), blue: u8(found.b) }.hex()
+}

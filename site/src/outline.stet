@@ -1,0 +1,92 @@
+// The list of layers, from the top down, in which they're selected, hidden and dragged.
+import icons { Icon }
+import extra/tree_view
+import extra/tree_view/movable { Movable }
+import extra/viewers/trees
+import ./canvas { Canvas }
+import ./color { clear }
+import ./layer { Layer }
+import ./render { render }
+import ./run { find }
+import ./studio
+
+pub view Outline() {
+  live content = trees.from_items(items(studio.layers))
+  live selected: Text? = studio.selected_id.map(id => "{id}")
+  live tree = tree_view.tree(
+    @content,
+    selected: @selected,
+    selects_branches: true,
+    on.select: studio.select(id_from(value)),
+  )
+
+  <Movable tree={@tree} label="Layers" class="outline" on.move={drop(value)}>
+    view text(row) { <LayerRow id={id_from(row.id)}/> }
+    view buttons(row) { <RowButtons id={id_from(row.id)}/> }
+  </Movable>
+}
+
+fn items(layers: [Layer]) -> List<trees.Item> {
+  layers.reversed().map(layer => trees.Item {
+    id: "{layer.id}",
+    label: layer.name,
+    children: items(layer.children()),
+    is_branch: layer.is_group(),
+    starts_open: layer.is_visible,
+  })
+}
+
+fn id_from(text: Str) -> Int { text.to_int() else panic("a row's id is its layer's") }
+
+// The outline runs from the top down, so the row that comes next is the layer that's beneath.
+fn drop(move: movable.Move) {
+  (into, above) = (move.parent.map(id => id_from(id)), move.before.map(id => id_from(id)))
+  studio.apply(:move(id_from(move.id), into, above))
+  studio.select(id_from(move.id))
+}
+
+view LayerRow(id: Int) {
+  live place = find(studio.layers, id)
+
+  run = @place else return
+  layer = run.members(studio.layers)[0]
+  is_shown = layer.is_visible and run.ancestors(studio.layers).all(folder => folder.is_visible)
+
+  <span class="layer" class.unseen={not is_shown}>
+    <Thumbnail layer={layer}/>
+    <span class="layer-name">{layer.name}</span>
+    <span class="layer-settings">{settings_text(layer)}</span>
+  </span>
+}
+
+// A thumbnail shows the layer alone, even while it's hidden.
+view Thumbnail(layer: Layer) {
+  live colors = Frozen.of(render([Layer { ..layer, is_visible: true, opacity: 100 }], clear))
+
+  <Canvas colors={@colors} class="thumbnail checkered" aria-hidden="true"/>
+}
+
+// The settings that aren't a plain layer's, as in "Multiply · 60% · masked".
+fn settings_text(layer: Layer) -> Text {
+  var parts = List<Text>()
+  if layer.content is :group(grouping, _) { parts.push(grouping.label) }
+  if layer.blend != :normal and not layer.passes_through() { parts.push(layer.blend.label) }
+  if layer.opacity < 100 { parts.push("{layer.opacity}%") }
+  if layer.mask != :unmasked { parts.push("masked") }
+  parts.join(" · ")
+}
+
+view RowButtons(id: Int) {
+  live place = find(studio.layers, id)
+
+  run = @place else return
+  layer = run.members(studio.layers)[0]
+
+  <button
+    class="ghost icon small eye"
+    aria-label={if layer.is_visible { "Hide {layer.name}" } else { "Show {layer.name}" }}
+    on.click={studio.set(id, :visible(not layer.is_visible))}
+  >
+    <Icon name={if layer.is_visible { icons.eye } else { icons.eye_off }}/>
+  </button>
+}
