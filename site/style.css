@@ -34,7 +34,15 @@
 
 .workspace {
   display: grid;
-  grid-template-columns: 21rem minmax(0, 1fr);
+  grid-template-columns: 22rem minmax(0, 1fr) 19rem;
+}
+
+.middle {
+  display: grid;
+  gap: 0.75rem;
+  align-content: start;
+  padding: 0.75rem 1rem;
+  overflow-y: auto;
 }
 
 .layers-panel {

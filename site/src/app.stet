@@ -1,6 +1,7 @@
 import icons { Icon }
-import ./canvas { Canvas }
 import ./outline { Outline }
+import ./stage { Stage }
+import ./verdict { Banner }
 import ./studio
 
 view Page() {
@@ -16,7 +17,7 @@ view Page() {
     </header>
     <main class="workspace">
       <section class="layers-panel" aria-label="Layer outline"><Outline/></section>
-      <Canvas colors={studio.picture.colors} role="img" aria-label="The picture"/>
+      <div class="middle"><Banner/><Stage/></div>
     </main>
   </div>
 }

@@ -8,7 +8,7 @@ const stripe_red = "#d8404a"
 
 test "hiding a layer takes it out of the picture, and Undo and Redo follow" {
   tab = open_tab("/")
-  picture = role(:img, "The picture")
+  picture = css("#picture")
   expect tab.is_disabled("Undo") and drawn_color(tab, picture, 72, 26) == stripe_red
   tab.click("Hide Lighthouse")
   expect drawn_color(tab, picture, 72, 26) != stripe_red

@@ -23,3 +23,5 @@ pub fn drawn_color(tab: BrowserTab, canvas: Str, x: Int, y: Int) -> Text {
     tab.color_at(canvas, (F64(x) + 0.5) * box.width / 96.0, (F64(y) + 0.5) * box.height / 64.0)
   Color { red: u8(found.r), green: u8(found.g), blue: u8(found.b) }.hex()
 }
+
+pub fn headline(tab: BrowserTab) -> Text { tab.texts(css(".banner h2")).join("") }

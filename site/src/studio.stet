@@ -2,6 +2,7 @@
 import extra/undo
 import ./arrange { Setting }
 import ./change { Step }
+import ./comparison { Comparison }
 import ./run { Run, find }
 import ./session { Session }
 
@@ -11,6 +12,9 @@ pub var selected_id: Int? = none
 
 pub live picture = @session.picture
 pub live layers = @picture.layers
+
+// What the stage shows.
+pub live comparison = @session.last_change?.comparison else Comparison(@picture, @picture)
 
 // The selected layer's place. It's none once a step or Undo has removed that layer.
 pub live selection: Run? = if @selected_id is some(id) { find(@layers, id) } else { none }

@@ -1,0 +1,65 @@
+.stage {
+  display: grid;
+  grid-template-columns: minmax(0, 4fr) minmax(0, 1fr);
+  gap: 0.75rem;
+  align-items: start;
+}
+
+.easel {
+  container-type: inline-size;
+  margin: 0;
+  padding: 0;
+}
+
+.picture {
+  position: relative;
+  width: 100cqw;
+  cursor: crosshair;
+}
+
+.picture svg {
+  position: absolute;
+  inset: 0;
+  width: 100%;
+  height: 100%;
+  fill: none;
+  stroke-linecap: square;
+}
+
+.border-shadow {
+  stroke: #12060c;
+  stroke-width: 0.5;
+}
+
+.border {
+  stroke: #ffffff;
+  stroke-width: 0.2;
+}
+
+.sides {
+  display: grid;
+  gap: 0.4rem;
+  margin: 0;
+  padding: 0;
+  border: 0;
+  box-shadow: none;
+  overflow: visible;
+}
+
+.sides :global([role="tab"]) {
+  display: grid;
+  grid-template-columns: minmax(0, 1fr);
+  gap: 0.1rem;
+  height: auto;
+  margin: 0;
+  padding: 3px;
+  border: 2px solid transparent;
+  border-radius: 6px;
+  box-shadow: none;
+  font-size: 0.85rem;
+  text-align: center;
+}
+
+.sides :global([role="tab"][aria-selected="true"]) {
+  border-color: var(--primary-text);
+}

@@ -1,0 +1,35 @@
+.verdict-safe {
+  --tone: var(--safe);
+}
+
+.verdict-faint {
+  --tone: var(--faint);
+}
+
+.verdict-changed {
+  --tone: var(--changed);
+}
+
+.banner {
+  display: grid;
+  grid-template-columns: minmax(0, 1fr) auto;
+  gap: 0.15rem 1rem;
+  align-items: center;
+  padding: 0.6rem 0.9rem;
+  border: 1px solid color-mix(in srgb, var(--tone) 35%, transparent);
+  border-radius: 8px;
+  background: color-mix(in srgb, var(--tone) 8%, transparent);
+}
+
+.banner p {
+  margin: 0;
+}
+
+.banner h2 {
+  display: flex;
+  align-items: center;
+  gap: 0.4rem;
+  margin: 0.1rem 0 0;
+  color: var(--tone);
+  font-size: 1.25rem;
+}
