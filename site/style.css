@@ -63,3 +63,28 @@
 .checkered {
   background: repeating-conic-gradient(#777b8a 0 25%, #868a99 0 50%) 0 0 / 8px 8px;
 }
+
+.advice {
+  border-left: 1px solid var(--border);
+  background: var(--card);
+  overflow-y: auto;
+}
+
+.panel {
+  display: grid;
+  gap: 0.5rem;
+  padding: 0.75rem 1rem;
+}
+
+.panel + .panel {
+  border-top: 1px solid var(--border);
+}
+
+.panel > p {
+  margin: 0;
+}
+
+:where(.workspace) h2 {
+  margin: 0;
+  font-size: 1rem;
+}

@@ -1,6 +1,8 @@
 import icons { Icon }
+import widgets/tooltips
 import ./outline { Outline }
 import ./stage { Stage }
+import ./tidy { TidyOptions }
 import ./verdict { Banner }
 import ./studio
 
@@ -18,6 +20,8 @@ view Page() {
     <main class="workspace">
       <section class="layers-panel" aria-label="Layer outline"><Outline/></section>
       <div class="middle"><Banner/><Stage/></div>
+      <div class="advice"><TidyOptions/></div>
     </main>
+    <tooltips.Tooltips/>
   </div>
 }

@@ -4,7 +4,7 @@ import ./arrange { Setting }
 import ./comparison { Comparison, Picture }
 import ./layer { Grouping, Layer }
 import ./merge { can_merge, merge }
-import ./run { Run, layer_with_id }
+import ./run { Run, layer_with_id, level_at }
 import ./suggest { merge_suggested }
 
 pub type Step =
@@ -36,6 +36,16 @@ fn outcome(picture: Picture, step: Step) -> Picture? {
     :ungroup(run) => Picture(arrange.ungroup(layers, run))
     :move(id, into, above) => Picture(try arrange.move(layers, id, into, above))
     :set(run, setting) => Picture(arrange.set(layers, run, setting))
+  }
+}
+
+// The id of the layer that the step made or moved, which is the one to select next.
+pub fn Change.made_id(self) -> Int? {
+  match @step {
+    :merge(run) | :group(run, _) | :ungroup(run) =>
+      level_at(@comparison.after.layers, run.path).get(run.from)?.id
+    :move(id, _, _) => id
+    :merge_suggested | :set(_, _) => none
   }
 }
 

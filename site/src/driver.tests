@@ -25,3 +25,12 @@ pub fn drawn_color(tab: BrowserTab, canvas: Str, x: Int, y: Int) -> Text {
 }
 
 pub fn headline(tab: BrowserTab) -> Text { tab.texts(css(".banner h2")).join("") }
+
+pub fn subject(tab: BrowserTab) -> Text { tab.texts(css(".banner .subject")).join("") }
+
+// The badge on a layer's row, which previews merging it down.
+pub fn merge_down(name: Str) -> Text {
+  css(".merge-down[aria-label^='Preview: Merge {name} into']")
+}
+
+pub fn choice(title: Str) -> Text { css(".options .choice-title", text: title) }

@@ -8,6 +8,7 @@
   align-items: center;
   gap: 0.5rem;
   min-width: 0;
+  white-space: nowrap;
 }
 
 .layer.unseen {
@@ -33,4 +34,27 @@
   display: flex;
   visibility: visible;
   opacity: 1;
+}
+
+/* These are the layers that the steps on offer would take in. */
+.outline :global(.tree-row:has(.reached)) {
+  border-radius: 0;
+  box-shadow: inset 3px 0 var(--primary-text);
+}
+
+.merge-down {
+  display: flex;
+  justify-content: center;
+  border-radius: 999px;
+}
+
+.merge-down[aria-pressed="true"] {
+  box-shadow: 0 0 0 2px var(--primary-text);
+}
+
+.legend {
+  display: flex;
+  align-items: baseline;
+  justify-content: space-between;
+  padding: 0.75rem 2.4rem 0.4rem 1rem;
 }

@@ -7,8 +7,10 @@ import ./canvas { Canvas }
 import ./color { clear }
 import ./layer { Layer }
 import ./render { render }
-import ./run { find }
+import ./options { reach_down }
+import ./run { Run, find }
 import ./studio
+import ./verdict { Badge, short_verdict }
 
 pub view Outline() {
   live content = trees.from_items(items(studio.layers))
@@ -20,6 +22,10 @@ pub view Outline() {
     on.select: studio.select(id_from(value)),
   )
 
+  <header class="legend">
+    <h2>"Layers"</h2>
+    <small class="muted">"If merged down"</small>
+  </header>
   <Movable tree={@tree} label="Layers" class="outline" on.move={drop(value)}>
     view text(row) { <LayerRow id={id_from(row.id)}/> }
     view buttons(row) { <RowButtons id={id_from(row.id)}/> }
@@ -42,7 +48,6 @@ fn id_from(text: Str) -> Int { text.to_int() else panic("a row's id is its layer
 fn drop(move: movable.Move) {
   (into, above) = (move.parent.map(id => id_from(id)), move.before.map(id => id_from(id)))
   studio.apply(:move(id_from(move.id), into, above))
-  studio.select(id_from(move.id))
 }
 
 view LayerRow(id: Int) {
@@ -52,11 +57,16 @@ view LayerRow(id: Int) {
   layer = run.members(studio.layers)[0]
   is_shown = layer.is_visible and run.ancestors(studio.layers).all(folder => folder.is_visible)
 
-  <span class="layer" class.unseen={not is_shown}>
+  <span class="layer" class.unseen={not is_shown} class.reached={is_reached(run)}>
     <Thumbnail layer={layer}/>
     <span class="layer-name">{layer.name}</span>
     <span class="layer-settings">{settings_text(layer)}</span>
   </span>
+}
+
+fn is_reached(run: Run) -> Bool {
+  reached = reach_down(studio.selection else return false, studio.reach)
+  run.path == reached.path and reached.from <= run.from < reached.to
 }
 
 // A thumbnail shows the layer alone, even while it's hidden.
@@ -82,8 +92,22 @@ view RowButtons(id: Int) {
   run = @place else return
   layer = run.members(studio.layers)[0]
 
+  if studio.merges_down.get(id) is some(change) {
+    <button
+      class="plain merge-down"
+      aria-label="Preview: {change.title()}, {short_verdict(change.comparison)}"
+      aria-pressed={studio.is_previewing(change.step)}
+      data-tip={change.title()}
+      on.click={
+        studio.select(id)
+        studio.preview(change.step)
+      }
+    >
+      <Badge comparison={change.comparison}/>
+    </button>
+  }
   <button
-    class="ghost icon small eye"
+    class="ghost icon small"
     aria-label={if layer.is_visible { "Hide {layer.name}" } else { "Show {layer.name}" }}
     on.click={studio.set(id, :visible(not layer.is_visible))}
   >

@@ -1,36 +1,75 @@
 // The page's state. The views read it, and change it only through the functions here.
 import extra/undo
 import ./arrange { Setting }
-import ./change { Step }
+import ./change { Change, Step, try_step }
 import ./comparison { Comparison }
+import ./options
 import ./run { Run, find }
 import ./session { Session }
 
+// What the stage compares. A preview is of a step that hasn't been taken.
+pub type Subject = last_step | preview(Change)
+
 pub var session = Session(:lighthouse, 1)
 pub var history = undo.History<Session>.new(max_steps: 200)
+pub var subject = Subject.last_step
 pub var selected_id: Int? = none
+
+// How many layers beneath the selected one are taken in when it's merged or grouped.
+pub var reach: Size = 1
 
 pub live picture = @session.picture
 pub live layers = @picture.layers
+pub live merges_down = options.merges_down(@picture)
 
-// What the stage shows.
-pub live comparison = @session.last_change?.comparison else Comparison(@picture, @picture)
+pub live change: Change? = match @subject {
+  :last_step => @session.last_change
+  :preview(change) => change
+}
+
+pub live comparison = @change?.comparison else Comparison(@picture, @picture)
 
 // The selected layer's place. It's none once a step or Undo has removed that layer.
 pub live selection: Run? = if @selected_id is some(id) { find(@layers, id) } else { none }
 
-pub fn select(id: Int) { @selected_id = id }
+pub fn select(id: Int) {
+  if @selected_id != id { @reach = 1 }
+  @selected_id = id
+}
+
+pub fn set_reach(count: Size) { @reach = count }
+
+pub fn preview(step: Step) {
+  if try_step(@picture, step) is some(change) { look_at(:preview(change)) }
+}
+
+pub fn is_previewing(step: Step) -> Bool { @subject is :preview(change) and change.step == step }
+
+pub fn end_preview() { look_at(:last_step) }
+
+pub fn apply_preview() {
+  if @subject is :preview(change) { apply(copy change.step) }
+}
 
 pub fn apply(step: Step) {
   next = @session.after(step) else return
   @history.record(@session)
   @session = next
+  if @session.last_change?.made_id() is some(id) { select(id) }
+  look_at(:last_step)
 }
 
 pub fn set(id: Int, setting: Setting) {
   if find(@layers, id) is some(run) { apply(:set(run, setting)) }
 }
 
-pub fn go_back() { @history.undo(edit @session) }
+pub fn go_back() {
+  if @history.undo(edit @session) { look_at(:last_step) }
+}
 
-pub fn go_forward() { @history.redo(edit @session) }
+pub fn go_forward() {
+  if @history.redo(edit @session) { look_at(:last_step) }
+}
+
+// Whatever changes the layers ends by calling this, so a preview never outlives its picture.
+fn look_at(take subject: Subject) { @subject = subject }

@@ -12,12 +12,21 @@ pub view Banner() {
       <p class="subject">{subject()}</p>
       <h2><VerdictIcon verdict={@verdict}/>{headline(studio.comparison)}</h2>
     </div>
+    if studio.subject is :preview(_) {
+      <div class="buttons">
+        <button class="ghost" on.click={studio.end_preview()}>"Cancel"</button>
+        <button class.primary={@verdict == :safe} on.click={studio.apply_preview()}>
+          if @verdict == :safe { "Apply" } else { "Apply anyway" }
+        </button>
+      </div>
+    }
   </section>
 }
 
 fn subject() -> Text {
-  change = studio.session.last_change else return "Nothing has been done yet"
-  "Last step: {change.title()}"
+  change = studio.change else return "Nothing has been done yet"
+  when = if studio.subject == :last_step { "Last step" } else { "Preview" }
+  "{when}: {change.title()}"
 }
 
 fn headline(comparison: Comparison) -> Text {
@@ -29,6 +38,21 @@ fn headline(comparison: Comparison) -> Text {
     :faint => "Not quite: {pixels} {differ} faintly"
     :changed => "Not safe: {pixels} {differ}"
   }
+}
+
+pub view Badge(comparison: Comparison) {
+  live verdict = comparison.verdict()
+
+  <span class="chip verdict-{@verdict.name}">
+    <VerdictIcon verdict={@verdict}/>
+    if @verdict == :safe { "Safe" } else { "{comparison.changed.size.with_commas()}" }
+  </span>
+}
+
+// A badge's meaning, for those who can't see it.
+pub fn short_verdict(comparison: Comparison) -> Text {
+  if comparison.verdict() == :safe { return "safe" }
+  "changes {comparison.changed.size.with_noun("pixel", "pixels")}"
 }
 
 view VerdictIcon(verdict: Verdict) {

@@ -1,0 +1,31 @@
+// The ways to tidy a layer that the page offers to try.
+import ./change { Change, Step, try_step }
+import ./comparison { Picture }
+import ./layer { Layer, all_layers }
+import ./run { Run, find }
+
+// Takes in up to `count` more of the layers that are beneath a run, in the same group.
+pub fn reach_down(run: Run, count: Size) -> Run { Run { ..run, from: max(run.from - count, 0) } }
+
+// What merging each layer into the one beneath it would do, by the upper layer's id. A layer that's
+// lowest in its group has no entry, and nor does one that can't be merged.
+pub fn merges_down(picture: Picture) -> Map<Int, Change> {
+  var merges = Map<Int, Change>()
+  for layer in all_layers(picture.layers) {
+    run = find(picture.layers, layer.id) else panic("it's one of these layers")
+    if run.from == 0 { continue }
+    if try_step(picture, :merge(reach_down(run, 1))) is some(change) { merges[layer.id] = change }
+  }
+
+  merges
+}
+
+// The steps for one selected layer, some of which also take in `reach` layers beneath it.
+pub fn steps_for(layers: [Layer], selected: Run, reach: Size) -> List<Step> {
+  run = reach_down(selected, reach)
+  var steps = List<Step>()
+  if run.size() > 1 { steps.push(:merge(run)) }
+  steps += [:group(run, :private), :group(run, :pass_through)]
+  if selected.members(layers)[0].is_group() { steps += [:merge(selected), :ungroup(selected)] }
+  steps
+}

@@ -1,0 +1,73 @@
+import test_tabs { css, open_tab }
+import ./driver { choice, drawn_color, headline, merge_down, row, row_names, subject }
+
+with test_tabs
+
+test "a preview changes nothing until it's applied" {
+  tab = open_tab("/")
+  names = row_names(tab)
+  tab.click(merge_down("Boat"))
+  expect subject(tab) == "Preview: Merge Boat into Rocks"
+  expect headline(tab) == "Safe: all 6,144 pixels match"
+  expect row_names(tab) == names and tab.is_disabled("Undo")
+  tab.click("Cancel")
+  expect row_names(tab) == names and not tab.is_visible("Apply")
+
+  tab.click(merge_down("Boat"))
+  tab.double_click("Apply")
+  expect subject(tab) == "Last step: Merge Boat into Rocks"
+  expect row_names(tab) == names.filter(name => name != "Boat")
+  tab.click("Undo")
+  expect row_names(tab) == names and tab.is_disabled("Undo")
+}
+
+test "the shade's 78 pixels are counted alike on its badge, its preview and its result" {
+  tab = open_tab("/")
+  tab.click(row("Tower shade"))
+  tab.click("Take in fewer layers")
+  expect tab.texts(css(".options .choice"))
+    == ["Group Tower shade privately 78", "Group Tower shade as pass-through Safe"]
+  tab.click(choice("Group Tower shade privately"))
+  expect headline(tab) == "Not safe: 78 of 6,144 pixels differ"
+  tab.click("Apply anyway")
+  expect headline(tab) == "Not safe: 78 of 6,144 pixels differ"
+
+  // The new group is selected, and ungrouping it puts those pixels back.
+  expect tab.texts(css(".options .choice")).last() == "Ungroup Group 1 78"
+}
+
+test "a selection reaches down no further than its own group" {
+  tab = open_tab("/")
+  tab.click(row("Sun"))
+  expect tab.texts(css(".reached .layer-name")) == ["Sun", "Stars"]
+  tab.click("Take in more layers")
+  expect tab.texts(css(".reached .layer-name")) == ["Sun", "Stars", "Dusk"]
+  expect tab.is_disabled("Take in more layers")
+  tab.click(choice("Merge Sun and Stars into Dusk"))
+  tab.click("Apply")
+  expect row_names(tab).last_items(3) == ["Sky", "Clouds", "Dusk"]
+}
+
+test "another step or Undo ends a preview, so it can't be applied to other layers" {
+  tab = open_tab("/")
+  tab.click(merge_down("Boat"))
+  expect tab.is_visible("Apply")
+  tab.click("Hide Beam")
+  expect subject(tab) == "Last step: Hide Beam" and not tab.is_visible("Apply")
+  tab.click(merge_down("Boat"))
+  tab.click("Undo")
+  expect not tab.is_visible("Apply")
+}
+
+test "merging with a hidden layer is refused, with the reason" {
+  tab = open_tab("/")
+  expect tab.count(merge_down("Vignette")) == 0
+  tab.click(row("Vignette"))
+  refused = css(".options .choice:disabled")
+  expect tab.texts(refused)
+    == ["Merge Vignette into Storm Hidden paint is never merged. Show it first."]
+
+  // The storm's lightning is still hidden.
+  tab.click("Show Storm")
+  expect tab.count(refused) == 1
+}
