@@ -2,6 +2,7 @@ import icons { Icon }
 import widgets/tooltips
 import ./outline { Outline }
 import ./stage { Stage }
+import ./suggestions { Progress, Suggestions }
 import ./tidy { TidyOptions }
 import ./verdict { Banner }
 import ./studio
@@ -20,7 +21,7 @@ view Page() {
     <main class="workspace">
       <section class="layers-panel" aria-label="Layer outline"><Outline/></section>
       <div class="middle"><Banner/><Stage/></div>
-      <div class="advice"><TidyOptions/></div>
+      <div class="advice"><Progress/><Suggestions/><TidyOptions/></div>
     </main>
     <tooltips.Tooltips/>
   </div>

@@ -49,6 +49,9 @@ pub fn Change.made_id(self) -> Int? {
   }
 }
 
+// A setting is meant to change the picture, so only the other steps are called safe or unsafe.
+pub fn Change.is_tidying(self) -> Bool { @step is not :set(_, _) }
+
 pub fn Change.title(self) -> Text { @step.title(@comparison.before.layers) }
 
 // Says what the step does to these layers, as in "Merge Boat into Rocks".

@@ -99,7 +99,7 @@ view RowButtons(id: Int) {
       aria-pressed={studio.is_previewing(change.step)}
       data-tip={change.title()}
       on.click={
-        studio.select(id)
+        studio.select_run(reach_down(run, 1))
         studio.preview(change.step)
       }
     >

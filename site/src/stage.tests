@@ -9,7 +9,7 @@ test "the three pictures show the last step's before, after and difference" {
   tab.click("Hide Tower shade")
 
   // The shade covers 3 pixels in each of the tower's 26 rows.
-  expect headline(tab) == "Not safe: 78 of 6,144 pixels differ"
+  expect headline(tab) == "78 of 6,144 pixels differ"
 
   // At this pixel, it multiplied the tower's #fbeee0 by #8478c0 at 70%.
   expect drawn_color(tab, css(".side-before"), 77, 31) == "#a696b9"

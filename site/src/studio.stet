@@ -8,7 +8,7 @@ import ./run { Run, find }
 import ./session { Session }
 
 // What the stage compares. A preview is of a step that hasn't been taken.
-pub type Subject = last_step | preview(Change)
+pub type Subject = last_step | preview(Change) | since_start
 
 pub var session = Session(:lighthouse, 1)
 pub var history = undo.History<Session>.new(max_steps: 200)
@@ -25,9 +25,11 @@ pub live merges_down = options.merges_down(@picture)
 pub live change: Change? = match @subject {
   :last_step => @session.last_change
   :preview(change) => change
+  :since_start => none
 }
 
-pub live comparison = @change?.comparison else Comparison(@picture, @picture)
+pub live since_start = Comparison(@session.original, @picture)
+pub live comparison = @change?.comparison else @since_start
 
 // The selected layer's place. It's none once a step or Undo has removed that layer.
 pub live selection: Run? = if @selected_id is some(id) { find(@layers, id) } else { none }
@@ -35,6 +37,12 @@ pub live selection: Run? = if @selected_id is some(id) { find(@layers, id) } els
 pub fn select(id: Int) {
   if @selected_id != id { @reach = 1 }
   @selected_id = id
+}
+
+// Selects a run's top layer, and reaches down to the rest.
+pub fn select_run(run: Run) {
+  @selected_id = run.members(@layers).last()?.id
+  @reach = run.size() - 1
 }
 
 pub fn set_reach(count: Size) { @reach = count }
@@ -46,6 +54,10 @@ pub fn preview(step: Step) {
 pub fn is_previewing(step: Step) -> Bool { @subject is :preview(change) and change.step == step }
 
 pub fn end_preview() { look_at(:last_step) }
+
+pub fn toggle_since_start() {
+  look_at(if @subject == :since_start { :last_step } else { :since_start })
+}
 
 pub fn apply_preview() {
   if @subject is :preview(change) { apply(copy change.step) }

@@ -6,11 +6,12 @@ import ./studio
 
 pub view Banner() {
   live verdict = studio.comparison.verdict()
+  live is_tidying = studio.change?.is_tidying() else false
 
   <section class="banner verdict-{@verdict.name}" aria-label="Verdict">
     <div role="status">
       <p class="subject">{subject()}</p>
-      <h2><VerdictIcon verdict={@verdict}/>{headline(studio.comparison)}</h2>
+      <h2><VerdictIcon verdict={@verdict}/>{headline(studio.comparison, @is_tidying)}</h2>
     </div>
     if studio.subject is :preview(_) {
       <div class="buttons">
@@ -24,28 +25,32 @@ pub view Banner() {
 }
 
 fn subject() -> Text {
+  if studio.subject == :since_start { return "Since the start" }
   change = studio.change else return "Nothing has been done yet"
   when = if studio.subject == :last_step { "Last step" } else { "Preview" }
   "{when}: {change.title()}"
 }
 
-fn headline(comparison: Comparison) -> Text {
-  count = comparison.changed.size
-  pixels = "{count.with_commas()} of {pixel_count.with_commas()} pixels"
-  differ = if count == 1 { "differs" } else { "differ" }
-  match comparison.verdict() {
-    :safe => "Safe: all {pixel_count.with_commas()} pixels match"
-    :faint => "Not quite: {pixels} {differ} faintly"
-    :changed => "Not safe: {pixels} {differ}"
+fn headline(comparison: Comparison, is_tidying: Bool) -> Text {
+  (count, total) = (comparison.changed.size, pixel_count.with_commas())
+  differing =
+    "{count.with_commas()} of {total} pixels {if count == 1 { "differs" } else { "differ" }}"
+  match (comparison.verdict(), is_tidying) {
+    (:safe, true) => "Safe: all {total} pixels match"
+    (:safe, false) => "All {total} pixels match"
+    (:faint, true) => "Not quite: {differing} faintly"
+    (:faint, false) => "{differing} faintly"
+    (:changed, true) => "Not safe: {differing}"
+    (:changed, false) => differing
   }
 }
 
-pub view Badge(comparison: Comparison) {
+pub view Badge(comparison: Comparison, safe_word: Str = "Safe") {
   live verdict = comparison.verdict()
 
   <span class="chip verdict-{@verdict.name}">
     <VerdictIcon verdict={@verdict}/>
-    if @verdict == :safe { "Safe" } else { "{comparison.changed.size.with_commas()}" }
+    if @verdict == :safe { {safe_word} } else { "{comparison.changed.size.with_commas()}" }
   </span>
 }
 
