@@ -1,6 +1,7 @@
 import icons { Icon }
 import widgets/tooltips
 import ./outline { Outline }
+import ./settings { Settings }
 import ./stage { Stage }
 import ./suggestions { Progress, Suggestions }
 import ./tidy { TidyOptions }
@@ -19,7 +20,7 @@ view Page() {
       </button>
     </header>
     <main class="workspace">
-      <section class="layers-panel" aria-label="Layer outline"><Outline/></section>
+      <section class="layers-panel" aria-label="Layer outline"><Outline/><Settings/></section>
       <div class="middle"><Banner/><Stage/></div>
       <div class="advice"><Progress/><Suggestions/><TidyOptions/></div>
     </main>

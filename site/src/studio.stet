@@ -35,8 +35,10 @@ pub live comparison = @change?.comparison else @since_start
 pub live selection: Run? = if @selected_id is some(id) { find(@layers, id) } else { none }
 
 pub fn select(id: Int) {
-  if @selected_id != id { @reach = 1 }
+  if @selected_id == id { return }
   @selected_id = id
+  @reach = 1
+  if @subject is :preview(_) { end_preview() }
 }
 
 // Selects a run's top layer, and reaches down to the rest.
@@ -47,8 +49,9 @@ pub fn select_run(run: Run) {
 
 pub fn set_reach(count: Size) { @reach = count }
 
+// A step that would do nothing has no preview, and ends any that was showing.
 pub fn preview(step: Step) {
-  if try_step(@picture, step) is some(change) { look_at(:preview(change)) }
+  look_at(if try_step(@picture, step) is some(change) { :preview(change) } else { :last_step })
 }
 
 pub fn is_previewing(step: Step) -> Bool { @subject is :preview(change) and change.step == step }

@@ -13,7 +13,7 @@ pub view Banner() {
       <p class="subject">{subject()}</p>
       <h2><VerdictIcon verdict={@verdict}/>{headline(studio.comparison, @is_tidying)}</h2>
     </div>
-    if studio.subject is :preview(_) {
+    if studio.subject is :preview(_) and @is_tidying {
       <div class="buttons">
         <button class="ghost" on.click={studio.end_preview()}>"Cancel"</button>
         <button class.primary={@verdict == :safe} on.click={studio.apply_preview()}>
