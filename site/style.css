@@ -34,7 +34,7 @@
 
 .workspace {
   display: grid;
-  grid-template-columns: 22rem minmax(0, 1fr) 19rem;
+  grid-template-columns: 23rem minmax(0, 1fr) 18rem;
 }
 
 .middle {

@@ -1,5 +1,6 @@
 import icons { Icon }
 import widgets/tooltips
+import ./inspector { Inspector }
 import ./outline { Outline }
 import ./settings { Settings }
 import ./stage { Stage }
@@ -21,7 +22,7 @@ view Page() {
     </header>
     <main class="workspace">
       <section class="layers-panel" aria-label="Layer outline"><Outline/><Settings/></section>
-      <div class="middle"><Banner/><Stage/></div>
+      <div class="middle"><Banner/><Stage/><Inspector/></div>
       <div class="advice"><Progress/><Suggestions/><TidyOptions/></div>
     </main>
     <tooltips.Tooltips/>

@@ -11,6 +11,33 @@
   padding: 0;
 }
 
+/* The zoom buttons go beside the caption, so that they cover no pixel. */
+.easel :global(.zoomable) {
+  overflow: visible;
+}
+
+.easel :global(.zoomable-buttons) {
+  inset: calc(100% + 0.25rem) 0 auto auto;
+}
+
+.easel :global(.zoomable-buttons button) {
+  width: 1.75rem;
+  min-width: 0;
+  height: 1.75rem;
+  min-height: 0;
+  padding: 0;
+}
+
+.caption {
+  display: flex;
+  align-items: center;
+  min-height: 1.75rem;
+  margin: 0.25rem 6.5rem 0 0;
+  color: var(--muted-foreground);
+  font-size: 0.85rem;
+  line-height: 1.2;
+}
+
 .picture {
   position: relative;
   width: 100cqw;
@@ -62,4 +89,14 @@
 
 .sides :global([role="tab"][aria-selected="true"]) {
   border-color: var(--primary-text);
+}
+
+.marker-shadow {
+  stroke: #12060c;
+  stroke-width: 0.9;
+}
+
+.marker {
+  stroke: #6ff2ff;
+  stroke-width: 0.4;
 }

@@ -4,7 +4,8 @@ import widgets/tabs
 import ./canvas { Canvas }
 import ./comparison { Comparison }
 import ./highlight
-import ./raster { Raster, height, width }
+import ./inspector
+import ./raster { Pixel, Raster, column_of, height, pixel_at, row_of, width }
 import ./studio
 
 table Side   | label: Str {
@@ -16,7 +17,6 @@ table Side   | label: Str {
 pub view Stage() {
   var side = Side.after
   live heat = Frozen.of(highlight.heat_map(studio.comparison))
-  live border = highlight.border(studio.comparison)
 
   <section class="stage" aria-label="The picture">
     <tabs.Panel id="sides" class="easel">
@@ -28,14 +28,10 @@ pub view Stage() {
             role="img"
             aria-label={@side.label}
           />
-          <svg viewBox="0 0 {width} {height}" aria-hidden="true">
-            if @side != :difference {
-              <path class="border-shadow" d={@border}/>
-              <path class="border" d={@border}/>
-            }
-          </svg>
+          <Overlay has_border={@side != :difference}/>
         </div>
       </Zoomable>
+      <p class="caption">{caption(@side, studio.comparison)}</p>
     </tabs.Panel>
     <tabs.Tabs
       id="sides"
@@ -56,6 +52,39 @@ pub view Stage() {
       }
     </tabs.Tabs>
   </section>
+}
+
+fn caption(side: Side, comparison: Comparison) -> Str {
+  if comparison.changed.is_empty() { return "Click any pixel to explain it." }
+  if side == :difference { return "Gray is the same, amber faint, pink changed." }
+  "The outlined pixels differ. Click any to explain it."
+}
+
+// A ring with four ticks, round the pixel at the origin.
+const marker = "M0.5 -1.3a1.8 1.8 0 1 0 0.01 0M0.5 -1.3v-2M0.5 2.3v2M-1.3 0.5h-2M2.3 0.5h2"
+
+view Overlay(has_border: Bool) {
+  live border = highlight.border(studio.comparison)
+  live place = "translate({column_of(inspector.pixel)} {row_of(inspector.pixel)})"
+
+  <svg
+    viewBox="0 0 {width} {height}"
+    role="presentation"
+    on.click={inspector.pick(pixel_under(event))}
+  >
+    if has_border {
+      <path class="border-shadow" d={@border}/>
+      <path class="border" d={@border}/>
+    }
+    <path class="marker-shadow" d={marker} transform={@place}/>
+    <path class="marker" d={marker} transform={@place}/>
+  </svg>
+}
+
+fn pixel_under(event: PointerEvent) -> Pixel {
+  x = (event.x * F64(width) / event.width).floor().to_int_clamped(0, width - 1)
+  y = (event.y * F64(height) / event.height).floor().to_int_clamped(0, height - 1)
+  pixel_at(x, y)
 }
 
 fn colors_of(side: Side, comparison: Comparison, heat: Frozen<Raster>) -> Frozen<Raster> {
