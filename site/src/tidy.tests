@@ -29,6 +29,9 @@ test "the shade's 78 pixels are counted alike on its badge, its preview and its 
     == ["Group Tower shade privately 78", "Group Tower shade as pass-through Safe"]
   tab.click(choice("Group Tower shade privately"))
   expect headline(tab) == "Not safe: 78 of 6,144 pixels differ"
+  expect tab.texts(css(".cause")) == [
+    "Tower shade is set to Multiply, which can't reach out of a private group to what's beneath.",
+  ]
   tab.click("Apply anyway")
   expect headline(tab) == "Not safe: 78 of 6,144 pixels differ"
 

@@ -54,3 +54,14 @@
   font-weight: 600;
   white-space: nowrap;
 }
+
+/* It has room for two lines, so that the picture stays still from one verdict to the next. */
+.cause {
+  grid-column: 1 / -1;
+  min-height: 2.6em;
+  line-height: 1.3;
+}
+
+.subject {
+  color: var(--muted-foreground);
+}

@@ -1,5 +1,6 @@
 // How a comparison is put into words, in the banner and on the badges.
 import icons { Icon }
+import ./cause { cause, measure }
 import ./comparison { Comparison, Verdict }
 import ./raster { pixel_count }
 import ./studio
@@ -21,6 +22,9 @@ pub view Banner() {
         </button>
       </div>
     }
+    <p class="cause">
+      if studio.change is some(change) { {cause(change)} } else { {measure(studio.comparison)} }
+    </p>
   </section>
 }
 

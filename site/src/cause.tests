@@ -1,0 +1,59 @@
+import ./change { Step, try_step }
+import ./comparison { Picture }
+import ./run { Run }
+import ./samples { gray, group, hidden, orange, slate, wash }
+
+const first = Run { path: [], from: 1, to: 2 }
+const pair = Run { path: [], from: 1, to: 3 }
+
+// The layers go on an orange background.
+fn why(layers: [Layer], take step: Step) -> Text {
+  cause(try_step(Picture([wash(1, orange)] + layers), step) else panic("the step does something"))
+}
+
+fn shadow(id: Int) -> Layer { wash(id, gray, blend: :multiply) }
+
+test "a merge blames the layer whose blend is lost, and not one with no paint there" {
+  glint = wash(4, gray, to: 0, blend: :screen)
+  expect why([wash(2, slate, to: 5), group(5, :pass_through, [shadow(3), glint])], :merge(pair))
+    == "Layer 3 is set to Multiply, but a merged layer has only one blend, and this one's is Normal."
+}
+
+test "a merge of layers with one blend is put down to the blend, or to rounding" {
+  expect why([2, 3].map(id => wash(id, slate, blend: :difference)), :merge(pair))
+    .ends_with("they're mixed first, and Difference is applied once.")
+  expect why([wash(2, slate, opacity: 50), wash(3, gray, opacity: 50)], :merge(pair))
+    .starts_with("No channel moves by more than 1 of its 255 levels. That's too little to see")
+}
+
+test "a safe step has no cause" {
+  expect why([shadow(2)], :group(first, :pass_through)).starts_with("Both pictures were drawn")
+}
+
+test "a private group shuts a blend in, and passing through lets it out" {
+  shut = "Layer 2 is set to Multiply, which can't reach out of a private group to what's beneath."
+  expect why([shadow(2)], :group(first, :private)) == shut
+  expect why([group(3, :pass_through, [shadow(2)])], :set(first, :grouping(:private))) == shut
+  expect why([group(3, :private, [shadow(2)])], :set(first, :grouping(:pass_through)))
+    == "Layer 2 is set to Multiply, which now reaches what's beneath Group 3."
+}
+
+test "ungrouping names the setting that's lost" {
+  folder = group(3, :private, [wash(2, slate)])
+  folders = [
+    hidden(folder),
+    Layer { ..folder, opacity: 40 },
+    Layer { ..folder, mask: :stripes },
+    Layer { ..folder, blend: :screen },
+  ]
+  expect folders.map(it => why([it], :ungroup(first))) == [
+    "Group 3 was hidden, but its layers keep their own visibility.",
+    "Group 3's 40% opacity is lost with the group.",
+    "Group 3's mask is lost with the group.",
+    "Group 3's own Screen blend no longer applies.",
+  ]
+}
+
+test "a move names the layer that moved" {
+  expect why([wash(2, slate)], :move(2, none, none)).starts_with("At these pixels, Layer 2 has")
+}
