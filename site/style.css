@@ -15,23 +15,6 @@
   height: 100dvh;
 }
 
-.top-bar {
-  display: flex;
-  flex-wrap: wrap;
-  align-items: center;
-  gap: 0.5rem;
-  padding: 0.5rem 1rem;
-  border-bottom: 1px solid var(--border);
-}
-
-.top-bar h1 {
-  display: flex;
-  align-items: center;
-  gap: 0.5rem;
-  margin: 0 auto 0 0;
-  font-size: 1.15rem;
-}
-
 .workspace {
   display: grid;
   grid-template-columns: 23rem minmax(0, 1fr) 18rem;
@@ -120,6 +103,7 @@
 }
 
 .choice small {
+  display: block;
   grid-column: 1;
   color: var(--muted-foreground);
 }

@@ -98,10 +98,7 @@ view RowButtons(id: Int) {
       aria-label="Preview: {change.title()}, {short_verdict(change.comparison)}"
       aria-pressed={studio.is_previewing(change.step)}
       data-tip={change.title()}
-      on.click={
-        studio.select_run(reach_down(run, 1))
-        studio.preview(change.step)
-      }
+      on.click={studio.preview_merge(reach_down(run, 1))}
     >
       <Badge comparison={change.comparison}/>
     </button>

@@ -3,8 +3,10 @@ import extra/undo
 import ./arrange { Setting }
 import ./change { Change, Step, try_step }
 import ./comparison { Comparison }
+import ./layer { all_layers }
 import ./options
 import ./run { Run, find }
+import ./scene { Scene }
 import ./session { Session }
 
 // What the stage compares. A preview is of a step that hasn't been taken.
@@ -41,10 +43,32 @@ pub fn select(id: Int) {
   if @subject is :preview(_) { end_preview() }
 }
 
-// Selects a run's top layer, and reaches down to the rest.
-pub fn select_run(run: Run) {
+pub fn choose_scene(scene: Scene) {
+  if scene != @session.scene { start(Session(scene, 1)) }
+}
+
+pub fn repaint() { start(Session(@session.scene, @session.variation + 1)) }
+
+// Starting over is a step like any other, so Undo brings the earlier work back.
+fn start(take fresh: Session) {
+  @history.record(@session)
+  @session = fresh
+  show_example()
+}
+
+task open_on_example { show_example() }
+
+fn show_example() {
+  example = all_layers(@layers).first_where(layer => layer.name == @session.scene.example)?.id
+  run = find(@layers, example else panic("a scene has its example")) else panic("it was just found")
+  preview_merge(options.reach_down(run, 1))
+}
+
+// The selection follows, so that the outline shows which layers the merge takes in.
+pub fn preview_merge(run: Run) {
   @selected_id = run.members(@layers).last()?.id
   @reach = run.size() - 1
+  preview(:merge(run))
 }
 
 pub fn set_reach(count: Size) { @reach = count }

@@ -35,10 +35,7 @@ view SuggestionRow(suggestion: Suggestion) {
   <button
     class="plain choice"
     aria-pressed={studio.is_previewing(@step)}
-    on.click={
-      studio.select_run(suggestion.run)
-      studio.preview(@step)
-    }
+    on.click={studio.preview_merge(suggestion.run)}
   >
     <span class="choice-title">{@title}</span>
     <span class="saving">"−{suggestion.saving().with_noun("layer", "layers")}"</span>
@@ -57,7 +54,7 @@ pub view Progress() {
       on.click={studio.toggle_since_start()}
     >
       <span class="choice-title">
-        "Since the start: {@started_with} → {@left.with_noun("layer", "layers")}"
+        "Since the start " <small>"{@started_with} → {@left.with_noun("layer", "layers")}"</small>
       </span>
       <Badge comparison={studio.since_start} safe_word="Same"/>
     </button>

@@ -18,17 +18,17 @@ test "a suggestion selects its layers, and merges just those" {
   expect headline(tab) == "Safe: all 6,144 pixels match"
   tab.click("Apply")
   expect row_names(tab)[7..10] == ["Tower", "Rocks", "Shadows"]
-  expect tab.texts(progress) == ["Since the start: 22 → 20 layers Same"]
+  expect tab.texts(progress) == ["Since the start 22 → 20 layers Same"]
 }
 
 test "merging all is one step, which keeps the picture and the hidden storm" {
   tab = open_tab("/")
   tab.click("Merge all")
   expect headline(tab) == "Safe: all 6,144 pixels match"
-  expect tab.texts(progress) == ["Since the start: 22 → 14 layers Same"]
+  expect tab.texts(progress) == ["Since the start 22 → 14 layers Same"]
   expect tab.is_visible("Show Storm")
   tab.click("Undo")
-  expect tab.texts(progress) == ["Since the start: 22 → 22 layers Same"]
+  expect tab.texts(progress) == ["Since the start 22 → 22 layers Same"]
 }
 
 test "following every suggestion comes to an end, with the picture unchanged" {
@@ -42,7 +42,7 @@ test "following every suggestion comes to an end, with the picture unchanged" {
   expect tab.has_text(css(".suggestions"), "There's nothing more to suggest.")
 
   // All that's under Light has become one layer. Light has 3 rows, Storm 4 and Vignette 1.
-  expect tab.texts(progress) == ["Since the start: 22 → 9 layers Same"]
+  expect tab.texts(progress) == ["Since the start 22 → 9 layers Same"]
 }
 
 test "a safe step doesn't hide an earlier change from the comparison with the start" {
@@ -51,7 +51,7 @@ test "a safe step doesn't hide an earlier change from the comparison with the st
   tab.click(merge_down("Boat"))
   tab.click("Apply")
   expect headline(tab) == "Safe: all 6,144 pixels match"
-  expect tab.texts(progress) == ["Since the start: 22 → 21 layers 78"]
+  expect tab.texts(progress) == ["Since the start 22 → 21 layers 78"]
   tab.click(progress)
   expect subject(tab) == "Since the start" and headline(tab) == "78 of 6,144 pixels differ"
   tab.click(progress)

@@ -1,0 +1,26 @@
+// The bar along the top: which picture to work on, and Undo.
+import icons { Icon }
+import ./scene { Scene }
+import ./studio
+
+pub view Toolbar() {
+  <header class="top-bar">
+    <h1><Icon name={icons.layers}/>"Layers Safe to Merge"</h1>
+    <div class="segmented" role="group" aria-label="Scene">
+      for scene in Scene.all {
+        <button aria-pressed={scene == studio.session.scene} on.click={studio.choose_scene(scene)}>
+          {scene.label}
+        </button>
+      }
+    </div>
+    <button class="ghost" data-tip="Start over with another variation" on.click={studio.repaint()}>
+      <Icon name={icons.dices}/><span>"Repaint"</span>
+    </button>
+    <button class="ghost end" disabled={not studio.history.can_undo()} on.click={studio.go_back()}>
+      <Icon name={icons.undo_2}/><span>"Undo"</span>
+    </button>
+    <button class="ghost" disabled={not studio.history.can_redo()} on.click={studio.go_forward()}>
+      <Icon name={icons.redo_2}/><span>"Redo"</span>
+    </button>
+  </header>
+}
