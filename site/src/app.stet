@@ -1,4 +1,7 @@
+import widgets/shortcuts
 import widgets/tooltips
+import ./commands
+import ./help { Help }
 import ./inspector { Inspector }
 import ./outline { Outline }
 import ./settings { Settings }
@@ -10,7 +13,14 @@ import ./verdict { Banner }
 import ./studio
 
 view Page() {
-  <div class="app dark">
+  var listener = shortcuts.Listener()
+
+  <div
+    class="app dark"
+    on.keydown={
+      if @listener.press(event, commands.commands) is some(action) { commands.run(action) }
+    }
+  >
     <Toolbar/>
     <main class="workspace">
       <section class="layers-panel" aria-label="Layer outline">
@@ -19,6 +29,7 @@ view Page() {
       <div class="middle"><Banner/><Stage/><Inspector/></div>
       <div class="advice"><Progress/><Suggestions/><TidyOptions/></div>
     </main>
+    if commands.is_help_open { <Help/> }
     <tooltips.Tooltips/>
   </div>
 }

@@ -53,8 +53,8 @@
 }
 
 .legend {
-  display: flex;
-  align-items: baseline;
-  justify-content: space-between;
-  padding: 0.75rem 2.4rem 0.4rem 1rem;
+  display: grid;
+  gap: 0.15rem;
+  padding: 0.75rem 1rem 0.5rem;
+  line-height: 1.3;
 }

@@ -24,7 +24,9 @@ pub view Outline() {
 
   <header class="legend">
     <h2>"Layers"</h2>
-    <small class="muted">"If merged down"</small>
+    <small class="muted">
+      "Drag to move. A badge counts the pixels that would change if its layer were merged down."
+    </small>
   </header>
   <Movable tree={@tree} label="Layers" class="outline" on.move={drop(value)}>
     view text(row) { <LayerRow id={id_from(row.id)}/> }
@@ -65,7 +67,7 @@ view LayerRow(id: Int) {
 }
 
 fn is_reached(run: Run) -> Bool {
-  reached = reach_down(studio.selection else return false, studio.reach)
+  reached = studio.reached else return false
   run.path == reached.path and reached.from <= run.from < reached.to
 }
 

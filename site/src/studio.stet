@@ -36,6 +36,8 @@ pub live comparison = @change?.comparison else @since_start
 // The selected layer's place. It's none once a step or Undo has removed that layer.
 pub live selection: Run? = if @selected_id is some(id) { find(@layers, id) } else { none }
 
+pub live reached: Run? = @selection.map(run => options.reach_down(run, @reach))
+
 pub fn select(id: Int) {
   if @selected_id == id { return }
   @selected_id = id

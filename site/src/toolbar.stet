@@ -1,5 +1,6 @@
-// The bar along the top: which picture to work on, and Undo.
+// The bar along the top: which picture to work on, Undo and the help.
 import icons { Icon }
+import ./commands
 import ./scene { Scene }
 import ./studio
 
@@ -21,6 +22,9 @@ pub view Toolbar() {
     </button>
     <button class="ghost" disabled={not studio.history.can_redo()} on.click={studio.go_forward()}>
       <Icon name={icons.redo_2}/><span>"Redo"</span>
+    </button>
+    <button class="ghost" on.click={commands.run(:help)}>
+      <Icon name={icons.circle_question_mark}/><span>"Help"</span>
     </button>
   </header>
 }

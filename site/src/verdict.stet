@@ -9,7 +9,7 @@ pub view Banner() {
   live verdict = studio.comparison.verdict()
   live is_tidying = studio.change?.is_tidying() else false
 
-  <section class="banner verdict-{@verdict.name}" aria-label="Verdict">
+  <section class="banner verdict-{@verdict.name}" aria-label="Verdict" tabindex="-1">
     <div role="status">
       <p class="subject">{subject()}</p>
       <h2><VerdictIcon verdict={@verdict}/>{headline(studio.comparison, @is_tidying)}</h2>

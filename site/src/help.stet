@@ -1,0 +1,38 @@
+import widgets/dialog
+import widgets/shortcuts
+import ./commands
+import ./comparison { faint_shift }
+
+pub view Help() {
+  <dialog.Dialog aria-label="How it works" class="help" on.close={commands.close_help()}>
+    <header>
+      <h2>"How it works"</h2>
+      <button on.click={commands.close_help()}>"Close"</button>
+    </header>
+    <p>
+      "Tidying layers can change a picture. Here, each step is really made, and the two pictures "
+      "are compared."
+    </p>
+    <dl class="terms">
+      <dt class="safe">"Safe"</dt>
+      <dd>"Every pixel matches, with the layers set as they are now."</dd>
+      <dt class="faint">"Not quite"</dt>
+      <dd>"Some pixels are off by up to {faint_shift} levels in 255, usually from rounding."</dd>
+      <dt class="changed">"Not safe"</dt>
+      <dd>"Some pixels change by more. Click one to see why."</dd>
+      <dt>"Private"</dt>
+      <dd>"The group's layers blend on a clear sheet, which is then laid down as one."</dd>
+      <dt>"Pass through"</dt>
+      <dd>"The group's layers act on everything beneath it."</dd>
+      <dt>"Merging"</dt>
+      <dd>
+        "Neighbors are baked into one layer, with the lowest one's name and blend. Hidden paint is "
+        "never merged."
+      </dd>
+      <dt>"Moving"</dt>
+      <dd>"Drag a row, or press Alt, Shift and an arrow key in the outline."</dd>
+    </dl>
+    <h3>"Keys"</h3>
+    <shortcuts.Sheet commands={commands.commands}/>
+  </dialog.Dialog>
+}
