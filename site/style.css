@@ -11,7 +11,7 @@
 
 .app {
   display: grid;
-  grid-template-rows: auto minmax(0, 1fr);
+  grid-template: auto minmax(0, 1fr) / minmax(0, 1fr);
   height: 100dvh;
 }
 
@@ -20,8 +20,15 @@
   grid-template-columns: 23rem minmax(0, 1fr) 18rem;
 }
 
+.bench {
+  display: contents;
+}
+
+/* The width is limited so that a large picture doesn't push its explanation out of sight. */
 .middle {
   display: grid;
+  grid-template-columns: minmax(0, max(40rem, (100dvh - 27rem) * 1.9));
+  justify-content: center;
   gap: 0.75rem;
   align-content: start;
   padding: 0.75rem 1rem;
@@ -106,4 +113,58 @@
   display: block;
   grid-column: 1;
   color: var(--muted-foreground);
+}
+
+/* With less room, the advice goes under the picture, and the verdict stays in sight above both. */
+@media (width < 1180px) {
+  .workspace {
+    grid-template-columns: 23rem minmax(0, 1fr);
+  }
+
+  .bench {
+    display: flex;
+    flex-direction: column;
+    gap: 0.75rem;
+    padding: 0.75rem;
+    overflow-y: auto;
+    scroll-padding-top: 9rem;
+  }
+
+  .middle {
+    display: contents;
+  }
+
+  .advice {
+    border: 1px solid var(--border);
+    border-radius: 8px;
+    overflow: visible;
+  }
+}
+
+@media (width < 860px) {
+  html {
+    scroll-padding-top: 9rem;
+  }
+
+  .app {
+    height: auto;
+  }
+
+  .workspace {
+    display: flex;
+    flex-direction: column;
+    gap: 0.75rem;
+    padding: 0.75rem;
+  }
+
+  .bench {
+    display: contents;
+  }
+
+  .layers-panel,
+  .advice {
+    order: 1;
+    border: 1px solid var(--border);
+    border-radius: 8px;
+  }
 }

@@ -26,8 +26,10 @@ view Page() {
       <section class="layers-panel" aria-label="Layer outline">
         <Outline key={(studio.session.scene, studio.session.variation)}/><Settings/>
       </section>
-      <div class="middle"><Banner/><Stage/><Inspector/></div>
-      <div class="advice"><Progress/><Suggestions/><TidyOptions/></div>
+      <div class="bench">
+        <div class="middle"><Banner/><Stage/><Inspector/></div>
+        <div class="advice"><Progress/><Suggestions/><TidyOptions/></div>
+      </div>
     </main>
     if commands.is_help_open { <Help/> }
     <tooltips.Tooltips/>

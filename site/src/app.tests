@@ -17,3 +17,11 @@ test "hiding a layer takes it out of the picture, and Undo and Redo follow" {
   tab.click("Redo")
   expect tab.is_disabled("Redo") and tab.is_visible("Show Lighthouse")
 }
+
+test "the page fits a phone and a tablet" {
+  tab = open_tab("/")
+  for width in [360, 900, 1180] {
+    tab.resize(width, 800)
+    expect not tab.overflows_horizontally(css("html"))
+  }
+}

@@ -39,7 +39,7 @@ pub fn measure(comparison: Comparison) -> Text {
 fn merge_cause(members: [Layer], pixel: Pixel, comparison: Comparison) -> Text? {
   blend = merged_blend(members)
   if odd_one_out(members, blend, pixel) is some(odd) {
-    return "{odd.name} is set to {odd.blend.label}, but a merged layer has only one blend, and this one's is {blend.label}."
+    return "“{odd.name}” is set to {odd.blend.label}, but a merged layer has only one blend, and this one's is {blend.label}."
   }
 
   if comparison.verdict() == :faint or blend == :normal { return none }
@@ -48,7 +48,7 @@ fn merge_cause(members: [Layer], pixel: Pixel, comparison: Comparison) -> Text? 
 
 fn privacy_cause(members: [Layer], pixel: Pixel) -> Text? {
   odd = try odd_one_out(members, :normal, pixel)
-  "{odd.name} is set to {odd.blend.label}, which can't reach out of a private group to what's beneath."
+  "“{odd.name}” is set to {odd.blend.label}, which can't reach out of a private group to what's beneath."
 }
 
 fn release_cause(folder: Layer, pixel: Pixel) -> Text? {
@@ -58,12 +58,12 @@ fn release_cause(folder: Layer, pixel: Pixel) -> Text? {
   }
 
   odd = try odd_one_out(folder.children(), :normal, pixel)
-  "{odd.name} is set to {odd.blend.label}, which now reaches what's beneath {folder.name}."
+  "“{odd.name}” is set to {odd.blend.label}, which now reaches what's beneath {folder.name}."
 }
 
 fn ungroup_cause(folder: Layer, pixel: Pixel) -> Text? {
   if not folder.is_visible {
-    return "{folder.name} was hidden, but its layers keep their own visibility."
+    return "“{folder.name}” was hidden, but its layers keep their own visibility."
   }
 
   if folder.opacity < 100 {
@@ -76,7 +76,7 @@ fn ungroup_cause(folder: Layer, pixel: Pixel) -> Text? {
 
 fn move_cause(moved: Layer, comparison: Comparison) -> Text? {
   if comparison.verdict() == :faint { return none }
-  "At these pixels, {moved.name} has passed other paint, or has entered or left a group that affects it."
+  "At these pixels, “{moved.name}” has passed other paint, or has entered or left a group that affects it."
 }
 
 // The topmost layer that has paint at this pixel, and meets the backdrop with some other blend.

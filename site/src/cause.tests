@@ -16,7 +16,7 @@ fn shadow(id: Int) -> Layer { wash(id, gray, blend: :multiply) }
 test "a merge blames the layer whose blend is lost, and not one with no paint there" {
   glint = wash(4, gray, to: 0, blend: :screen)
   expect why([wash(2, slate, to: 5), group(5, :pass_through, [shadow(3), glint])], :merge(pair))
-    == "Layer 3 is set to Multiply, but a merged layer has only one blend, and this one's is Normal."
+    == "“Layer 3” is set to Multiply, but a merged layer has only one blend, and this one's is Normal."
 }
 
 test "a merge of layers with one blend is put down to the blend, or to rounding" {
@@ -31,11 +31,11 @@ test "a safe step has no cause" {
 }
 
 test "a private group shuts a blend in, and passing through lets it out" {
-  shut = "Layer 2 is set to Multiply, which can't reach out of a private group to what's beneath."
+  shut = "“Layer 2” is set to Multiply, which can't reach out of a private group to what's beneath."
   expect why([shadow(2)], :group(first, :private)) == shut
   expect why([group(3, :pass_through, [shadow(2)])], :set(first, :grouping(:private))) == shut
   expect why([group(3, :private, [shadow(2)])], :set(first, :grouping(:pass_through)))
-    == "Layer 2 is set to Multiply, which now reaches what's beneath Group 3."
+    == "“Layer 2” is set to Multiply, which now reaches what's beneath Group 3."
 }
 
 test "ungrouping names the setting that's lost" {
@@ -47,7 +47,7 @@ test "ungrouping names the setting that's lost" {
     Layer { ..folder, blend: :screen },
   ]
   expect folders.map(it => why([it], :ungroup(first))) == [
-    "Group 3 was hidden, but its layers keep their own visibility.",
+    "“Group 3” was hidden, but its layers keep their own visibility.",
     "Group 3's 40% opacity is lost with the group.",
     "Group 3's mask is lost with the group.",
     "Group 3's own Screen blend no longer applies.",
@@ -55,5 +55,5 @@ test "ungrouping names the setting that's lost" {
 }
 
 test "a move names the layer that moved" {
-  expect why([wash(2, slate)], :move(2, none, none)).starts_with("At these pixels, Layer 2 has")
+  expect why([wash(2, slate)], :move(2, none, none)).starts_with("At these pixels, “Layer 2” has")
 }

@@ -13,6 +13,7 @@ header {
   display: grid;
   grid-template-columns: auto 1fr;
   gap: 0.4rem 1rem;
+  align-items: baseline;
 }
 
 dt {

@@ -9,6 +9,11 @@ header h2 {
   margin-right: auto;
 }
 
+.jumps {
+  display: flex;
+  gap: 0.4rem;
+}
+
 label {
   display: flex;
   align-items: center;
@@ -81,6 +86,7 @@ strong {
 small {
   color: var(--muted-foreground);
   font-size: 0.8rem;
+  font-weight: 400;
 }
 
 code {
@@ -103,4 +109,10 @@ code {
 .swatch.open {
   border: 1px dashed var(--muted-foreground);
   box-shadow: none;
+}
+
+@media (width < 560px) {
+  header h2 {
+    width: 100%;
+  }
 }

@@ -41,7 +41,7 @@ view Picker() {
   live next = studio.comparison.next_changed(@pixel)
 
   <header>
-    <h2>"Why this color?"</h2>
+    <h2>"Why this color? " <small>"Click a pixel."</small></h2>
     <label>
       "x"
       <input
@@ -62,12 +62,14 @@ view Picker() {
         on.change={pick(pixel_at(@x, value))}
       />
     </label>
-    <button class="small" disabled={@next is none or @picked is none} on.click={@picked = none}>
-      "Most changed"
-    </button>
-    <button class="small" disabled={@next is none} on.click={@picked = @next}>
-      "Next changed"
-    </button>
+    <div class="jumps">
+      <button class="small" disabled={@next is none or @picked is none} on.click={@picked = none}>
+        "Most changed"
+      </button>
+      <button class="small" disabled={@next is none} on.click={@picked = @next}>
+        "Next changed"
+      </button>
+    </div>
   </header>
 }
 

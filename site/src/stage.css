@@ -100,3 +100,22 @@
   stroke: #6ff2ff;
   stroke-width: 0.4;
 }
+
+.caption label {
+  display: flex;
+  align-items: center;
+  gap: 0.35rem;
+  font-size: inherit;
+  font-weight: 400;
+}
+
+@media (width < 560px) {
+  .stage {
+    grid-template-columns: minmax(0, 1fr);
+    gap: 0.4rem;
+  }
+
+  .sides {
+    grid-template-columns: repeat(3, minmax(0, 1fr));
+  }
+}

@@ -16,6 +16,7 @@ table Side   | label: Str {
 
 pub view Stage() {
   var side = Side.after
+  var has_border = true
   live heat = Frozen.of(highlight.heat_map(studio.comparison))
 
   <section class="stage" aria-label="The picture">
@@ -28,10 +29,20 @@ pub view Stage() {
             role="img"
             aria-label={@side.label}
           />
-          <Overlay has_border={@side != :difference}/>
+          <Overlay has_border={@has_border and @side != :difference}/>
         </div>
       </Zoomable>
-      <p class="caption">{caption(@side, studio.comparison)}</p>
+      <p class="caption">
+        if studio.comparison.changed.is_empty() {
+          "No pixel differs."
+        } else if @side == :difference {
+          "Gray is the same, amber faint and pink changed."
+        } else {
+          <label>
+            <input type="checkbox" checked={edit @has_border}/>"Outline the pixels that differ"
+          </label>
+        }
+      </p>
     </tabs.Panel>
     <tabs.Tabs
       id="sides"
@@ -52,12 +63,6 @@ pub view Stage() {
       }
     </tabs.Tabs>
   </section>
-}
-
-fn caption(side: Side, comparison: Comparison) -> Str {
-  if comparison.changed.is_empty() { return "Click any pixel to explain it." }
-  if side == :difference { return "Gray is the same, amber faint, pink changed." }
-  "The outlined pixels differ. Click any to explain it."
 }
 
 // A ring with four ticks, round the pixel at the origin.

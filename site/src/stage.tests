@@ -24,3 +24,10 @@ test "the three pictures show the last step's before, after and difference" {
   expect drawn_color(tab, css("#picture"), 77, 31) == "#eca2c1"
   expect drawn_color(tab, css("#picture"), 71, 31) == "#575757"
 }
+
+test "the outline can be turned off, to see the pixels under it" {
+  tab = open_tab("/")
+  expect tab.count(css("path.border")) == 1
+  tab.click("Outline the pixels that differ")
+  expect tab.count(css("path.border")) == 0
+}

@@ -30,7 +30,7 @@ test "the shade's 78 pixels are counted alike on its badge, its preview and its 
   tab.click(choice("Group Tower shade privately"))
   expect headline(tab) == "Not safe: 78 of 6,144 pixels differ"
   expect tab.texts(css(".cause")) == [
-    "Tower shade is set to Multiply, which can't reach out of a private group to what's beneath.",
+    "“Tower shade” is set to Multiply, which can't reach out of a private group to what's beneath.",
   ]
   tab.click("Apply anyway")
   expect headline(tab) == "Not safe: 78 of 6,144 pixels differ"

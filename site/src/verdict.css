@@ -18,7 +18,7 @@
   padding: 0.6rem 0.9rem;
   border: 1px solid color-mix(in srgb, var(--tone) 35%, transparent);
   border-radius: 8px;
-  background: color-mix(in srgb, var(--tone) 8%, transparent);
+  background: color-mix(in srgb, var(--tone) 8%, var(--background));
 }
 
 .banner p {
@@ -31,7 +31,7 @@
   gap: 0.4rem;
   margin: 0.1rem 0 0;
   color: var(--tone);
-  font-size: 1.25rem;
+  font-size: 1.2rem;
 }
 
 .buttons {
@@ -64,4 +64,35 @@
 
 .subject {
   color: var(--muted-foreground);
+}
+
+@media (width < 1180px) {
+  .banner {
+    position: sticky;
+    top: 0;
+    z-index: 2;
+    box-shadow: 0 -0.4rem 0 0.4rem var(--background);
+  }
+
+  .banner h2 {
+    font-size: 1rem;
+  }
+}
+
+@media (width < 860px) {
+  .banner {
+    column-gap: 0.4rem;
+    padding: 0.5rem 0.6rem;
+    font-size: 0.9rem;
+  }
+
+  .buttons {
+    flex-direction: column-reverse;
+    gap: 0.1rem;
+  }
+
+  .buttons button {
+    min-height: 2rem;
+    padding-block: 0;
+  }
 }

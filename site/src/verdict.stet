@@ -42,7 +42,7 @@ fn headline(comparison: Comparison, is_tidying: Bool) -> Text {
   match (comparison.verdict(), is_tidying) {
     (:safe, true) => "Safe: all {total} pixels match"
     (:safe, false) => "All {total} pixels match"
-    (:faint, true) => "Not quite: {differing} faintly"
+    (:faint, true) => "Not quite: {differing}"
     (:faint, false) => "{differing} faintly"
     (:changed, true) => "Not safe: {differing}"
     (:changed, false) => differing
