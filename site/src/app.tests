@@ -25,3 +25,8 @@ test "the page fits a phone and a tablet" {
     expect not tab.overflows_horizontally(css("html"))
   }
 }
+
+test "clicking and typing at random never breaks the page" {
+  set_time_limit(240s)
+  open_tab("/").run_random_steps(60)
+}

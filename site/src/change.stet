@@ -3,7 +3,7 @@
 import ./arrange { Setting }
 import ./comparison { Comparison, Picture }
 import ./layer { Grouping, Layer }
-import ./merge { can_merge, merge }
+import ./merge { can_merge, is_merge, is_on_show, merge }
 import ./run { Run, layer_with_id, level_at }
 import ./suggest { merge_suggested }
 
@@ -17,6 +17,12 @@ pub type Step =
 
 // A step, and what it does to the picture.
 pub type Change { pub readonly step: Step, pub readonly comparison: Comparison }
+  // A merge that a person chooses keeps to neighbors and spares hidden paint, as a suggested one
+  // does.
+  claim if @step is :merge(run) {
+    is_merge(@comparison.before.layers, @comparison.after.layers, run)
+      and is_on_show(@comparison.before.layers, run.path, run.from, run.to)
+  }
 
 // This is none if the step isn't allowed, or would leave the layers just as they are.
 pub fn try_step(picture: Picture, take step: Step) -> Change? {

@@ -1,5 +1,7 @@
 import test_tabs { css, open_tab }
-import ./driver { drag_row, row, row_names }
+import ./driver { drag_row, headline, row, row_names, subject }
+import ./merge { can_merge, merge }
+import ./scene { Scene }
 
 with test_tabs
 
@@ -24,6 +26,8 @@ test "a row is dragged to just above another, inside a group" {
   tab = open_tab("/")
   drag_row(tab, "Boat", "Beam", 0.1)
   expect row_names(tab)[2..7] == ["Light", "Halo", "Boat", "Beam", "Lighthouse"]
+  expect subject(tab) == "Last step: Move Boat above Beam"
+  expect headline(tab) == "Safe: all 6,144 pixels match"
   tab.click("Hide Light")
   expect tab.texts(css(".unseen .layer-name")).has("Boat")
 }
@@ -44,4 +48,40 @@ test "the keys move a row too" {
   tab.click(row("Boat"))
   tab.press("alt+shift+down")
   expect row_names(tab)[8..11] == ["Gulls", "Rocks", "Boat"]
+}
+
+test "a row that's dropped into a hidden group leaves the picture" {
+  tab = open_tab("/")
+  drag_row(tab, "Gulls", "Storm", 0.5)
+
+  // There are three gulls of five pixels each.
+  expect headline(tab) == "Not safe: 15 of 6,144 pixels differ"
+  expect tab.texts(css(".unseen .layer-name")).has("Gulls")
+}
+
+// The badges for one group's layers from the top down, found by counting pixels directly.
+fn counted_badges(layers: [Layer], path: [Size], siblings: [Layer]) -> List<Text> {
+  var badges = List<Text>()
+  for position, layer in reverse siblings {
+    pair = Run { path: path.list(), from: max(position - 1, 0), to: position + 1 }
+    if position > 0 and can_merge(layers, pair) {
+      (before, after) = (render(layers), render(merge(layers, pair)))
+      count = List.filled_by(before.size, i => before[i] == after[i]).count(same => not same)
+      badges.push(if count == 0 { "Safe" } else { count.with_commas() })
+    }
+
+    badges.append(counted_badges(layers, path + [position], layer.children()))
+  }
+
+  badges
+}
+
+test "every badge in every scene gives the number of pixels that its merge changes" {
+  set_time_limit(120s)
+  tab = open_tab("/")
+  for scene in Scene.all {
+    tab.click(css(".top-bar button", text: scene.label))
+    layers = scene.layers(1)
+    expect tab.texts(css(".merge-down")) == counted_badges(layers, [], layers)
+  }
 }

@@ -1,4 +1,9 @@
+import ./arrange { Setting }
+import ./cause { cause }
+import ./layer { Layer, all_layers }
+import ./options { steps_for }
 import ./run { Run }
+import ./samples { run_of }
 
 test "a session remembers its original, and the picture before its last step" {
   start = Session(:lighthouse, 1)
@@ -8,4 +13,45 @@ test "a session remembers its original, and the picture before its last step" {
   expect hidden.original == start.picture and hidden.picture != start.picture
   expect shown.picture == start.picture
   expect shown.last_change?.comparison.before == hidden.picture
+}
+
+// Each number picks one of the layers or steps that there are at the time.
+type Act =
+  | tidy(layer: u8, reach: u8, choice: u8)
+  | set(u8, Setting)
+  | move(u8, into: u8?)
+  | merge_all
+
+type Acts = List<Act> where it.size <= 10
+
+fn step_for(layers: [Layer], act: Act) -> Step {
+  ids = all_layers(layers).map(layer => layer.id)
+  match act {
+    :tidy(layer, reach, choice) => {
+      steps = steps_for(layers, run_of(layers, ids[layer % ids.size]), reach % 4)
+      steps[choice % steps.size]
+    }
+    :set(layer, setting) => :set(run_of(layers, ids[layer % ids.size]), setting)
+    :move(layer, into) => :move(ids[layer % ids.size], into.map(it => ids[it % ids.size]), none)
+    :merge_all => :merge_suggested
+  }
+}
+
+test "any steps keep the ids apart, lose no hidden paint, and can be put into words" (
+  scene: Scene,
+  acts: Acts,
+) {
+  set_time_limit(240s)
+  var session = Session(scene, 1)
+  for act in acts {
+    before = all_layers(session.picture.layers)
+    session = session.after(step_for(session.picture.layers, act)) else continue
+    after = all_layers(session.picture.layers)
+    expect Set.of(after.map(layer => layer.id)).size == after.size
+    for layer in before.filter(it => not it.is_visible and not it.is_group()) {
+      expect after.any(it => it.id == layer.id and it.content == layer.content)
+    }
+
+    expect session.last_change is some(change) and change.title() != "" and cause(change) != ""
+  }
 }
