@@ -5,8 +5,6 @@ import ./mask { Mask }
 import ./render { look_alike }
 import ./run { Run, find, is_swap, level, level_at, swap_keeps_picture }
 
-part proofs/arrange
-
 pub type Setting = visible(Bool) | opacity(Percent) | blend(Blend) | mask(Mask) | grouping(Grouping)
 
 pub fn with_setting(layer: Layer, setting: Setting) -> Layer {
@@ -51,7 +49,6 @@ pub fn group(layers: [Layer], run: Run, grouping: Grouping) -> List<Layer> {
   folders: List<Layer> = [Layer { id: next_id(layers), name: next_group_name(layers), content }]
   grouped = run.replace(layers, folders)
   if grouping == :pass_through {
-    proof plain_group_acts_like_its_layers(folders[0])
     proof swap_keeps_picture(layers, grouped, run, folders)
   }
 

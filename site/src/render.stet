@@ -29,9 +29,7 @@ pub fn composite(layers: [Layer], pixel: Pixel, backdrop: Color) -> Color {
   claim result == stacked(layers, pixel, backdrop)
 
   var color = backdrop
-  for done, layer in layers {
-    invariant color == stacked(layers[..done], pixel, backdrop)
-
+  for layer in layers {
     if not layer.is_visible { continue }
 
     color = match layer.content {

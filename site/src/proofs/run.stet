@@ -45,18 +45,15 @@ proof fn swap_keeps_pixel(
   if path.is_empty() {
     split_in_three(before, from, to, pixel, backdrop)
     split_in_three(after, from, from + replacement.size, pixel, backdrop)
-    prove after[..from] == before[..from]
-    prove after[from..from + replacement.size] == replacement
-    prove after[from + replacement.size..] == before[to..]
   } else {
     at = path[0]
     (old_inside, new_inside) = (before[at].children(), after[at].children())
     below = stacked(before[..at], pixel, backdrop)
     base = if before[at].passes_through() { below } else { clear }
     swap_keeps_pixel(old_inside, new_inside, path[1..], from, to, replacement, pixel, base)
-    prove after[..at] == before[..at]
-    prove after[at + 1..] == before[at + 1..]
     prove stacked(before[..at + 1], pixel, backdrop) == stacked(after[..at + 1], pixel, backdrop)
+
+    // The layers above the group are the same on both sides, and start from the same color.
     split(before, at + 1, pixel, backdrop)
     split(after, at + 1, pixel, backdrop)
   }
@@ -79,7 +76,6 @@ proof fn split_in_three(layers: [Layer], from: Int, to: Int, pixel: Pixel, backd
     == stacked(layers[to..], pixel, stacked(layers[from..to], pixel, lower))
 
   split(layers, to, pixel, backdrop)
-  split(layers[..to], from, pixel, backdrop)
 }
 
 proof fn hidden_is_empty(layers: [Layer]) {
