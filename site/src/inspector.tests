@@ -71,3 +71,14 @@ test "a click finds its pixel when the picture is zoomed in, and a drag only pan
   tab.pointer_up()
   expect told(tab).starts_with("Pixel (40, 30)")
 }
+
+test "a line's swatches are the paint that its layer brought, and the color that it left" {
+  tab = open_tab("/")
+  click_pixel(tab, 77.0, 31.0)
+  shade = "[aria-label=Before].recipe li:nth-child(3)"
+  expect tab.texts(css("{shade} strong")) == ["Tower shade"]
+  expect tab.attribute(css("{shade} .swatch:first-child span"), "style")
+    == "background-color: rgb(132, 120, 192);"
+  expect tab.attribute(css("{shade} .swatch:last-child span"), "style")
+    == "background-color: rgb(166, 150, 185);"
+}

@@ -1,4 +1,4 @@
-import test_tabs { css, open_tab }
+import test_tabs { TestColor, css, open_tab }
 import ./driver { drag_row, headline, row, row_names, subject }
 import ./merge { can_merge, merge }
 import ./scene { Scene }
@@ -84,4 +84,13 @@ test "every badge in every scene gives the number of pixels that its merge chang
     layers = scene.layers(1)
     expect tab.texts(css(".merge-down")) == counted_badges(layers, [], layers)
   }
+}
+
+test "a thumbnail shows its layer's own paint, even while that's hidden and faded" {
+  tab = open_tab("/")
+  tab.click("Hide Tower shade")
+  thumbnail = css("[role=treeitem]:has([aria-label='Show Tower shade']) canvas")
+  expect tab.color_at(thumbnail, 77.5 * 36.0 / 96.0, 31.5 * 24.0 / 64.0)
+    == TestColor { r: 0x84, g: 0x78, b: 0xc0, a: 255 }
+  expect tab.color_at(thumbnail, 2.0, 2.0).a == 0
 }

@@ -74,3 +74,13 @@ test "merging with a hidden layer is refused, with the reason" {
   tab.click("Show Storm")
   expect tab.count(refused) == 1
 }
+
+test "a merge that's off only by rounding isn't called safe" {
+  tab = open_tab("/")
+  tab.click("Lemons")
+  tab.click(merge_down("Warp"))
+  count = tab.texts(merge_down("Warp")).join("")
+  expect headline(tab) == "Not quite: {count} of 6,144 pixels differ"
+  expect tab.has_text(css(".cause"), "No channel moves by more than 1 of")
+  expect tab.is_visible("Apply anyway") and not tab.has_text(css(".suggestions"), "Warp")
+}
