@@ -1,9 +1,11 @@
 // The edits that can be taken back by hand: a layer's settings, grouping, ungrouping and moving.
 import ./color { Blend }
-import ./layer { Content, Grouping, Layer, Percent, all_layers }
+import ./layer { Content, Grouping, Layer, Percent, all_layers, emptied, inventory }
 import ./mask { Mask }
 import ./render { look_alike }
-import ./run { Run, find, is_swap, level, level_at, swap_keeps_picture }
+import ./run {
+  Run, find, is_swap, layers_in, level, level_at, swap_keeps_picture, swap_keeps_the_rest,
+}
 
 pub type Setting = visible(Bool) | opacity(Percent) | blend(Blend) | mask(Mask) | grouping(Grouping)
 
@@ -62,18 +64,36 @@ fn next_group_name(layers: [Layer]) -> Text {
   "Group {number}"
 }
 
+// Whether `after` is `before` with a group's layers in place of that group, and nothing else
+// changed.
+pub spec fn is_ungrouping(before: [Layer], after: [Layer], run: Run) -> Bool {
+  [folder] = layers_in(before, run) else return false
+  folder.is_group() and is_swap(before, after, run.path, run.from, run.to, folder.children())
+}
+
 // The group's own settings are lost, as they are in most paint programs.
 pub fn ungroup(layers: [Layer], run: Run) -> List<Layer> {
   require run.size() == 1
+  claim is_ungrouping(layers, result, run)
+
+  // Only the group goes. Every other layer is still there once, with its own visibility.
+  claim is_permutation(inventory(result) + [emptied(layers_in(layers, run)[0])], inventory(layers))
 
   folder = run.members(layers)[0]
   if not folder.is_group() { panic("only a group is ungrouped") }
-  run.replace(layers, folder.children())
+  ungrouped = run.replace(layers, folder.children())
+  proof swap_keeps_the_rest(layers, ungrouped, run.path, run.from, run.to, folder.children())
+  prove level(layers, run.path)[run.from..run.to] == [folder]
+  prove inventory([folder]) == [emptied(folder)] + inventory(folder.children())
+  ungrouped
 }
 
 // Moves a layer into a group, or to the top level, so that it's just above another layer there, or
 // else at the bottom. It's none if there's no such place, as when a group would go inside itself.
 pub fn move(layers: [Layer], id: Int, into: Int?, above: Int?) -> List<Layer>? {
+  // Every layer is still there once, with its own visibility.
+  claim if result is some(moved) { is_permutation(inventory(moved), inventory(layers)) }
+
   source = try find(layers, id)
   rest = source.replace(layers, [])
   path = if into is some(group_id) { try path_into(rest, group_id) } else { [] }
@@ -83,7 +103,11 @@ pub fn move(layers: [Layer], id: Int, into: Int?, above: Int?) -> List<Layer>? {
     0
   }
 
-  Run { path, from: position, to: position }.replace(rest, source.members(layers))
+  gap = Run { path, from: position, to: position }
+  moved = gap.replace(rest, source.members(layers))
+  proof swap_keeps_the_rest(layers, rest, source.path, source.from, source.to, [])
+  proof swap_keeps_the_rest(rest, moved, gap.path, gap.from, gap.to, layers_in(layers, source))
+  moved
 }
 
 fn path_into(layers: [Layer], group_id: Int) -> List<Size>? {

@@ -50,3 +50,15 @@ test "no move loses or repeats a layer" (id: Id, into: Id?, above: Id?) {
   layers = move(nested(), id, into.map(it => Int(it)), above.map(it => Int(it))) else return
   expect all_layers(layers).map(layer => layer.id).sorted() == [1, 2, 3, 4, 5, 6, 7]
 }
+
+fn hidden_ids(layers: [Layer]) -> List<Int> {
+  all_layers(layers).filter(layer => not layer.is_visible).map(layer => layer.id)
+}
+
+test "a layer keeps its own visibility as it leaves or enters a hidden group" {
+  layers = shown(shown(nested(), 4, false), 5, false)
+  expect hidden_ids(ungroup(layers, run_of(layers, 5))) == [4]
+  expect move(layers, 3, none, none) is some(out) and hidden_ids(out) == [5, 4]
+  expect move(layers, 4, none, none) is some(still_off) and hidden_ids(still_off) == [4, 5]
+  expect move(layers, 7, 5, 4) is some(inside) and hidden_ids(inside) == [5, 4]
+}

@@ -43,5 +43,23 @@ pub fn Layer.strength(self, pixel: Pixel) -> u8 {
 
 // Every layer at any depth, from the bottom up, with each group ahead of what it holds.
 pub fn all_layers(layers: [Layer]) -> List<Layer> {
+  claim result.map(layer => emptied(layer)) == inventory(layers)
+
   layers.flat_map(layer => [layer] + all_layers(layer.children()))
+}
+
+// A layer with its id, name, paint, visibility and other settings, but none of the layers in it.
+pub spec fn emptied(layer: Layer) -> Layer {
+  match layer.content {
+    :paint(_) => layer
+    :group(grouping, _) => Layer { ..layer, content: :group(grouping, []) }
+  }
+}
+
+// What some layers are made of, however they're nested. It has an item for each row of the outline.
+pub spec fn inventory(layers: [Layer]) -> [Layer] {
+  layers.flat_map(layer => match layer.content {
+    :paint(_) => [layer]
+    :group(_, inside) => [emptied(layer)] + inventory(inside)
+  })
 }

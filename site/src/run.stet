@@ -1,6 +1,6 @@
 // A run is some neighboring layers of one group. Every edit replaces a run with other layers, so
 // this is the only code that has to find its way around the tree.
-import ./layer { Layer }
+import ./layer { Layer, emptied, inventory }
 import ./render { look_alike }
 
 part proofs/run
@@ -18,6 +18,12 @@ pub spec fn level(layers: [Layer], path: [Size]) -> [Layer] {
   if path.is_empty() { return layers }
   if path[0] >= layers.size { return [] }
   level(layers[path[0]].children(), path[1..])
+}
+
+// The layers of a run, or none at all if there's no such run.
+pub spec fn layers_in(layers: [Layer], run: Run) -> [Layer] {
+  siblings = level(layers, run.path)
+  if run.to <= siblings.size { siblings[run.from..run.to] } else { [] }
 }
 
 // Whether `after` is `before` with a run swapped for `replacement`, and nothing else changed.

@@ -84,3 +84,46 @@ proof fn hidden_is_empty(layers: [Layer]) {
 
   if not layers.is_empty() { hidden_is_empty(layers[..layers.size - 1]) }
 }
+
+// A swap takes out just the run, and puts in just its replacement.
+pub proof fn swap_keeps_the_rest(
+  before: [Layer],
+  after: [Layer],
+  path: [Size],
+  from: Size,
+  to: Size,
+  replacement: [Layer],
+) {
+  require is_swap(before, after, path, from, to, replacement)
+  claim from <= to <= level(before, path).size
+  claim is_permutation(
+    inventory(after) + inventory(level(before, path)[from..to]),
+    inventory(before) + inventory(replacement),
+  )
+
+  if path.is_empty() {
+    inventory_in_three(before, from, to)
+    inventory_in_three(after, from, from + replacement.size)
+  } else {
+    at = path[0]
+    swap_keeps_the_rest(
+      before[at].children(),
+      after[at].children(),
+      path[1..],
+      from,
+      to,
+      replacement,
+    )
+    inventory_in_three(before, at, at + 1)
+    inventory_in_three(after, at, at + 1)
+    prove after[..at] == before[..at] and after[at + 1..] == before[at + 1..]
+    prove inventory(before[at..at + 1]) == [emptied(before[at])] + inventory(before[at].children())
+    prove inventory(after[at..at + 1]) == [emptied(before[at])] + inventory(after[at].children())
+  }
+}
+
+proof fn inventory_in_three(layers: [Layer], from: Int, to: Int) {
+  require 0 <= from <= to <= layers.size
+  claim inventory(layers)
+    == inventory(layers[..from]) + inventory(layers[from..to]) + inventory(layers[to..])
+}
