@@ -4,7 +4,8 @@ import ./layer { Content, Grouping, Layer, Percent, all_layers, emptied, invento
 import ./mask { Mask }
 import ./render { look_alike }
 import ./run {
-  Run, find, is_swap, layers_in, level, level_at, swap_keeps_picture, swap_keeps_the_rest,
+  Run, find, is_place_of, is_swap, layers_in, level, level_at, swap_keeps_picture,
+  swap_keeps_the_rest, swap_puts_layer,
 }
 
 pub type Setting = visible(Bool) | opacity(Percent) | blend(Blend) | mask(Mask) | grouping(Grouping)
@@ -43,13 +44,26 @@ pub fn next_id(layers: [Layer]) -> Int {
   (all_layers(layers).map(layer => layer.id).max() else 0) + 1
 }
 
+// Whether `after` is `before` with a run put in a new, plain group, and nothing else changed.
+pub spec fn is_grouping(before: [Layer], after: [Layer], run: Run, grouping: Grouping) -> Bool {
+  folder = level(after, run.path).get(run.from) else return false
+  :group(chosen, inside) = folder.content else return false
+  chosen == grouping
+    and inside == layers_in(before, run)
+    and folder == Layer { id: folder.id, name: folder.name, content: folder.content }
+    and is_swap(before, after, run.path, run.from, run.to, [folder])
+}
+
 pub fn group(layers: [Layer], run: Run, grouping: Grouping) -> List<Layer> {
+  claim is_grouping(layers, result, run, grouping)
+
   // A new pass-through group is always safe, whatever goes in it.
   claim if grouping == :pass_through { look_alike(layers, result) }
 
   content = Content.group(grouping, run.members(layers).list())
   folders: List<Layer> = [Layer { id: next_id(layers), name: next_group_name(layers), content }]
   grouped = run.replace(layers, folders)
+  proof swap_puts_layer(layers, grouped, run.path, run.from, run.to, folders[0])
   if grouping == :pass_through {
     proof swap_keeps_picture(layers, grouped, run, folders)
   }
@@ -88,9 +102,39 @@ pub fn ungroup(layers: [Layer], run: Run) -> List<Layer> {
   ungrouped
 }
 
+// Whether `after` is `before` with one layer lifted out, with all that it holds, and put back at
+// the place that was asked for.
+pub spec fn is_move(before: [Layer], after: [Layer], id: Int, into: Int?, above: Int?) -> Bool {
+  any source: Run {
+    any rest: List<Layer> {
+      any gap: Run {
+        is_place_of(id, before, source)
+          and is_swap(before, rest, source.path, source.from, source.to, [])
+          and is_gap(rest, gap, into, above)
+          and is_swap(rest, after, gap.path, gap.from, gap.to, layers_in(before, source))
+      }
+    }
+  }
+}
+
+// Whether a run is empty, and lies in the group `into`, just over the layer `above`.
+pub spec fn is_gap(layers: [Layer], gap: Run, into: Int?, above: Int?) -> Bool {
+  depth = gap.path.size
+  folder = if depth > 0 {
+    level(layers, gap.path[..depth - 1]).get(gap.path[depth - 1])
+  } else {
+    none
+  }
+
+  lower = if gap.from > 0 { level(layers, gap.path).get(gap.from - 1) } else { none }
+  gap.from == gap.to and folder?.id == into and lower?.id == above
+}
+
 // Moves a layer into a group, or to the top level, so that it's just above another layer there, or
 // else at the bottom. It's none if there's no such place, as when a group would go inside itself.
 pub fn move(layers: [Layer], id: Int, into: Int?, above: Int?) -> List<Layer>? {
+  claim if result is some(moved) { is_move(layers, moved, id, into, above) }
+
   // Every layer is still there once, with its own visibility.
   claim if result is some(moved) { is_permutation(inventory(moved), inventory(layers)) }
 

@@ -44,6 +44,31 @@ test "a move to a place that isn't there is refused" {
   expect moved(1, 7, none) is none and moved(1, none, 3) is none and moved(99, none, none) is none
 }
 
+// The group that holds each layer of `nested()`.
+table parent(id: Int) -> Int? {
+  2 or 5 => 6
+  3 or 4 => 5
+  else   => none
+}
+
+fn is_within(id: Int?, outer: Int) -> Bool {
+  id is some(inner) and (inner == outer or is_within(parent(inner), outer))
+}
+
+test "every move to a place that's there is allowed, and no other" {
+  choices: List<Int?> = [none, 1, 2, 3, 4, 5, 6, 7]
+  layers = nested()
+  for id in 1..=7 {
+    for into in choices {
+      for above in choices {
+        is_open = into is none | some(5 | 6) and not is_within(into, id)
+        has_floor = if above is some(lower) { lower != id and parent(lower) == into } else { true }
+        expect (move(layers, id, into, above) is not none) == (is_open and has_floor)
+      }
+    }
+  }
+}
+
 type Id = Int where 1 <= it <= 7
 
 test "no move loses or repeats a layer" (id: Id, into: Id?, above: Id?) {

@@ -2,9 +2,7 @@
 import ./color { Blend, clear }
 import ./layer { Layer }
 import ./render { render }
-import ./run { Run, is_swap, level }
-
-part proofs/merge
+import ./run { Run, is_swap, level, swap_puts_layer }
 
 // Whether these layers, and all that they hold, are switched on.
 pub spec fn all_visible(layers: [Layer]) -> Bool {

@@ -96,8 +96,18 @@ fn swapped(
   changed
 }
 
+// Whether a run has just one layer, which has this id.
+pub spec fn is_place_of(id: Int, layers: [Layer], run: Run) -> Bool {
+  layers_in(layers, run) is [layer] and layer.id == id
+}
+
 // The run that has just the layer with this id.
 pub fn find(layers: [Layer], id: Int) -> Run? {
+  claim if result is some(run) { is_place_of(id, layers, run) }
+  claim if result is none {
+    every layer in inventory(layers) { layer.id != id }
+  }
+
   for position, layer in layers {
     if layer.id == id { return Run { path: [], from: position, to: position + 1 } }
     if find(layer.children(), id) is some(run) { return Run { ..run, path: [position] + run.path } }
