@@ -1,8 +1,10 @@
 // Merging bakes a run of layers into one layer of paint.
 import ./color { Blend, clear }
-import ./layer { Layer }
+import ./layer { Layer, inventory }
 import ./render { render }
-import ./run { Run, is_swap, level, swap_puts_layer }
+import ./run { Run, is_swap, layers_in, level, swap_keeps_the_rest, swap_puts_layer }
+
+part proofs/merge
 
 // Whether these layers, and all that they hold, are switched on.
 pub spec fn all_visible(layers: [Layer]) -> Bool {
@@ -54,10 +56,16 @@ fn shows_all(layers: [Layer]) -> Bool {
   true
 }
 
-// Whether `after` is `before` with one layer of paint in place of a run, and nothing else changed.
+// Whether `after` is `before` with one visible layer of paint in place of a run, and nothing else
+// changed. That layer has the id and the name of the run's lowest.
 pub spec fn is_merge(before: [Layer], after: [Layer], run: Run) -> Bool {
   merged = level(after, run.path).get(run.from) else return false
-  not merged.is_group() and is_swap(before, after, run.path, run.from, run.to, [merged])
+  lowest = layers_in(before, run).first() else return false
+  not merged.is_group()
+    and merged.is_visible
+    and merged.id == lowest.id
+    and merged.name == lowest.name
+    and is_swap(before, after, run.path, run.from, run.to, [merged])
 }
 
 pub fn merge(layers: [Layer], run: Run) -> List<Layer> {
@@ -68,6 +76,24 @@ pub fn merge(layers: [Layer], run: Run) -> List<Layer> {
   after = run.replace(layers, merged)
   proof swap_puts_layer(layers, after, run.path, run.from, run.to, merged[0])
   after
+}
+
+// The work that's out of sight: each layer that's switched off, with all that it holds, in order.
+pub spec fn hidden_work(layers: [Layer]) -> [Layer] {
+  layers.flat_map(layer => match layer.content {
+    _ if not layer.is_visible => [layer]
+    :paint(_) => []
+    :group(_, inside) => hidden_work(inside)
+  })
+}
+
+// No merge loses, alters or adds to what's hidden, which the picture wouldn't give away.
+pub proof fn merge_keeps_hidden_work(before: [Layer], after: [Layer], run: Run) {
+  require is_merge(before, after, run) and is_on_show(before, run.path, run.from, run.to)
+  claim hidden_work(after) == hidden_work(before)
+
+  merged = level(after, run.path)[run.from]
+  swap_keeps_hidden_work(before, after, run.path, run.from, run.to, merged)
 }
 
 // Opacity and masks go into the paint. As in most paint programs, the lowest layer gives its name.

@@ -2,7 +2,7 @@
 // run. It becomes a Suggestion by being merged, rendered and compared.
 import ./comparison { Comparison, Picture }
 import ./layer { Layer, all_layers }
-import ./merge { can_merge, is_merge, is_on_show, merge }
+import ./merge { can_merge, hidden_work, is_merge, is_on_show, merge, merge_keeps_hidden_work }
 import ./render { look_alike }
 import ./run { Run, level_at }
 
@@ -16,6 +16,7 @@ pub type Suggestion {
   claim look_alike(@before.layers, @after.layers)
   // Nothing that's hidden is lost to it.
   claim is_on_show(@before.layers, @run.path, @run.from, @run.to)
+  claim hidden_work(@after.layers) == hidden_work(@before.layers)
 
 // How many fewer rows the outline has afterward.
 pub fn Suggestion.saving(self) -> Int { all_layers(@run.members(@before.layers)).size - 1 }
@@ -26,6 +27,7 @@ fn try_merge(picture: Picture, run: Run) -> Suggestion? {
   if not can_merge(picture.layers, run) { return none }
   trial = Comparison(picture, Picture(merge(picture.layers, run)))
   if trial.verdict() != :safe { return none }
+  proof merge_keeps_hidden_work(picture.layers, trial.after.layers, run)
   Suggestion { run, before: trial.before, after: trial.after }
 }
 
@@ -88,6 +90,7 @@ fn longest_run(picture: Picture, path: [Size], from: Size) -> Suggestion? {
 // is checked again after those before it, and left out if it has stopped being safe.
 pub fn merge_suggested(picture: Picture) -> Picture {
   claim look_alike(picture.layers, result.layers)
+  claim hidden_work(result.layers) == hidden_work(picture.layers)
 
   // Going from the top down keeps the positions of the runs that are still to come.
   var tidied = picture

@@ -29,6 +29,15 @@ test "a hidden layer isn't merged, or jumped over" {
   expect suggested([hidden(group(3, :private, [wash(1, gray), wash(2, slate)]))]).is_empty()
 }
 
+test "merging all keeps a hidden group, and a hidden layer between two runs" {
+  storm = hidden(group(5, :private, [wash(3, gray), hidden(wash(4, slate))]))
+  inside = [wash(6, gray, to: 9), wash(7, slate, to: 5), hidden(wash(8, gray))]
+  shown = group(11, :pass_through, inside + [wash(9, gray, to: 3), wash(10, slate, to: 1)])
+  tidied = merge_suggested(Picture([wash(1, orange), wash(2, gray, to: 20), storm, shown]))
+  expect shape(tidied.layers) == "1 5[3 4] 11[6 8 9]"
+  expect tidied.layers[1] == storm and tidied.layers[2].children()[1] == inside[2]
+}
+
 test "of two merges that are only safe apart, just one is made" {
   // Both groups cover the picture in ink, and either becomes a Lighten layer when it's flattened.
   // That doesn't show, for as long as the other is still there.
