@@ -26,6 +26,20 @@ pub spec fn layers_in(layers: [Layer], run: Run) -> [Layer] {
   if run.to <= siblings.size { siblings[run.from..run.to] } else { [] }
 }
 
+// Whether one run is wholly lower in the outline than another, so that they share no layer.
+pub spec fn is_beneath(lower: Run, upper: Run) -> Bool {
+  any depth in 0..=min(lower.path.size, upper.path.size) {
+    lower.path[..depth] == upper.path[..depth] and end_at(lower, depth) <= start_at(upper, depth)
+  }
+}
+
+// Where a run, or the group that holds it, starts and ends among the layers at one depth.
+pub spec fn start_at(run: Run, depth: Int) -> Int { run.path.get(depth) else run.from }
+
+pub spec fn end_at(run: Run, depth: Int) -> Int {
+  if run.path.get(depth) is some(position) { position + 1 } else { run.to }
+}
+
 // Whether `after` is `before` with a run swapped for `replacement`, and nothing else changed.
 pub spec fn is_swap(
   before: [Layer],

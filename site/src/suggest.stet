@@ -4,7 +4,9 @@ import ./comparison { Comparison, Picture }
 import ./layer { Layer, all_layers }
 import ./merge { can_merge, hidden_work, is_merge, is_on_show, merge, merge_keeps_hidden_work }
 import ./render { look_alike }
-import ./run { Run, level_at }
+import ./run { Run, end_at, is_beneath, layers_in, level, level_at, start_at, swap_spares_lower }
+
+part proofs/suggest
 
 pub type Suggestion {
   pub readonly run: Run,
@@ -34,16 +36,33 @@ fn try_merge(picture: Picture, run: Run) -> Suggestion? {
 // The suggestions are in the outline's order, from the top down, and no two share a layer.
 pub fn suggest(picture: Picture) -> List<Suggestion> {
   claim every suggestion in result { suggestion.before == picture }
+  claim every later in 0..result.size {
+    every earlier in 0..later { is_beneath(result[later].run, result[earlier].run) }
+  }
 
   suggest_within(picture, []).reversed()
 }
 
+spec fn goes_upward(suggestions: [Suggestion]) -> Bool {
+  every later in 0..suggestions.size {
+    every earlier in 0..later { is_beneath(suggestions[earlier].run, suggestions[later].run) }
+  }
+}
+
 fn suggest_within(picture: Picture, path: [Size]) -> List<Suggestion> {
   claim every suggestion in result { suggestion.before == picture }
+  claim every suggestion in result { path.is_prefix_of(suggestion.run.path) }
+  claim goes_upward(result)
 
   layers = level_at(picture.layers, path)
   var found = List<Suggestion>(), position: Size = 0
   while position < layers.size {
+    invariant every done in found {
+      path.is_prefix_of(done.run.path) and end_at(done.run, path.size) <= position
+    }
+
+    invariant goes_upward(found)
+
     if layers[position].is_group() {
       found.append(suggest_for_group(picture, path, position))
       position += 1
@@ -62,6 +81,13 @@ fn suggest_within(picture: Picture, path: [Size]) -> List<Suggestion> {
 // no help to someone who wants to keep working.
 fn suggest_for_group(picture: Picture, path: [Size], position: Size) -> List<Suggestion> {
   claim every suggestion in result { suggestion.before == picture }
+  claim every suggestion in result {
+    path.is_prefix_of(suggestion.run.path)
+      and start_at(suggestion.run, path.size) == position
+      and end_at(suggestion.run, path.size) == position + 1
+  }
+
+  claim goes_upward(result)
 
   inside = level_at(picture.layers, path)[position].children()
   if not inside.is_empty() and not inside.any(layer => layer.is_group()) {
@@ -74,7 +100,9 @@ fn suggest_for_group(picture: Picture, path: [Size], position: Size) -> List<Sug
 
 // Takes in layers of paint from `from` upward, for as long as the merge stays safe.
 fn longest_run(picture: Picture, path: [Size], from: Size) -> Suggestion? {
-  claim if result is some(found) { found.before == picture }
+  claim if result is some(found) {
+    found.before == picture and found.run.path == path and found.run.from == from
+  }
 
   layers = level_at(picture.layers, path)
   var longest: Suggestion? = none
@@ -86,16 +114,56 @@ fn longest_run(picture: Picture, path: [Size], from: Size) -> Suggestion? {
   longest
 }
 
+// Whether `after` comes from `before` by making some of these suggestions in turn, and by nothing
+// else.
+pub spec fn follows_suggestions(before: [Layer], after: [Layer], listed: [Suggestion]) -> Bool {
+  any trail: Trail { leads_to(before, after, listed, trail) }
+}
+
+// The layers at the start, and then after each suggestion has been made or left out.
+spec data Trail { stages: List<List<Layer>> }
+
+spec fn leads_to(before: [Layer], after: [Layer], listed: [Suggestion], trail: Trail) -> Bool {
+  stages = trail.stages
+  stages.size == listed.size + 1
+    and stages[0] == before
+    and stages[listed.size] == after
+    and every i in 0..listed.size {
+      stages[i + 1] == stages[i] or makes(listed[i], stages[i], stages[i + 1])
+    }
+}
+
+// The merge has to take in the very layers that were suggested, whatever has been merged since.
+spec fn makes(suggestion: Suggestion, before: [Layer], after: [Layer]) -> Bool {
+  run = suggestion.run
+  is_merge(before, after, run)
+    and is_on_show(before, run.path, run.from, run.to)
+    and layers_in(before, run) == layers_in(suggestion.before.layers, run)
+}
+
 // Makes all the suggested merges. Two merges that are each safe might not be safe together, so each
 // is checked again after those before it, and left out if it has stopped being safe.
 pub fn merge_suggested(picture: Picture) -> Picture {
+  claim follows_suggestions(picture.layers, result.layers, suggest(picture))
   claim look_alike(picture.layers, result.layers)
   claim hidden_work(result.layers) == hidden_work(picture.layers)
 
   // Going from the top down keeps the positions of the runs that are still to come.
+  listed = suggest(picture)
   var tidied = picture
-  for suggestion in suggest(picture) {
-    if try_merge(tidied, suggestion.run) is some(checked) { tidied = checked.after }
+  spec var trail = Trail { stages: [picture.layers] }
+  for done, suggestion in listed {
+    invariant leads_to(picture.layers, tidied.layers, listed[..done], trail)
+    invariant every i in done..listed.size {
+      layers_in(tidied.layers, listed[i].run) == layers_in(picture.layers, listed[i].run)
+    }
+
+    if try_merge(tidied, suggestion.run) is some(checked) {
+      proof merge_spares_lower(checked)
+      tidied = checked.after
+    }
+
+    spec trail = Trail { stages: trail.stages + [tidied.layers] }
   }
 
   tidied

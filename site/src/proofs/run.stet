@@ -150,3 +150,41 @@ pub proof fn swap_puts_layer(
     )
   }
 }
+
+// An edit doesn't shift or alter a run that's beneath it.
+pub proof fn swap_spares_lower(
+  before: [Layer],
+  after: [Layer],
+  upper: Run,
+  replacement: [Layer],
+  lower: Run,
+) {
+  require is_swap(before, after, upper.path, upper.from, upper.to, replacement)
+  require is_beneath(lower, upper)
+  claim layers_in(after, lower) == layers_in(before, lower)
+  decreases upper.path.size
+
+  if end_at(lower, 0) > start_at(upper, 0) {
+    prove lower.path.size > 0 and upper.path.size > 0 and lower.path[0] == upper.path[0]
+    at = upper.path[0]
+    (inner_upper, inner_lower) =
+      (Run { ..upper, path: upper.path[1..] }, Run { ..lower, path: lower.path[1..] })
+    prove every depth in 1..=min(lower.path.size, upper.path.size) {
+      if lower.path[..depth] == upper.path[..depth]
+          and end_at(lower, depth) <= start_at(upper, depth) {
+        is_beneath(inner_lower, inner_upper)
+      }
+    } by {
+      prove inner_lower.path[..depth - 1] == inner_upper.path[..depth - 1]
+        and end_at(inner_lower, depth - 1) <= start_at(inner_upper, depth - 1)
+    }
+
+    swap_spares_lower(
+      before[at].children(),
+      after[at].children(),
+      inner_upper,
+      replacement,
+      inner_lower,
+    )
+  }
+}
