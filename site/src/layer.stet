@@ -63,3 +63,12 @@ pub spec fn inventory(layers: [Layer]) -> [Layer] {
     :group(_, inside) => [emptied(layer)] + inventory(inside)
   })
 }
+
+pub spec fn row_count(layers: [Layer]) -> Int { inventory(layers).size }
+
+pub proof fn each_layer_has_a_row(layers: [Layer]) {
+  about row_count
+  claim row_count(layers) >= layers.size
+
+  if not layers.is_empty() { each_layer_has_a_row(layers[..layers.size - 1]) }
+}

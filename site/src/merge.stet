@@ -1,6 +1,6 @@
 // Merging bakes a run of layers into one layer of paint.
 import ./color { Blend, clear }
-import ./layer { Layer, inventory }
+import ./layer { Layer, row_count }
 import ./render { render }
 import ./run { Run, is_swap, layers_in, level, swap_keeps_the_rest, swap_puts_layer }
 
@@ -94,6 +94,15 @@ pub proof fn merge_keeps_hidden_work(before: [Layer], after: [Layer], run: Run) 
 
   merged = level(after, run.path)[run.from]
   swap_keeps_hidden_work(before, after, run.path, run.from, run.to, merged)
+}
+
+// One row takes the place of all the run's rows.
+pub proof fn merge_leaves_one_row(before: [Layer], after: [Layer], run: Run) {
+  require is_merge(before, after, run)
+  claim row_count(after) == row_count(before) - row_count(layers_in(before, run)) + 1
+
+  merged = level(after, run.path)[run.from]
+  swap_keeps_the_rest(before, after, run.path, run.from, run.to, [merged])
 }
 
 // Opacity and masks go into the paint. As in most paint programs, the lowest layer gives its name.

@@ -1,8 +1,11 @@
 // Looks for merges that shrink the stack and leave the picture alone. The search only proposes a
 // run. It becomes a Suggestion by being merged, rendered and compared.
 import ./comparison { Comparison, Picture }
-import ./layer { Layer, all_layers }
-import ./merge { can_merge, hidden_work, is_merge, is_on_show, merge, merge_keeps_hidden_work }
+import ./layer { Layer, all_layers, row_count }
+import ./merge {
+  can_merge, hidden_work, is_merge, is_on_show, merge, merge_keeps_hidden_work,
+  merge_leaves_one_row,
+}
 import ./render { look_alike }
 import ./run { Run, end_at, is_beneath, layers_in, level, level_at, start_at, swap_spares_lower }
 
@@ -19,17 +22,30 @@ pub type Suggestion {
   // Nothing that's hidden is lost to it.
   claim is_on_show(@before.layers, @run.path, @run.from, @run.to)
   claim hidden_work(@after.layers) == hidden_work(@before.layers)
+  // It shrinks the stack.
+  claim row_count(@after.layers) < row_count(@before.layers)
+  // What was checked is just what merging its run gives, down to the paint.
+  claim can_merge(@before.layers, @run) and @after.layers == merge(@before.layers, @run)
 
 // How many fewer rows the outline has afterward.
-pub fn Suggestion.saving(self) -> Int { all_layers(@run.members(@before.layers)).size - 1 }
+pub fn Suggestion.saving(self) -> Int {
+  claim result == row_count(@before.layers) - row_count(@after.layers)
+
+  proof merge_leaves_one_row(@before.layers, @after.layers, @run)
+  all_layers(@run.members(@before.layers)).size - 1
+}
 
 fn try_merge(picture: Picture, run: Run) -> Suggestion? {
+  proved require row_count(layers_in(picture.layers, run)) > 1
   claim if result is some(found) { found.before == picture and found.run == run }
+  claim (result is not none)
+    == (can_merge(picture.layers, run) and look_alike(picture.layers, merge(picture.layers, run)))
 
   if not can_merge(picture.layers, run) { return none }
   trial = Comparison(picture, Picture(merge(picture.layers, run)))
   if trial.verdict() != :safe { return none }
   proof merge_keeps_hidden_work(picture.layers, trial.after.layers, run)
+  proof merge_leaves_one_row(picture.layers, trial.after.layers, run)
   Suggestion { run, before: trial.before, after: trial.after }
 }
 
@@ -148,16 +164,26 @@ pub fn merge_suggested(picture: Picture) -> Picture {
   claim look_alike(picture.layers, result.layers)
   claim hidden_work(result.layers) == hidden_work(picture.layers)
 
+  // The first suggestion is always made, so there's something to show for it.
+  claim suggest(picture).is_empty() or row_count(result.layers) < row_count(picture.layers)
+
   // Going from the top down keeps the positions of the runs that are still to come.
   listed = suggest(picture)
   var tidied = picture
   spec var trail = Trail { stages: [picture.layers] }
   for done, suggestion in listed {
     invariant leads_to(picture.layers, tidied.layers, listed[..done], trail)
+    invariant if done == 0 {
+      tidied == picture
+    } else {
+      row_count(tidied.layers) < row_count(picture.layers)
+    }
+
     invariant every i in done..listed.size {
       layers_in(tidied.layers, listed[i].run) == layers_in(picture.layers, listed[i].run)
     }
 
+    proof merge_leaves_one_row(picture.layers, suggestion.after.layers, suggestion.run)
     if try_merge(tidied, suggestion.run) is some(checked) {
       proof merge_spares_lower(checked)
       tidied = checked.after
