@@ -56,6 +56,10 @@ pub spec fn is_grouping(before: [Layer], after: [Layer], run: Run, grouping: Gro
 
 pub fn group(layers: [Layer], run: Run, grouping: Grouping) -> List<Layer> {
   claim is_grouping(layers, result, run, grouping)
+  claim is_permutation(
+    inventory(result),
+    inventory(layers) + [emptied(level(result, run.path)[run.from])],
+  )
 
   // A new pass-through group is always safe, whatever goes in it.
   claim if grouping == :pass_through { look_alike(layers, result) }
@@ -64,6 +68,8 @@ pub fn group(layers: [Layer], run: Run, grouping: Grouping) -> List<Layer> {
   folders: List<Layer> = [Layer { id: next_id(layers), name: next_group_name(layers), content }]
   grouped = run.replace(layers, folders)
   proof swap_puts_layer(layers, grouped, run.path, run.from, run.to, folders[0])
+  proof swap_keeps_the_rest(layers, grouped, run.path, run.from, run.to, folders)
+  prove inventory(folders) == [emptied(folders[0])] + inventory(layers_in(layers, run))
   if grouping == :pass_through {
     proof swap_keeps_picture(layers, grouped, run, folders)
   }

@@ -1,11 +1,12 @@
 // Everything that a person can do to the layers, as a value. The same value is tried out for a
 // badge, shown as a preview and then applied, so those three can't disagree.
-import ./arrange { Setting }
+import ./arrange { Setting, is_grouping, is_move, is_ungrouping }
 import ./comparison { Comparison, Picture }
-import ./layer { Grouping, Layer }
-import ./merge { can_merge, is_merge, is_on_show, merge }
-import ./run { Run, layer_with_id, level_at }
-import ./suggest { merge_suggested }
+import ./layer { Grouping, Layer, emptied, inventory, row_count }
+import ./merge { can_merge, hidden_work, is_merge, is_on_show, merge }
+import ./render { look_alike }
+import ./run { Run, layer_with_id, layers_in, level, level_at }
+import ./suggest { follows_suggestions, merge_suggested, suggest }
 
 pub type Step =
   | merge(Run)
@@ -23,10 +24,55 @@ pub type Change { pub readonly step: Step, pub readonly comparison: Comparison }
     is_merge(@comparison.before.layers, @comparison.after.layers, run)
       and is_on_show(@comparison.before.layers, run.path, run.from, run.to)
   }
+  // The verdict is about this step, and no other.
+  claim is_outcome(@comparison.before, @step, @comparison.after.layers)
+  claim loses_no_work(@comparison.before.layers, @step, @comparison.after.layers)
+
+// What each step has to do.
+pub spec fn is_outcome(picture: Picture, step: Step, after: [Layer]) -> Bool {
+  before = picture.layers
+  match step {
+    :merge(run) => can_merge(before, run) and after == merge(before, run)
+    :merge_suggested =>
+      follows_suggestions(before, after, suggest(picture)) and row_count(after) < row_count(before)
+    :group(run, grouping) => is_grouping(before, after, run, grouping)
+    :ungroup(run) => is_ungrouping(before, after, run)
+    :move(id, into, above) => is_move(before, after, id, into, above)
+    :set(run, setting) => run.size() == 1 and after == arrange.set(before, run, setting)
+  }
+}
+
+// What tidying must never cost the artist, however the step is defined.
+pub spec fn loses_no_work(before: [Layer], step: Step, after: [Layer]) -> Bool {
+  match step {
+    :merge(_) => hidden_work(after) == hidden_work(before)
+    :merge_suggested => hidden_work(after) == hidden_work(before) and look_alike(before, after)
+    :group(run, grouping) => level(after, run.path).get(run.from) is some(folder)
+      and is_permutation(inventory(after), inventory(before) + [emptied(folder)])
+      and (grouping == :private or look_alike(before, after))
+    :ungroup(run) => layers_in(before, run) is [folder]
+      and is_permutation(inventory(after) + [emptied(folder)], inventory(before))
+    :move(_, _, _) => is_permutation(inventory(after), inventory(before))
+    :set(_, _) => true
+  }
+}
 
 // This is none if the step isn't allowed, or would leave the layers just as they are.
 pub fn try_step(picture: Picture, take step: Step) -> Change? {
-  claim if result is some(change) { change.comparison.before == picture }
+  claim if result is some(change) { change.step == step and change.comparison.before == picture }
+
+  // A step that's offered isn't refused without cause.
+  claim match step {
+    :merge(run) => if row_count(layers_in(picture.layers, run)) > 1 {
+      (result is not none) == can_merge(picture.layers, run)
+    }
+    :merge_suggested => suggest(picture).is_empty() or result is not none
+    :group(_, _) | :ungroup(_) => result is not none
+    :move(id, into, above) => (result is none)
+      == ((arrange.move(picture.layers, id, into, above) else picture.layers) == picture.layers)
+    :set(run, setting) =>
+      (result is none) == (arrange.set(picture.layers, run, setting) == picture.layers)
+  }
 
   after = try outcome(picture, step)
   if after.layers == picture.layers { return none }

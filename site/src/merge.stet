@@ -72,9 +72,15 @@ pub fn merge(layers: [Layer], run: Run) -> List<Layer> {
   proved require can_merge(layers, run)
   claim is_merge(layers, result, run)
 
+  // Nothing that's hidden is lost or altered, which the picture wouldn't give away.
+  claim hidden_work(result) == hidden_work(layers)
+  claim row_count(result) == row_count(layers) - row_count(layers_in(layers, run)) + 1
+
   merged: List<Layer> = [bake(run.members(layers))]
   after = run.replace(layers, merged)
   proof swap_puts_layer(layers, after, run.path, run.from, run.to, merged[0])
+  proof swap_keeps_hidden_work(layers, after, run.path, run.from, run.to, merged[0])
+  proof swap_keeps_the_rest(layers, after, run.path, run.from, run.to, merged)
   after
 }
 
@@ -85,24 +91,6 @@ pub spec fn hidden_work(layers: [Layer]) -> [Layer] {
     :paint(_) => []
     :group(_, inside) => hidden_work(inside)
   })
-}
-
-// No merge loses, alters or adds to what's hidden, which the picture wouldn't give away.
-pub proof fn merge_keeps_hidden_work(before: [Layer], after: [Layer], run: Run) {
-  require is_merge(before, after, run) and is_on_show(before, run.path, run.from, run.to)
-  claim hidden_work(after) == hidden_work(before)
-
-  merged = level(after, run.path)[run.from]
-  swap_keeps_hidden_work(before, after, run.path, run.from, run.to, merged)
-}
-
-// One row takes the place of all the run's rows.
-pub proof fn merge_leaves_one_row(before: [Layer], after: [Layer], run: Run) {
-  require is_merge(before, after, run)
-  claim row_count(after) == row_count(before) - row_count(layers_in(before, run)) + 1
-
-  merged = level(after, run.path)[run.from]
-  swap_keeps_the_rest(before, after, run.path, run.from, run.to, [merged])
 }
 
 // Opacity and masks go into the paint. As in most paint programs, the lowest layer gives its name.

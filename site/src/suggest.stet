@@ -2,10 +2,7 @@
 // run. It becomes a Suggestion by being merged, rendered and compared.
 import ./comparison { Comparison, Picture }
 import ./layer { Layer, all_layers, row_count }
-import ./merge {
-  can_merge, hidden_work, is_merge, is_on_show, merge, merge_keeps_hidden_work,
-  merge_leaves_one_row,
-}
+import ./merge { can_merge, hidden_work, is_merge, is_on_show, merge }
 import ./render { look_alike }
 import ./run { Run, end_at, is_beneath, layers_in, level, level_at, start_at, swap_spares_lower }
 
@@ -31,7 +28,6 @@ pub type Suggestion {
 pub fn Suggestion.saving(self) -> Int {
   claim result == row_count(@before.layers) - row_count(@after.layers)
 
-  proof merge_leaves_one_row(@before.layers, @after.layers, @run)
   all_layers(@run.members(@before.layers)).size - 1
 }
 
@@ -44,8 +40,6 @@ fn try_merge(picture: Picture, run: Run) -> Suggestion? {
   if not can_merge(picture.layers, run) { return none }
   trial = Comparison(picture, Picture(merge(picture.layers, run)))
   if trial.verdict() != :safe { return none }
-  proof merge_keeps_hidden_work(picture.layers, trial.after.layers, run)
-  proof merge_leaves_one_row(picture.layers, trial.after.layers, run)
   Suggestion { run, before: trial.before, after: trial.after }
 }
 
@@ -183,7 +177,6 @@ pub fn merge_suggested(picture: Picture) -> Picture {
       layers_in(tidied.layers, listed[i].run) == layers_in(picture.layers, listed[i].run)
     }
 
-    proof merge_leaves_one_row(picture.layers, suggestion.after.layers, suggestion.run)
     if try_merge(tidied, suggestion.run) is some(checked) {
       proof merge_spares_lower(checked)
       tidied = checked.after
