@@ -6,7 +6,7 @@ import ./layer { Grouping, Layer, emptied, inventory, row_count }
 import ./merge { can_merge, hidden_work, is_merge, is_on_show, merge }
 import ./render { look_alike }
 import ./run { Run, layer_with_id, layers_in, level, level_at }
-import ./suggest { follows_suggestions, merge_suggested, suggest }
+import ./suggest { Suggestion, follows_suggestions, merge_suggested, suggest }
 
 pub type Step =
   | merge(Run)
@@ -77,6 +77,15 @@ pub fn try_step(picture: Picture, take step: Step) -> Change? {
   after = try outcome(picture, step)
   if after.layers == picture.layers { return none }
   Change { step, comparison: Comparison(picture, after) }
+}
+
+// Trying a suggestion gives the very layers that were checked, and the verdict Safe.
+pub proof fn suggested_step_is_safe(suggestion: Suggestion) {
+  claim if try_step(suggestion.before, :merge(suggestion.run)) returns tried {
+    tried is some(change)
+      and change.comparison.after.layers == suggestion.after.layers
+      and change.comparison.verdict() == :safe
+  }
 }
 
 fn outcome(picture: Picture, step: Step) -> Picture? {

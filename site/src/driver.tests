@@ -26,6 +26,13 @@ pub fn drawn_color(tab: BrowserTab, canvas: Str, x: Int, y: Int) -> Text {
 
 pub fn headline(tab: BrowserTab) -> Text { tab.texts(css(".banner h2")).join("") }
 
+// The badge that goes with the banner's verdict: "Safe", or how many pixels differ.
+pub fn banner_as_badge(tab: BrowserTab) -> Text {
+  words = headline(tab)
+  (verdict, rest) = words.cut_text(": ")
+  if verdict == "Safe" { verdict } else { (rest else verdict).cut(' ').0 }
+}
+
 pub fn subject(tab: BrowserTab) -> Text { tab.texts(css(".banner .subject")).join("") }
 
 // The badge on a layer's row, which previews merging it down.

@@ -2,7 +2,7 @@
 import ./change { Change, Step, try_step }
 import ./comparison { Picture }
 import ./layer { Layer, all_layers }
-import ./run { Run, find }
+import ./run { Run, find, layers_in }
 
 // Takes in up to `count` more of the layers that are beneath a run, in the same group.
 pub fn reach_down(run: Run, count: Size) -> Run { Run { ..run, from: max(run.from - count, 0) } }
@@ -10,6 +10,14 @@ pub fn reach_down(run: Run, count: Size) -> Run { Run { ..run, from: max(run.fro
 // What merging each layer into the one beneath it would do, by the upper layer's id. A layer that's
 // lowest in its group has no entry, and nor does one that can't be merged.
 pub fn merges_down(picture: Picture) -> Map<Int, Change> {
+  // A row's badge is about this picture, and about merging that row with the one just beneath it.
+  claim every id, change in result {
+    change.comparison.before == picture
+      and change.step is :merge(run)
+      and layers_in(picture.layers, run) is [_, upper]
+      and upper.id == id
+  }
+
   var merges = Map<Int, Change>()
   for layer in all_layers(picture.layers) {
     run = find(picture.layers, layer.id) else panic("it's one of these layers")

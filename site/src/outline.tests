@@ -1,5 +1,5 @@
 import test_tabs { TestColor, css, open_tab }
-import ./driver { drag_row, headline, row, row_names, subject }
+import ./driver { banner_as_badge, drag_row, headline, row, row_names, subject }
 import ./merge { can_merge, merge }
 import ./scene { Scene }
 
@@ -83,6 +83,26 @@ test "every badge in every scene gives the number of pixels that its merge chang
     tab.click(css(".top-bar button", text: scene.label))
     layers = scene.layers(1)
     expect tab.texts(css(".merge-down")) == counted_badges(layers, [], layers)
+  }
+}
+
+test "each badge previews the merge of its own row, with the verdict that it shows" {
+  set_time_limit(120s)
+  tab = open_tab("/")
+  pairs = [
+    ("Light", "Lighthouse"),
+    ("Halo", "Beam"),
+    ("Lighthouse", "Gulls"),
+    ("Tower shade", "Tower"),
+    ("Gulls", "Boat"),
+    ("Sun", "Stars"),
+  ]
+  for (upper, lower) in pairs {
+    badge = css("[role=treeitem]:has([aria-label='Hide {upper}']) .merge-down")
+    shown = tab.texts(badge).join("")
+    tab.click(badge)
+    expect subject(tab) == "Preview: Merge {upper} into {lower}"
+    expect shown == banner_as_badge(tab)
   }
 }
 

@@ -20,6 +20,9 @@ pub var selected_id: Int? = none
 // How many layers beneath the selected one are taken in when it's merged or grouped.
 pub var reach: Size = 1
 
+// A preview never outlives its picture, so Apply does what the preview showed.
+tested claim if @subject is :preview(shown) { shown.comparison.before == @session.picture }
+
 pub live picture = @session.picture
 pub live layers = @picture.layers
 pub live merges_down = options.merges_down(@picture)

@@ -1,5 +1,7 @@
 import test_tabs { css, open_tab }
-import ./driver { choice, drawn_color, headline, merge_down, row, row_names, subject }
+import ./driver {
+  banner_as_badge, choice, drawn_color, headline, merge_down, row, row_names, subject,
+}
 
 with test_tabs
 
@@ -39,6 +41,27 @@ test "the shade's 78 pixels are counted alike on its badge, its preview and its 
   expect tab.texts(css(".options .choice")).last() == "Ungroup Group 1 78"
 }
 
+test "each step on offer keeps its title and its verdict, from its badge to its result" {
+  set_time_limit(120s)
+  tab = open_tab("/")
+  titles = [
+    "Merge Light into Lighthouse",
+    "Group Light and Lighthouse privately",
+    "Group Light and Lighthouse as pass-through",
+    "Flatten Light",
+    "Ungroup Light",
+  ]
+  for index, title in titles {
+    tab.click(row("Light"))
+    badge = tab.texts(css(".options .chip"))[index]
+    tab.click(choice(title))
+    expect subject(tab) == "Preview: {title}" and banner_as_badge(tab) == badge
+    tab.click(if badge == "Safe" { "Apply" } else { "Apply anyway" })
+    expect subject(tab) == "Last step: {title}" and banner_as_badge(tab) == badge
+    tab.click("Undo")
+  }
+}
+
 test "a selection reaches down no further than its own group" {
   tab = open_tab("/")
   tab.click(row("Sun"))
@@ -51,7 +74,7 @@ test "a selection reaches down no further than its own group" {
   expect row_names(tab).last_items(3) == ["Sky", "Clouds", "Dusk"]
 }
 
-test "another step or Undo ends a preview, so it can't be applied to other layers" {
+test "another step, Undo or Redo ends a preview, so it can't be applied to other layers" {
   tab = open_tab("/")
   tab.click(merge_down("Boat"))
   expect tab.is_visible("Apply")
@@ -60,6 +83,9 @@ test "another step or Undo ends a preview, so it can't be applied to other layer
   tab.click(merge_down("Boat"))
   tab.click("Undo")
   expect not tab.is_visible("Apply")
+  tab.click(merge_down("Boat"))
+  tab.click("Redo")
+  expect subject(tab) == "Last step: Hide Beam" and not tab.is_visible("Apply")
 }
 
 test "merging with a hidden layer is refused, with the reason" {
