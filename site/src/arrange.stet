@@ -16,6 +16,11 @@ pub fn with_setting(layer: Layer, setting: Setting) -> Layer {
   claim result.children() == layer.children()
   claim if setting is :visible(is_visible) { result == Layer { ..layer, is_visible } }
 
+  // No other setting shows or hides a layer, and none touches its id, its name or its paint.
+  claim setting is :visible(_) or result.is_visible == layer.is_visible
+  claim result.id == layer.id and result.name == layer.name
+  claim if layer.is_group() { result.is_group() } else { result.content == layer.content }
+
   match setting {
     :visible(is_visible) => Layer { ..layer, is_visible }
     :opacity(opacity) => Layer { ..layer, opacity }

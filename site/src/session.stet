@@ -1,6 +1,11 @@
 // A scene and what has been done to it. Undo keeps earlier copies of this.
 import ./change { Change, Step, try_step }
 import ./comparison { Picture }
+import ./layer { Layer }
+import ./render { look_alike }
+import ./run {
+  Run, hidden_layers_add_nothing, is_swap, layers_in, swap_again, swap_for_itself, swap_puts_layer,
+}
 import ./scene { Scene }
 
 pub type Session {
@@ -41,4 +46,64 @@ pub fn Session.after(self, take step: Step) -> Session? {
 
   change = try try_step(@picture, step)
   Session { ..self, picture: change.comparison.after, last_change: change }
+}
+
+// Clicking a layer's eye always works, and changes that layer's own switch and nothing else. So
+// each layer in a group keeps its own, whatever was done while the group was hidden.
+pub proof fn eye_flips_one_switch(session: Session, run: Run, layer: Layer) {
+  require layers_in(session.picture.layers, run) == [layer]
+
+  spec flipped = Layer { ..layer, is_visible: not layer.is_visible }
+  claim if session.after(:set(run, :visible(not layer.is_visible))) returns taken {
+    taken is some(next)
+      and is_swap(session.picture.layers, next.picture.layers, run.path, run.from, run.to, [
+        flipped,
+      ])
+  }
+
+  if is_swap(session.picture.layers, session.picture.layers, run.path, run.from, run.to, [
+    flipped,
+  ]) {
+    swap_puts_layer(
+      session.picture.layers, session.picture.layers, run.path, run.from, run.to, flipped,
+    )
+  }
+}
+
+// Hiding a layer or a group, and then showing it, gives back the very same layers.
+pub proof fn showing_undoes_hiding(start: Session, run: Run, layer: Layer) {
+  require layers_in(start.picture.layers, run) == [layer] and layer.is_visible
+  claim if start.after(:set(run, :visible(false))) returns some(hidden) {
+    if hidden.after(:set(run, :visible(true))) returns taken {
+      taken is some(shown) and shown.picture.layers == start.picture.layers
+    }
+  }
+
+  swap_again(start.picture.layers, run, Layer { ..layer, is_visible: false }, [layer])
+  prove every after: List<Layer> {
+    if is_swap(start.picture.layers, after, run.path, run.from, run.to, [layer]) {
+      after == start.picture.layers
+    }
+  } by {
+    swap_for_itself(start.picture.layers, after, run.path, run.from, run.to, [layer])
+  }
+}
+
+// Hiding a layer or a group gives the picture that deleting it would.
+pub proof fn hiding_looks_like_deleting(start: Session, run: Run, layer: Layer, without: [Layer]) {
+  require layers_in(start.picture.layers, run) == [layer] and layer.is_visible
+  require is_swap(start.picture.layers, without, run.path, run.from, run.to, [])
+  claim if start.after(:set(run, :visible(false))) returns some(hidden) {
+    look_alike(hidden.picture.layers, without)
+  }
+
+  off = Layer { ..layer, is_visible: false }
+  swap_again(start.picture.layers, run, off, [])
+  prove every middle: List<Layer> {
+    if is_swap(start.picture.layers, middle, run.path, run.from, run.to, [off]) {
+      look_alike(middle, without)
+    }
+  } by {
+    hidden_layers_add_nothing(middle, without, run)
+  }
 }

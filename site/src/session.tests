@@ -15,6 +15,19 @@ test "a session remembers its original, and the picture before its last step" {
   expect shown.last_change?.comparison.before == hidden.picture
 }
 
+test "every layer of every scene can be switched, and then switched back" {
+  set_time_limit(120s)
+  for scene in Scene.all {
+    start = Session(scene, 1)
+    for layer in all_layers(start.picture.layers) {
+      run = run_of(start.picture.layers, layer.id)
+      flipped = start.after(:set(run, :visible(not layer.is_visible))) else panic("it differs")
+      expect flipped.after(:set(run, :visible(not layer.is_visible))) is none
+      expect flipped.after(:set(run, :visible(layer.is_visible)))?.picture == start.picture
+    }
+  }
+}
+
 // Each number picks one of the layers or steps that there are at the time.
 type Act =
   | tidy(layer: u8, reach: u8, choice: u8)

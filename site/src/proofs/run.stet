@@ -188,3 +188,72 @@ pub proof fn swap_spares_lower(
     )
   }
 }
+
+// Swapping one layer and then swapping it again is the same as making just the second swap.
+pub proof fn swap_again(before: [Layer], run: Run, first: Layer, second: [Layer]) {
+  require run.size() == 1
+  claim every middle: List<Layer> {
+    if is_swap(before, middle, run.path, run.from, run.to, [first]) {
+      layers_in(middle, run) == [first]
+    }
+  } by {
+    swap_puts_layer(before, middle, run.path, run.from, run.to, first)
+  }
+
+  claim every middle: List<Layer> {
+    every after: List<Layer> {
+      if is_swap(before, middle, run.path, run.from, run.to, [first]) {
+        is_swap(middle, after, run.path, run.from, run.to, second)
+          == is_swap(before, after, run.path, run.from, run.to, second)
+      }
+    }
+  } by {
+    swaps_add_up(before, middle, after, run.path, run.from, run.to, first, second)
+  }
+}
+
+proof fn swaps_add_up(
+  before: [Layer],
+  middle: [Layer],
+  after: [Layer],
+  path: [Size],
+  from: Size,
+  to: Size,
+  first: Layer,
+  second: [Layer],
+) {
+  require to == from + 1 and is_swap(before, middle, path, from, to, [first])
+  claim is_swap(middle, after, path, from, to, second)
+    == is_swap(before, after, path, from, to, second)
+  decreases path.size
+
+  if path.first() is some(at) and at < after.size {
+    swaps_add_up(
+      before[at].children(),
+      middle[at].children(),
+      after[at].children(),
+      path[1..],
+      from,
+      to,
+      first,
+      second,
+    )
+  }
+}
+
+pub proof fn swap_for_itself(
+  before: [Layer],
+  after: [Layer],
+  path: [Size],
+  from: Size,
+  to: Size,
+  same: [Layer],
+) {
+  require is_swap(before, after, path, from, to, same)
+  require from <= to <= level(before, path).size and level(before, path)[from..to] == same
+  claim after == before
+
+  if path.first() is some(at) {
+    swap_for_itself(before[at].children(), after[at].children(), path[1..], from, to, same)
+  }
+}
