@@ -21,6 +21,22 @@ test "a layer in a private group starts from clear, and one in a pass-through gr
     == ["1 Layer 2: Multiply = #643200", "0 Group 3: Pass through = #643200"]
 }
 
+test "a pass-through group in a private one starts from that group's sheet, and not the picture" {
+  shades = [hidden(wash(3, slate)), wash(4, gray, blend: :multiply)]
+  sheet = Layer {
+    ..group(6, :private, [wash(2, orange), group(5, :pass_through, shades)]),
+    opacity: 0,
+  }
+
+  expect told([wash(1, slate), sheet]) == [
+    "0 Layer 1: Normal = #3264c8",
+    "1 Layer 2: Normal = #c86400",
+    "2 Layer 4: Multiply = #643200",
+    "1 Group 5: Pass through = #643200",
+    "0 Group 6: Private, Normal, 0% opacity = #3264c8",
+  ]
+}
+
 test "thin paint, opacity and a mask are each given" {
   thin = Layer { ..wash(1, slate.faded(51), opacity: 50), mask: :fade_right }
   expect explain([thin], pixel_at(19, 0))[0].how == "Normal, 20% paint, 50% opacity, 80% mask"
