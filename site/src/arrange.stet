@@ -1,10 +1,12 @@
 // The edits that can be taken back by hand: a layer's settings, grouping, ungrouping and moving.
 import ./color { Blend }
-import ./layer { Content, Grouping, Layer, Percent, all_layers, emptied, inventory }
+import ./layer {
+  Content, Grouping, Layer, Percent, all_layers, emptied, has_distinct_ids, inventory, rows_with_id,
+}
 import ./mask { Mask }
 import ./render { look_alike }
 import ./run {
-  Run, find, is_place_of, is_swap, layers_in, level, level_at, swap_keeps_picture,
+  Run, find, is_place_of, is_swap, layers_in, level, level_at, swap_counts_ids, swap_keeps_picture,
   swap_keeps_the_rest, swap_puts_layer,
 }
 
@@ -40,12 +42,18 @@ pub fn set(layers: [Layer], run: Run, setting: Setting) -> List<Layer> {
   claim is_swap(layers, result, run.path, run.from, run.to, [
     with_setting(level(layers, run.path)[run.from], setting),
   ])
+  claim if has_distinct_ids(layers) { has_distinct_ids(result) }
 
-  run.replace(layers, [with_setting(run.members(layers)[0], setting)])
+  changed: List<Layer> = [with_setting(run.members(layers)[0], setting)]
+  after = run.replace(layers, changed)
+  proof swap_counts_ids(layers, after, run, changed)
+  after
 }
 
 // An id that no layer has.
 pub fn next_id(layers: [Layer]) -> Int {
+  claim rows_with_id(layers, result) == 0
+
   (all_layers(layers).map(layer => layer.id).max() else 0) + 1
 }
 
@@ -61,6 +69,7 @@ pub spec fn is_grouping(before: [Layer], after: [Layer], run: Run, grouping: Gro
 
 pub fn group(layers: [Layer], run: Run, grouping: Grouping) -> List<Layer> {
   claim is_grouping(layers, result, run, grouping)
+  claim if has_distinct_ids(layers) { has_distinct_ids(result) }
   claim is_permutation(
     inventory(result),
     inventory(layers) + [emptied(level(result, run.path)[run.from])],

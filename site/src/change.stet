@@ -2,7 +2,7 @@
 // badge, shown as a preview and then applied, so those three can't disagree.
 import ./arrange { Setting, is_grouping, is_move, is_ungrouping }
 import ./comparison { Comparison, Picture }
-import ./layer { Grouping, Layer, emptied, inventory, row_count }
+import ./layer { Grouping, Layer, emptied, has_distinct_ids, inventory, row_count }
 import ./merge { can_merge, hidden_work, is_merge, is_on_show, merge }
 import ./render { look_alike }
 import ./run { Run, layer_with_id, layers_in, level, level_at }
@@ -27,6 +27,9 @@ pub type Change { pub readonly step: Step, pub readonly comparison: Comparison }
   // The verdict is about this step, and no other.
   claim is_outcome(@comparison.before, @step, @comparison.after.layers)
   claim loses_no_work(@comparison.before.layers, @step, @comparison.after.layers)
+  claim if has_distinct_ids(@comparison.before.layers) {
+    has_distinct_ids(@comparison.after.layers)
+  }
 
 // What each step has to do.
 pub spec fn is_outcome(picture: Picture, step: Step, after: [Layer]) -> Bool {

@@ -72,3 +72,12 @@ pub proof fn each_layer_has_a_row(layers: [Layer]) {
 
   if not layers.is_empty() { each_layer_has_a_row(layers[..layers.size - 1]) }
 }
+
+pub spec fn rows_with_id(layers: [Layer], id: Int) -> Int {
+  inventory(layers).count(layer => layer.id == id)
+}
+
+// The page finds a row's layer, and its badge, by its id.
+pub spec fn has_distinct_ids(layers: [Layer]) -> Bool {
+  every id: Int { rows_with_id(layers, id) <= 1 }
+}

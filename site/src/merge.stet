@@ -1,8 +1,10 @@
 // Merging bakes a run of layers into one layer of paint.
 import ./color { Blend, clear }
-import ./layer { Layer, row_count }
+import ./layer { Layer, has_distinct_ids, row_count, rows_with_id }
 import ./render { render }
-import ./run { Run, is_swap, layers_in, level, swap_keeps_the_rest, swap_puts_layer }
+import ./run {
+  Run, is_swap, layers_in, level, swap_counts_ids, swap_keeps_the_rest, swap_puts_layer,
+}
 
 part proofs/merge
 
@@ -75,12 +77,15 @@ pub fn merge(layers: [Layer], run: Run) -> List<Layer> {
   // Nothing that's hidden is lost or altered, which the picture wouldn't give away.
   claim hidden_work(result) == hidden_work(layers)
   claim row_count(result) == row_count(layers) - row_count(layers_in(layers, run)) + 1
+  claim if has_distinct_ids(layers) { has_distinct_ids(result) }
 
   merged: List<Layer> = [bake(run.members(layers))]
   after = run.replace(layers, merged)
   proof swap_puts_layer(layers, after, run.path, run.from, run.to, merged[0])
   proof swap_keeps_hidden_work(layers, after, run.path, run.from, run.to, merged[0])
   proof swap_keeps_the_rest(layers, after, run.path, run.from, run.to, merged)
+  proof swap_counts_ids(layers, after, run, merged)
+  prove rows_with_id(layers_in(layers, run), merged[0].id) >= 1
   after
 }
 

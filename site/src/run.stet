@@ -1,6 +1,6 @@
 // A run is some neighboring layers of one group. Every edit replaces a run with other layers, so
 // this is the only code that has to find its way around the tree.
-import ./layer { Layer, emptied, inventory }
+import ./layer { Layer, emptied, inventory, rows_with_id }
 import ./render { look_alike }
 
 part proofs/run

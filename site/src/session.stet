@@ -1,7 +1,7 @@
 // A scene and what has been done to it. Undo keeps earlier copies of this.
 import ./change { Change, Step, try_step }
 import ./comparison { Picture }
-import ./layer { Layer }
+import ./layer { Layer, has_distinct_ids }
 import ./render { look_alike }
 import ./run {
   Run, hidden_layers_add_nothing, is_swap, layers_in, swap_again, swap_for_itself, swap_puts_layer,
@@ -19,6 +19,7 @@ pub type Session {
   claim @picture == if @last_change is some(change) { change.comparison.after } else { @original }
   // "Since the start" always compares with the scene as it was painted.
   claim @original.layers == @scene.layers(@variation)
+  claim has_distinct_ids(@picture.layers)
 
 pub fn Session.new(scene: Scene, variation: Int) -> Session {
   claim result.scene == scene and result.variation == variation and result.last_change is none

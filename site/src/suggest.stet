@@ -1,7 +1,7 @@
 // Looks for merges that shrink the stack and leave the picture alone. The search only proposes a
 // run. It becomes a Suggestion by being merged, rendered and compared.
 import ./comparison { Comparison, Picture }
-import ./layer { Layer, all_layers, row_count }
+import ./layer { Layer, all_layers, has_distinct_ids, row_count }
 import ./merge { can_merge, hidden_work, is_merge, is_on_show, merge }
 import ./render { look_alike }
 import ./run { Run, end_at, is_beneath, layers_in, level, level_at, start_at, swap_spares_lower }
@@ -157,6 +157,7 @@ pub fn merge_suggested(picture: Picture) -> Picture {
   claim follows_suggestions(picture.layers, result.layers, suggest(picture))
   claim look_alike(picture.layers, result.layers)
   claim hidden_work(result.layers) == hidden_work(picture.layers)
+  claim if has_distinct_ids(picture.layers) { has_distinct_ids(result.layers) }
 
   // The first suggestion is always made, so there's something to show for it.
   claim suggest(picture).is_empty() or row_count(result.layers) < row_count(picture.layers)

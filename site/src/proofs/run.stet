@@ -122,6 +122,16 @@ pub proof fn swap_keeps_the_rest(
   }
 }
 
+pub proof fn swap_counts_ids(before: [Layer], after: [Layer], run: Run, replacement: [Layer]) {
+  require is_swap(before, after, run.path, run.from, run.to, replacement)
+  claim every id: Int {
+    rows_with_id(after, id) + rows_with_id(layers_in(before, run), id)
+      == rows_with_id(before, id) + rows_with_id(replacement, id)
+  }
+
+  swap_keeps_the_rest(before, after, run.path, run.from, run.to, replacement)
+}
+
 proof fn inventory_in_three(layers: [Layer], from: Int, to: Int) {
   require 0 <= from <= to <= layers.size
   claim inventory(layers)
