@@ -1,6 +1,6 @@
 // A run is some neighboring layers of one group. Every edit replaces a run with other layers, so
 // this is the only code that has to find its way around the tree.
-import ./layer { Layer, emptied, inventory, rows_with_id }
+import ./layer { Layer, emptied, has_distinct_ids, inventory, rows_with_id }
 import ./render { look_alike }
 
 part proofs/run
@@ -128,6 +128,16 @@ pub fn find(layers: [Layer], id: Int) -> Run? {
   }
 
   none
+}
+
+// Looking a row up by its id finds that row, so its eye and its badge can't act on another.
+pub proof fn id_has_one_place(layers: [Layer], id: Int, run: Run) {
+  require is_place_of(id, layers, run)
+  claim every other: Run {
+    if has_distinct_ids(layers) and is_place_of(id, layers, other) { other == run }
+  } by {
+    places_are_same(layers, id, run, other)
+  }
 }
 
 pub fn layer_with_id(layers: [Layer], id: Int) -> Layer {

@@ -267,3 +267,54 @@ pub proof fn swap_for_itself(
     swap_for_itself(before[at].children(), after[at].children(), path[1..], from, to, same)
   }
 }
+
+// The same run, as it's seen from inside the outermost group that holds it.
+spec fn inward(run: Run) -> Run { Run { ..run, path: run.path[min(1, run.path.size)..] } }
+
+proof fn ids_round_layer(layers: [Layer], at: Int, id: Int) {
+  require 0 <= at < layers.size
+
+  spec own = if layers[at].id == id { 1 } else { 0 }
+  claim rows_with_id(layers[..at + 1], id)
+    == rows_with_id(layers[..at], id) + own + rows_with_id(layers[at].children(), id)
+  claim every end in at + 1..=layers.size {
+    rows_with_id(layers[..end], id) >= rows_with_id(layers[..at + 1], id)
+  } by {
+    inventory_in_three(layers[..end], at + 1, end)
+  }
+
+  inventory_in_three(layers[..at + 1], at, at + 1)
+  prove inventory(layers[at..at + 1]) == [emptied(layers[at])] + inventory(layers[at].children())
+}
+
+pub proof fn place_has_a_row(layers: [Layer], id: Int, run: Run) {
+  require is_place_of(id, layers, run)
+  claim start_at(run, 0) < layers.size and rows_with_id(layers, id) >= 1
+  decreases run.path.size
+
+  at = start_at(run, 0)
+  ids_round_layer(layers, at, id)
+  prove layers[..layers.size] == layers
+  if not run.path.is_empty() { place_has_a_row(layers[at].children(), id, inward(run)) }
+}
+
+proof fn places_are_same(layers: [Layer], id: Int, one: Run, other: Run) {
+  require rows_with_id(layers, id) <= 1
+  require is_place_of(id, layers, one) and is_place_of(id, layers, other)
+  claim one == other
+  decreases one.path.size
+
+  (at, other_at) = (start_at(one, 0), start_at(other, 0))
+  ids_round_layer(layers, at, id)
+  ids_round_layer(layers, other_at, id)
+  prove layers[..layers.size] == layers
+  if not one.path.is_empty() { place_has_a_row(layers[at].children(), id, inward(one)) }
+  if not other.path.is_empty() {
+    place_has_a_row(layers[other_at].children(), id, inward(other))
+  }
+
+  prove at == other_at
+  if not one.path.is_empty() and not other.path.is_empty() {
+    places_are_same(layers[at].children(), id, inward(one), inward(other))
+  }
+}
