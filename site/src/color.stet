@@ -30,6 +30,9 @@ pub fn scale(a: u8, b: u8) -> u8 {
   claim if b == 255 { result == a }
   claim if a == 0 or b == 0 { result == 0 }
 
+  // It's the exact product, rounded to the nearest level.
+  claim (255 * Int(result) - Int(a) * b).abs() <= 127
+
   u8((Int(a) * b + 127) / 255)
 }
 
@@ -48,7 +51,12 @@ fn Blend.channel(self, below: u8, above: u8) -> u8 {
   }
 }
 
-pub fn Color.faded(self, strength: u8) -> Color { Color { ..self, alpha: scale(@alpha, strength) } }
+pub fn Color.faded(self, strength: u8) -> Color {
+  claim Color { ..result, alpha: @alpha } == self
+  claim (255 * Int(result.alpha) - Int(@alpha) * strength).abs() <= 127
+
+  Color { ..self, alpha: scale(@alpha, strength) }
+}
 
 // Lays this color on a backdrop. The blend only acts as far as there's something to blend with,
 // which is why Multiply looks like Normal at the bottom of a private group.
@@ -109,6 +117,14 @@ fn Shares.average(self, above: u8, both: u8, below: u8) -> u8 {
 pub fn Color.distance(self, other: Color) -> Int {
   claim 0 <= result <= 255
   claim (result == 0) == (self == other)
+
+  spec gaps = [
+    Int(@red) - other.red,
+    Int(@green) - other.green,
+    Int(@blue) - other.blue,
+    Int(@alpha) - other.alpha,
+  ]
+  claim gaps.all(it => it.abs() <= result) and gaps.any(it => it.abs() == result)
 
   red_green = max(gap(@red, other.red), gap(@green, other.green))
   max(red_green, max(gap(@blue, other.blue), gap(@alpha, other.alpha)))

@@ -45,6 +45,9 @@ pub fn Comparison.new(take before: Picture, take after: Picture) -> Comparison {
 pub fn Comparison.verdict(self) -> Verdict {
   claim (result == :safe) == look_alike(@before.layers, @after.layers)
 
+  // "Not quite" is for a change of one or two levels, and no more.
+  claim (result == :changed) == any pixel in 0..pixel_count { @shift(pixel) > 2 }
+
   if @changed.is_empty() { return :safe }
   if @largest_shift() <= faint_shift { :faint } else { :changed }
 }
@@ -54,9 +57,21 @@ pub fn Comparison.shift(self, pixel: Pixel) -> Int {
   @before.colors[pixel].distance(@after.colors[pixel])
 }
 
-pub fn Comparison.most_changed(self) -> Pixel? { try @changed.max_by(pixel => @shift(pixel)) }
+pub fn Comparison.most_changed(self) -> Pixel? {
+  claim (result is none) == @changed.is_empty()
+  claim if result is some(most) {
+    every pixel in 0..pixel_count { @shift(pixel) <= @shift(most) }
+  }
 
-pub fn Comparison.largest_shift(self) -> Int { @most_changed().map(pixel => @shift(pixel)) else 0 }
+  try @changed.max_by(pixel => @shift(pixel))
+}
+
+pub fn Comparison.largest_shift(self) -> Int {
+  claim every pixel in 0..pixel_count { @shift(pixel) <= result }
+  claim result == 0 or any pixel in 0..pixel_count { @shift(pixel) == result }
+
+  @most_changed().map(pixel => @shift(pixel)) else 0
+}
 
 // The first changed pixel after this one, going round to the start when there's none.
 pub fn Comparison.next_changed(self, pixel: Pixel) -> Pixel? {

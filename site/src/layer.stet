@@ -38,6 +38,9 @@ pub fn Layer.children(self) -> [Layer] {
 
 // How much of the layer its opacity and its mask let through at a pixel, out of 255.
 pub fn Layer.strength(self, pixel: Pixel) -> u8 {
+  // It's less than one level from the exact share, so 0% lets nothing through, and 100% all.
+  claim (100 * Int(result) - @opacity * @mask.level(pixel)).abs() < 100
+
   scale(@mask.level(pixel), u8((@opacity * 255 + 50) / 100))
 }
 
