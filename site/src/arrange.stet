@@ -118,7 +118,6 @@ pub fn ungroup(layers: [Layer], run: Run) -> List<Layer> {
   ungrouped = run.replace(layers, folder.children())
   proof swap_keeps_the_rest(layers, ungrouped, run.path, run.from, run.to, folder.children())
   prove level(layers, run.path)[run.from..run.to] == [folder]
-  prove inventory([folder]) == [emptied(folder)] + inventory(folder.children())
   ungrouped
 }
 

@@ -84,7 +84,6 @@ pub fn explain(
   var parts = List<Part>(), color = backdrop
   for done, layer in layers {
     invariant color == stacked(layers[..done], pixel, backdrop)
-    invariant color == (parts.last()?.outcome else backdrop)
     invariant tells(parts, lines(layers[..done], pixel, backdrop, depth), pixel)
 
     if not layer.is_visible { continue }

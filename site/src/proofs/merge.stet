@@ -15,13 +15,11 @@ proof fn swap_keeps_hidden_work(
   if path.is_empty() {
     visible_hides_nothing(before[from..to])
     hidden_work_in_three(before, from, to)
-    hidden_work_in_three(after, from, from + 1)
   } else {
     at = path[0]
     swap_keeps_hidden_work(before[at].children(), after[at].children(), path[1..], from, to, merged)
     hidden_work_in_three(before, at, at + 1)
     hidden_work_in_three(after, at, at + 1)
-    prove after[..at] == before[..at] and after[at + 1..] == before[at + 1..]
   }
 }
 

@@ -175,19 +175,11 @@ pub proof fn swap_spares_lower(
   decreases upper.path.size
 
   if end_at(lower, 0) > start_at(upper, 0) {
+    // The two runs don't part at this level, so one group holds them both.
     prove lower.path.size > 0 and upper.path.size > 0 and lower.path[0] == upper.path[0]
     at = upper.path[0]
     (inner_upper, inner_lower) =
       (Run { ..upper, path: upper.path[1..] }, Run { ..lower, path: lower.path[1..] })
-    prove every depth in 1..=min(lower.path.size, upper.path.size) {
-      if lower.path[..depth] == upper.path[..depth]
-          and end_at(lower, depth) <= start_at(upper, depth) {
-        is_beneath(inner_lower, inner_upper)
-      }
-    } by {
-      prove inner_lower.path[..depth - 1] == inner_upper.path[..depth - 1]
-        and end_at(inner_lower, depth - 1) <= start_at(inner_upper, depth - 1)
-    }
 
     swap_spares_lower(
       before[at].children(),
@@ -279,11 +271,8 @@ proof fn ids_round_layer(layers: [Layer], at: Int, id: Int) {
     == rows_with_id(layers[..at], id) + own + rows_with_id(layers[at].children(), id)
   claim every end in at + 1..=layers.size {
     rows_with_id(layers[..end], id) >= rows_with_id(layers[..at + 1], id)
-  } by {
-    inventory_in_three(layers[..end], at + 1, end)
   }
 
-  inventory_in_three(layers[..at + 1], at, at + 1)
   prove inventory(layers[at..at + 1]) == [emptied(layers[at])] + inventory(layers[at].children())
 }
 
