@@ -56,6 +56,7 @@ pub spec fn loses_no_work(before: [Layer], step: Step, after: [Layer]) -> Bool {
     :ungroup(run) => layers_in(before, run) is [folder]
       and is_permutation(inventory(after) + [emptied(folder)], inventory(before))
     :move(_, _, _) => is_permutation(inventory(after), inventory(before))
+    // A setting isn't tidying. `with_setting` claims what it leaves alone.
     :set(_, _) => true
   }
 }

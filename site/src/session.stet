@@ -49,8 +49,9 @@ pub fn Session.after(self, take step: Step) -> Session? {
   Session { ..self, picture: change.comparison.after, last_change: change }
 }
 
-// Clicking a layer's eye always works, and changes that layer's own switch and nothing else. So
-// each layer in a group keeps its own, whatever was done while the group was hidden.
+// The step that a layer's eye takes is never refused, and changes that layer's own switch and
+// nothing else. So each layer in a group keeps its own, whatever was done while the group was
+// hidden.
 pub proof fn eye_flips_one_switch(session: Session, run: Run, layer: Layer) {
   require layers_in(session.picture.layers, run) == [layer]
 
