@@ -2,6 +2,7 @@ import ./change { Step, try_step }
 import ./comparison { Picture }
 import ./run { Run }
 import ./samples { gray, group, hidden, orange, slate, wash }
+import ./scene { Scene }
 
 const first = Run { path: [], from: 1, to: 2 }
 const pair = Run { path: [], from: 1, to: 3 }
@@ -56,4 +57,23 @@ test "ungrouping names the setting that's lost" {
 
 test "a move names the layer that moved" {
   expect why([wash(2, slate)], :move(2, none, none)).starts_with("At these pixels, “Layer 2” has")
+}
+
+test "the beam is blamed for its lost light, and not the trace of vignette over it" {
+  picture = Picture(Scene.lighthouse.layers(1))
+  change =
+    try_step(picture, :group(Run { path: [], from: 8, to: 11 }, :private)) else panic("it's new")
+  expect change.title() == "Group Vignette, Storm and Light privately"
+  expect cause(change).starts_with("“Beam” is set to Add")
+}
+
+test "ungrouping blames a lost blend before a slight loss of opacity" {
+  folder = Layer { ..group(3, :private, [wash(2, slate)]), blend: :screen, opacity: 95 }
+  expect why([folder], :ungroup(first)) == "Group 3's own Screen blend no longer applies."
+}
+
+test "a group that's made private is blamed for its own blend, and not a layer that never reached out" {
+  folder = Layer { ..group(4, :pass_through, [wash(2, slate), shadow(3)]), blend: :screen }
+  expect why([folder], :set(first, :grouping(:private)))
+    == "Group 4's own Screen blend now applies."
 }
