@@ -1,7 +1,11 @@
+import ./arrange { Setting }
 import ./change { Step, try_step }
+import ./color { Color }
 import ./comparison { Picture }
+import ./layer { Grouping, Percent }
+import ./mask { Mask }
 import ./run { Run }
-import ./samples { gray, group, hidden, orange, slate, wash }
+import ./samples { gray, group, hidden, orange, run_of, slate, wash }
 import ./scene { Scene }
 
 const first = Run { path: [], from: 1, to: 2 }
@@ -76,4 +80,71 @@ test "a group that's made private is blamed for its own blend, and not a layer t
   folder = Layer { ..group(4, :pass_through, [wash(2, slate), shadow(3)]), blend: :screen }
   expect why([folder], :set(first, :grouping(:private)))
     == "Group 4's own Screen blend now applies."
+}
+
+data Coat { color: Color, blend: Blend, opacity: Percent }
+
+data Bundle {
+  coats: (Coat, Coat, Coat),
+  grouping: Grouping,
+  blend: Blend,
+  opacity: Percent,
+  mask: Mask,
+}
+
+fn Bundle.folder(self) -> Layer {
+  inside = [(2, @coats.0), (3, @coats.1), (4, @coats.2)].map(
+    ((id, coat)) => wash(id, coat.color, to: 300, blend: coat.blend, opacity: coat.opacity)
+  )
+  Layer { ..group(5, @grouping, inside), blend: @blend, opacity: @opacity, mask: @mask }
+}
+
+// What a person would change on reading a sentence that has these words.
+data Advice { words: Text, id: Int, setting: Setting }
+
+fn possible_advice(folder: Layer, change: Change) -> List<Advice> {
+  kept = if change.step is :merge(_) { change.comparison.after.layers[1].blend } else { :normal }
+  var advice: List<Advice> = [
+    Advice { words: "“Group 5” is set to", id: 5, setting: :blend(kept) },
+    Advice { words: "Group 5's own", id: 5, setting: :blend(:normal) },
+  ]
+  if change.step is :ungroup(_) {
+    advice.push(Advice { words: "opacity is lost", id: 5, setting: :opacity(100) })
+    advice.push(Advice { words: "mask is lost", id: 5, setting: :mask(:unmasked) })
+
+    // Its layers reached what's beneath before, and still do.
+    if folder.passes_through() { return advice }
+  }
+
+  advice + folder.children()
+    .map(layer => Advice { words: "“{layer.name}” is set to", id: layer.id, setting: :blend(kept) })
+}
+
+test "whatever is blamed has a part in the change, and nothing else would help more" (
+  bundle: Bundle,
+) {
+  set_time_limit(120s)
+  folder = bundle.folder()
+  layers = [wash(1, orange), folder]
+  other: Grouping = if folder.passes_through() { :private } else { :pass_through }
+  steps: List<Step> = [
+    :merge(first),
+    :group(first, :private),
+    :ungroup(first),
+    :set(first, :grouping(other)),
+  ]
+  for step in steps {
+    change = try_step(Picture(layers), step) else panic("each of these does something")
+    pixel = change.comparison.most_changed() else continue
+    advice = possible_advice(folder, change)
+    shifts_left = advice.map(it => {
+      mended = Picture(arrange.set(layers, run_of(layers, it.id), it.setting))
+      (try_step(mended, step) else panic("it still does")).comparison.shift(pixel)
+    })
+
+    sentence = cause(change)
+    blamed = advice.find_where(it => sentence.contains(it.words))
+    shift = change.comparison.shift(pixel)
+    expect blamed.map(at => shifts_left[at]) == shifts_left.filter(left => left != shift).min()
+  }
 }
