@@ -1,23 +1,26 @@
 // Says in a sentence why a step changes the picture. It goes by the pixel that changed most, so
 // other pixels may have other reasons too.
-import ./change { Change }
+import ./arrange { Setting }
+import ./change { Change, try_step }
 import ./color { Blend, clear }
-import ./comparison { Comparison }
+import ./comparison { Comparison, Picture }
 import ./layer { Layer }
 import ./merge { merged_blend, outward_layers }
 import ./raster { Pixel }
 import ./render { composite }
-import ./run { layer_with_id }
+import ./run { find, layer_with_id }
 
 pub fn cause(change: Change) -> Text {
   pixel = change.comparison.most_changed() else return measure(change.comparison)
   layers = change.comparison.before.layers
   found = match change.step {
-    :merge(run) => merge_cause(run.members(layers), pixel, change.comparison)
-    :group(run, _) => privacy_cause(run.members(layers), pixel)
-    :set(run, :grouping(:private)) => privacy_cause(run.members(layers), pixel)
-    :set(run, :grouping(:pass_through)) => release_cause(run.members(layers)[0], pixel)
-    :ungroup(run) => ungroup_cause(run.members(layers)[0], pixel)
+    :merge(run) => merge_cause(change, run.members(layers), pixel)
+    :group(run, _) => blame(change, shut_in(run.members(layers), pixel), pixel)
+    :set(run, :grouping(:private)) =>
+      blame(change, made_private(run.members(layers)[0], pixel), pixel)
+    :set(run, :grouping(:pass_through)) =>
+      blame(change, let_out(run.members(layers)[0], pixel), pixel)
+    :ungroup(run) => ungroup_cause(change, run.members(layers)[0], pixel)
     :move(id, _, _) => move_cause(layer_with_id(layers, id), change.comparison)
     :set(_, _) | :merge_suggested => none
   }
@@ -36,42 +39,56 @@ pub fn measure(comparison: Comparison) -> Text {
   }
 }
 
-fn merge_cause(members: [Layer], pixel: Pixel, comparison: Comparison) -> Text? {
+// A setting of one layer that the step doesn't carry over. With `remedy` in its place, there'd be
+// nothing of it to lose.
+data Suspect { id: Int, remedy: Setting, sentence: Text }
+
+// A suspect may barely show at the pixel, or be covered. So the step is tried again with each
+// remedy, and of those that make any difference, the one that leaves the least change is named.
+fn blame(change: Change, suspects: [Suspect], pixel: Pixel) -> Text? {
+  suspects
+    .map(suspect => (suspect.sentence, shift_with_remedy(change, suspect, pixel)))
+    .filter(((_, left)) => left != change.comparison.shift(pixel))
+    .min_by(((_, left)) => left)
+    .map(((sentence, _)) => sentence)
+}
+
+fn shift_with_remedy(change: Change, suspect: Suspect, pixel: Pixel) -> Int {
+  layers = change.comparison.before.layers
+  run = find(layers, suspect.id) else panic("a suspect is one of these layers")
+  remedied = Picture(arrange.set(layers, run, suspect.remedy))
+  retried = try_step(remedied, change.step) else panic("no remedy stops a step")
+  retried.comparison.shift(pixel)
+}
+
+fn merge_cause(change: Change, members: [Layer], pixel: Pixel) -> Text? {
   blend = merged_blend(members)
-  if odd_one_out(members, blend, pixel) is some(odd) {
-    return "“{odd.name}” is set to {odd.blend.label}, but a merged layer has only one blend, and this one's is {blend.label}."
+  ending = "but a merged layer has only one blend, and this one's is {blend.label}"
+  if blame(change, other_blends(members, blend, pixel, ending), pixel) is some(sentence) {
+    return sentence
   }
 
-  if comparison.verdict() == :faint or blend == :normal { return none }
+  if change.comparison.verdict() == :faint or blend == :normal { return none }
   "Apart, these layers each act on the picture in turn. Merged, they're mixed first, and {blend.label} is applied once."
 }
 
-fn privacy_cause(members: [Layer], pixel: Pixel) -> Text? {
-  odd = try odd_one_out(members, :normal, pixel)
-  "“{odd.name}” is set to {odd.blend.label}, which can't reach out of a private group to what's beneath."
-}
-
-fn release_cause(folder: Layer, pixel: Pixel) -> Text? {
-  if folder.passes_through() { return none }
-  if folder.blend != :normal {
-    return "{folder.name}'s own {folder.blend.label} blend no longer applies."
-  }
-
-  odd = try odd_one_out(folder.children(), :normal, pixel)
-  "“{odd.name}” is set to {odd.blend.label}, which now reaches what's beneath {folder.name}."
-}
-
-fn ungroup_cause(folder: Layer, pixel: Pixel) -> Text? {
+fn ungroup_cause(change: Change, folder: Layer, pixel: Pixel) -> Text? {
   if not folder.is_visible {
     return "“{folder.name}” was hidden, but its layers keep their own visibility."
   }
 
+  var suspects = List<Suspect>()
   if folder.opacity < 100 {
-    return "{folder.name}'s {folder.opacity}% opacity is lost with the group."
+    sentence = "{folder.name}'s {folder.opacity}% opacity is lost with the group."
+    suspects.push(Suspect { id: folder.id, remedy: :opacity(100), sentence })
   }
 
-  if folder.mask.level(pixel) < 255 { return "{folder.name}'s mask is lost with the group." }
-  release_cause(folder, pixel)
+  if folder.mask.level(pixel) < 255 {
+    sentence = "{folder.name}'s mask is lost with the group."
+    suspects.push(Suspect { id: folder.id, remedy: :mask(:unmasked), sentence })
+  }
+
+  blame(change, suspects + let_out(folder, pixel), pixel)
 }
 
 fn move_cause(moved: Layer, comparison: Comparison) -> Text? {
@@ -79,10 +96,44 @@ fn move_cause(moved: Layer, comparison: Comparison) -> Text? {
   "At these pixels, “{moved.name}” has passed other paint, or has entered or left a group that affects it."
 }
 
-// The topmost layer that has paint at this pixel, and meets the backdrop with some other blend.
-fn odd_one_out(layers: [Layer], blend: Blend, pixel: Pixel) -> Layer? {
-  outward = outward_layers(layers)
-  try outward.last_where(
-    layer => layer.blend != blend and composite([layer], pixel, clear).alpha > 0
+fn shut_in(members: [Layer], pixel: Pixel) -> List<Suspect> {
+  other_blends(
+    members,
+    :normal,
+    pixel,
+    "which can't reach out of a private group to what's beneath",
   )
+}
+
+fn made_private(folder: Layer, pixel: Pixel) -> List<Suspect> {
+  own_blend(folder, "now applies") + shut_in(folder.children(), pixel)
+}
+
+fn let_out(folder: Layer, pixel: Pixel) -> List<Suspect> {
+  if folder.passes_through() { return [] }
+  own_blend(folder, "no longer applies") + other_blends(
+    folder.children(),
+    :normal,
+    pixel,
+    "which now reaches what's beneath {folder.name}",
+  )
+}
+
+fn own_blend(folder: Layer, ending: Str) -> List<Suspect> {
+  if folder.blend == :normal { return [] }
+  sentence = "{folder.name}'s own {folder.blend.label} blend {ending}."
+  [Suspect { id: folder.id, remedy: :blend(:normal), sentence }]
+}
+
+// The layers that have paint at this pixel and meet the backdrop with some other blend, from the
+// top down.
+fn other_blends(layers: [Layer], blend: Blend, pixel: Pixel, ending: Str) -> List<Suspect> {
+  outward_layers(layers)
+    .reversed()
+    .filter(layer => layer.blend != blend and composite([layer], pixel, clear).alpha > 0)
+    .map(layer => Suspect {
+      id: layer.id,
+      remedy: :blend(blend),
+      sentence: "“{layer.name}” is set to {layer.blend.label}, {ending}.",
+    })
 }
