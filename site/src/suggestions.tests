@@ -1,5 +1,5 @@
 import test_tabs { css, open_tab }
-import ./driver { headline, merge_down, row_names, subject }
+import ./driver { drag_row, headline, merge_down, row_names, subject }
 
 with test_tabs
 
@@ -56,4 +56,16 @@ test "a safe step doesn't hide an earlier change from the comparison with the st
   expect subject(tab) == "Since the start" and headline(tab) == "78 of 6,144 pixels differ"
   tab.click(progress)
   expect subject(tab) == "Last step: Merge Boat into Rocks"
+}
+
+test "merging all says which of the listed merges it left out" {
+  tab = open_tab("/")
+
+  // With the vignette under the sea, each of these two merges is safe only without the other.
+  drag_row(tab, "Vignette", "Sky", 0.1)
+  expect tab.texts(listed)[2..] == ["Merge Sea into Vignette −1 layer", "Flatten Sky −4 layers"]
+  tab.click("Merge all")
+  expect row_names(tab).has("Clouds")
+  expect tab.texts(css(".cause"))
+    == ["“Flatten Sky” was left out, since it wasn't safe after the others."]
 }
