@@ -2,11 +2,12 @@ import ./arrange { Setting }
 import ./change { Step, try_step }
 import ./color { Color }
 import ./comparison { Picture }
-import ./layer { Grouping, Percent }
+import ./layer { Grouping, Percent, all_layers }
 import ./mask { Mask }
 import ./run { Run }
 import ./samples { gray, group, hidden, orange, run_of, slate, wash }
 import ./scene { Scene }
+import ./suggest { suggest }
 
 const first = Run { path: [], from: 1, to: 2 }
 const pair = Run { path: [], from: 1, to: 3 }
@@ -146,5 +147,24 @@ test "whatever is blamed has a part in the change, and nothing else would help m
     blamed = advice.find_where(it => sentence.contains(it.words))
     shift = change.comparison.shift(pixel)
     expect blamed.map(at => shifts_left[at]) == shifts_left.filter(left => left != shift).min()
+  }
+}
+
+test "after any drag, each merge that Merge all lists is either made or named as left out" {
+  set_time_limit(120s)
+  for scene in Scene.all {
+    start = Picture(scene.layers(1))
+    for moved in start.layers {
+      for lower in start.layers {
+        picture = try_step(start, :move(moved.id, none, lower.id))?.comparison.after else continue
+        change = try_step(picture, :merge_suggested) else continue
+        sentence = cause(change)
+        promised = suggest(picture)
+          .filter(it => not sentence.contains("“{Step.merge(it.run).title(picture.layers)}”"))
+          .sum(it => it.saving())
+        expect all_layers(change.comparison.after.layers).size
+          == all_layers(picture.layers).size - promised
+      }
+    }
   }
 }
