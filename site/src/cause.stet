@@ -1,7 +1,7 @@
 // Says in a sentence why a step changes the picture. It goes by the pixel that changed most, so
 // other pixels may have other reasons too.
 import ./arrange { Setting }
-import ./change { Change, try_step }
+import ./change { Change, Step, try_step }
 import ./color { Blend, clear }
 import ./comparison { Comparison, Picture }
 import ./layer { Layer }
@@ -9,8 +9,11 @@ import ./merge { merged_blend, outward_layers }
 import ./raster { Pixel }
 import ./render { composite }
 import ./run { find, layer_with_id }
+import ./suggest { left_out }
 
 pub fn cause(change: Change) -> Text {
+  if change.step is :merge_suggested { return omissions(change.comparison) }
+
   pixel = change.comparison.most_changed() else return measure(change.comparison)
   layers = change.comparison.before.layers
   found = match change.step {
@@ -36,6 +39,17 @@ pub fn measure(comparison: Comparison) -> Text {
     :faint =>
       "{most} That's too little to see, and usually comes from rounding, but it isn't a match."
     :changed => most
+  }
+}
+
+// Merge all never changes the picture, but it may do less than its list promised.
+fn omissions(comparison: Comparison) -> Text {
+  titles = left_out(comparison.before, comparison.after.layers)
+    .map(suggestion => "“{Step.merge(suggestion.run).title(comparison.before.layers)}”")
+  match titles {
+    [] => measure(comparison)
+    [only] => "{only} was left out, since it wasn't safe after the others."
+    else => "{titles.join(" and ")} were left out, since they weren't safe after the others."
   }
 }
 

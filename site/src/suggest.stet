@@ -4,7 +4,7 @@ import ./comparison { Comparison, Picture }
 import ./layer { Layer, all_layers, has_distinct_ids, row_count }
 import ./merge { can_merge, hidden_work, is_merge, is_on_show, merge }
 import ./render { look_alike }
-import ./run { Run, end_at, is_beneath, layers_in, level, level_at, start_at, swap_spares_lower }
+import ./run { Run, end_at, find, is_beneath, layers_in, level, level_at, start_at, swap_spares_lower }
 
 part proofs/suggest
 
@@ -187,4 +187,13 @@ pub fn merge_suggested(picture: Picture) -> Picture {
   }
 
   tidied
+}
+
+// The suggestions that `merge_suggested` didn't make on its way to `tidied`. A merge keeps only its
+// first row's id, so they're the ones whose last row is still there.
+pub fn left_out(picture: Picture, tidied: [Layer]) -> List<Suggestion> {
+  suggest(picture).filter(suggestion => {
+    rows = all_layers(suggestion.run.members(picture.layers))
+    find(tidied, rows[rows.size - 1].id) is not none
+  })
 }
