@@ -110,3 +110,12 @@ test "a merge that's off only by rounding isn't called safe" {
   expect tab.has_text(css(".cause"), "No channel moves by more than 1 of")
   expect tab.is_visible("Apply anyway") and not tab.has_text(css(".suggestions"), "Warp")
 }
+
+test "a layer that's taken out of the selection isn't merged by an earlier preview" {
+  tab = open_tab("/")
+  tab.click(css(".suggestions .choice", showing: "Gulls"))
+  tab.click("Take in fewer layers")
+  expect tab.texts(css(".reached .layer-name")) == ["Gulls", "Boat"]
+  tab.press("ctrl+enter")
+  expect tab.is_disabled("Undo") and not tab.is_visible("Apply")
+}
