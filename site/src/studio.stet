@@ -23,6 +23,11 @@ pub var reach: Size = 1
 // A preview never outlives its picture, so Apply does what the preview showed.
 tested claim if @subject is :preview(shown) { shown.comparison.before == @session.picture }
 
+// Nor does it outlive its selection, so Apply takes in no layer that the outline doesn't mark.
+tested claim if @subject is :preview(shown) and shown.is_tidying() {
+  @selection is some(selected) and options.steps_for(@layers, selected, @reach).has(shown.step)
+}
+
 pub live picture = @session.picture
 pub live layers = @picture.layers
 pub live merges_down = options.merges_down(@picture)
