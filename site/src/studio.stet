@@ -49,8 +49,7 @@ pub live reached: Run? = @selection.map(run => options.reach_down(run, @reach))
 pub fn select(id: Int) {
   if @selected_id == id { return }
   @selected_id = id
-  @reach = 1
-  if @subject is :preview(_) { end_preview() }
+  set_reach(1)
 }
 
 pub fn choose_scene(scene: Scene) {
@@ -81,7 +80,10 @@ pub fn preview_merge(run: Run) {
   preview(:merge(run))
 }
 
-pub fn set_reach(count: Size) { @reach = count }
+pub fn set_reach(count: Size) {
+  @reach = count
+  if @subject is :preview(_) { end_preview() }
+}
 
 // A step that would do nothing has no preview, and ends any that was showing.
 pub fn preview(step: Step) {
