@@ -1,4 +1,4 @@
-import test_tabs { css, open_tab }
+import test_tabs { BrowserTab, css, open_blank_tab, open_tab }
 import ./driver { drawn_color, headline, row, subject }
 
 with test_tabs
@@ -58,4 +58,22 @@ test "a group that's made private stops lighting the sky, and gets a blend of it
   tab.click("Private")
   expect subject(tab) == "Last step: Make Light private" and tab.is_enabled("Blend")
   expect drawn_color(tab, picture, 60, 15) != drawn_color(tab, css(".side-before"), 60, 15)
+}
+
+// Puts a finger on the selected group's opacity, and slides it from 100% to 50%.
+fn start_sliding() -> BrowserTab {
+  tab = open_blank_tab()
+  tab.add_touch_screen()
+  tab.visit("/")
+  width = tab.bounding_box("Opacity").width
+  tab.finger_down("Opacity", width - 5.0, 8.0)
+  tab.finger_move("Opacity", width / 2.0, 8.0)
+  expect subject(tab) == "Preview: Set Light to 50% opacity"
+  tab
+}
+
+test "a touch that the device cancels puts the opacity back" {
+  tab = start_sliding()
+  tab.cancel_touch()
+  expect tab.value("Opacity") == "100" and subject(tab) == "Nothing has been done yet"
 }
