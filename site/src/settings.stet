@@ -74,6 +74,7 @@ view OpacitySlider(run: Run, saved: Percent) {
       value={@shown}
       on.input={studio.preview(:set(run, :opacity(value)))}
       on.change={studio.apply(:set(run, :opacity(value)))}
+      on.pointercancel={if @shown != saved { studio.end_preview() }}
     />
     <output>"{@shown}%"</output>
   </label>

@@ -80,19 +80,21 @@ test "a touch that the device cancels puts the opacity back" {
 
 type Ending = lift | cancel | stray | escape | undo
 
-test "however a slide ends, the slider shows the opacity that the layer has" (ending: Ending) {
+test "however a slide ends, the slider shows the opacity that the layer has" {
   set_time_limit(120s)
-  tab = start_sliding()
-  match ending {
-    :lift | :cancel => {}
-    :stray => tab.finger_move(picture, 20.0, 20.0)
-    :escape => tab.press("escape")
-    :undo => tab.press("ctrl+z")
-  }
+  for ending in Ending.all {
+    tab = start_sliding()
+    match ending {
+      :lift | :cancel => {}
+      :stray => tab.finger_move(picture, 20.0, 20.0)
+      :escape => tab.press("escape")
+      :undo => tab.press("ctrl+z")
+    }
 
-  if ending == :cancel { tab.cancel_touch() } else { tab.finger_up() }
-  shown = tab.value("Opacity")
-  expect tab.texts(css("[role=treeitem]:has([aria-label='Hide Light']) .layer-settings"))
-    == [if shown == "100" { "Pass through" } else { "Pass through · {shown}%" }]
-  expect not subject(tab).starts_with("Preview")
+    if ending == :cancel { tab.cancel_touch() } else { tab.finger_up() }
+    shown = tab.value("Opacity")
+    expect tab.texts(css("[role=treeitem]:has([aria-label='Hide Light']) .layer-settings"))
+      == [if shown == "100" { "Pass through" } else { "Pass through · {shown}%" }]
+    expect not subject(tab).starts_with("Preview")
+  }
 }
