@@ -34,3 +34,11 @@ test "choosing the scene that's open keeps its work" {
   tab.click(css(".top-bar button", text: "Lighthouse"))
   expect tab.is_visible("Show Boat")
 }
+
+test "Undo doesn't select whichever layer of the earlier scene has the same id" {
+  tab = open_tab("/")
+  tab.click("Lemons")
+  expect tab.texts(css(".settings h2")) == ["Vase"]
+  tab.click("Undo")
+  expect tab.texts(css(".settings h2")) == []
+}
