@@ -1,5 +1,5 @@
-import test_tabs { css, open_tab, role }
-import ./driver { drawn_color, headline, row_names, subject }
+import test_tabs { BrowserTab, css, open_tab, role }
+import ./driver { drag_row, drawn_color, headline, row, row_names, subject }
 
 with test_tabs
 
@@ -41,4 +41,28 @@ test "Undo doesn't select whichever layer of the earlier scene has the same id" 
   expect tab.texts(css(".settings h2")) == ["Vase"]
   tab.click("Undo")
   expect tab.texts(css(".settings h2")) == []
+}
+
+test "no Undo or Redo moves the selection to another layer" {
+  set_time_limit(120s)
+  tab = open_tab("/")
+
+  // Ids repeat from scene to scene, and this new group gets the one that Vignette had.
+  drag_row(tab, "Vignette", "Sky", 0.1)
+  for key in ["ctrl+e", "ctrl+enter", "ctrl+g", "ctrl+enter"] { tab.press(key) }
+  go_as_far_as_possible(tab, "Undo")
+  go_as_far_as_possible(tab, "Redo")
+
+  for button in ["Repaint", "Lemons", "Aquarium"] { tab.click(button) }
+  go_as_far_as_possible(tab, "Undo")
+  tab.click(row("Boat"))
+  go_as_far_as_possible(tab, "Redo")
+}
+
+fn go_as_far_as_possible(tab: BrowserTab, button: Str) {
+  chosen = tab.texts(css(".settings h2"))
+  while tab.is_enabled(button) {
+    tab.click(button)
+    expect tab.texts(css(".settings h2")).all(name => chosen.has(name))
+  }
 }
