@@ -115,12 +115,22 @@ pub fn set(id: Int, setting: Setting) {
 }
 
 pub fn go_back() {
-  if @history.undo(edit @session) { look_at(:last_step) }
+  name = selected_name()
+  if @history.undo(edit @session) { resume(name) }
 }
 
 pub fn go_forward() {
-  if @history.redo(edit @session) { look_at(:last_step) }
+  name = selected_name()
+  if @history.redo(edit @session) { resume(name) }
 }
+
+// At another point in the history, the selected id may belong to some other layer.
+fn resume(name: Text?) {
+  if selected_name() != name { @selected_id = none }
+  look_at(:last_step)
+}
+
+fn selected_name() -> Text? { @selection.map(run => run.members(@layers)[0].name) }
 
 // Whatever changes the layers ends by calling this, so a preview never outlives its picture.
 fn look_at(take subject: Subject) { @subject = subject }
