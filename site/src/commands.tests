@@ -37,3 +37,10 @@ test "closing the help leaves the preview as it was" {
   tab.click("Close")
   expect tab.count(role(:dialog)) == 0
 }
+
+test "the help's key works after a click on a row" {
+  tab = open_tab("/")
+  tab.click(row("Boat"))
+  tab.press("?")
+  expect tab.count(role(:dialog)) == 1
+}
