@@ -44,3 +44,28 @@ test "the help's key works after a click on a row" {
   tab.press("?")
   expect tab.count(role(:dialog)) == 1
 }
+
+test "every key does the same wherever the focus is, outside a text field" {
+  set_time_limit(120s)
+  tab = open_tab("/")
+  for place in [
+    css("[role=tree]"), "Hide Boat", "Opacity", "Zoom in", role(:tab, "After"), "Help",
+  ] {
+    tab.click(row("Gulls"))
+    for (key, told) in [
+      ("ctrl+g", "Preview: Group Gulls and Boat privately"),
+      ("escape", "Nothing has been done yet"),
+      ("ctrl+e", "Preview: Merge Gulls into Boat"),
+      ("ctrl+enter", "Last step: Merge Gulls into Boat"),
+      ("ctrl+z", "Nothing has been done yet"),
+      ("ctrl+shift+z", "Last step: Merge Gulls into Boat"),
+      ("ctrl+z", "Nothing has been done yet"),
+    ] {
+      tab.press_in(place, key)
+      expect subject(tab) == told
+    }
+
+    tab.press_in(place, "?")
+    tab.click("Close")
+  }
+}
