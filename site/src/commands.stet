@@ -4,6 +4,8 @@ import ./studio
 
 pub type Action = undo | redo | merge | group | apply | cancel | help
 
+pub const help_key = "?"
+
 pub const commands: List<Command<Action>> = [
   Command { id: :merge, label: "Preview merging the selection", keys: "mod+e" },
   Command { id: :group, label: "Preview grouping it privately", keys: "mod+g" },
@@ -11,7 +13,7 @@ pub const commands: List<Command<Action>> = [
   Command { id: :cancel, label: "Cancel the preview", keys: "escape" },
   Command { id: :undo, label: "Undo", keys: "mod+z" },
   Command { id: :redo, label: "Redo", keys: "mod+shift+z" },
-  Command { id: :help, label: "Open this help", keys: "?" },
+  Command { id: :help, label: "Open this help", keys: help_key },
 ]
 
 pub var is_help_open = false

@@ -5,6 +5,7 @@ import extra/tree_view/movable { Movable }
 import extra/viewers/trees
 import ./canvas { Canvas }
 import ./color { clear }
+import ./commands
 import ./layer { Layer }
 import ./render { render }
 import ./options { reach_down }
@@ -28,7 +29,14 @@ pub view Outline() {
       "Drag to move. A badge counts the pixels that would change if its layer were merged down."
     </small>
   </header>
-  <Movable tree={@tree} label="Layers" class="outline" on.move={drop(value)}>
+  // The tree takes any typed character as the start of a name, so the page never hears this one.
+  <Movable
+    tree={@tree}
+    label="Layers"
+    class="outline"
+    on.move={drop(value)}
+    on.keydown={if event.key == commands.help_key { commands.run(:help) }}
+  >
     view text(row) { <LayerRow id={id_from(row.id)}/> }
     view buttons(row) { <RowButtons id={id_from(row.id)}/> }
   </Movable>
