@@ -29,6 +29,7 @@ pub view Outline() {
       "Drag to move. A badge counts the pixels that would change if its layer were merged down."
     </small>
   </header>
+
   // The tree takes any typed character as the start of a name, so the page never hears this one.
   <Movable
     tree={@tree}

@@ -4,7 +4,9 @@ import ./comparison { Comparison, Picture }
 import ./layer { Layer, all_layers, has_distinct_ids, row_count }
 import ./merge { can_merge, hidden_work, is_merge, is_on_show, merge }
 import ./render { look_alike }
-import ./run { Run, end_at, find, is_beneath, layers_in, level, level_at, start_at, swap_spares_lower }
+import ./run {
+  Run, end_at, find, is_beneath, layers_in, level, level_at, start_at, swap_spares_lower,
+}
 
 part proofs/suggest
 
