@@ -46,7 +46,8 @@ pub fn Comparison.verdict(self) -> Verdict {
   claim (result == :safe) == look_alike(@before.layers, @after.layers)
 
   // "Not quite" is for a change of one or two levels, and no more.
-  claim (result == :changed) == any pixel in 0..pixel_count { @shift(pixel) > 2 }
+  claim (result == :changed)
+    == any pixel in 0..pixel_count { @before.colors[pixel].distance(@after.colors[pixel]) > 2 }
 
   if @changed.is_empty() { return :safe }
   if @largest_shift() <= faint_shift { :faint } else { :changed }
