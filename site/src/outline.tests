@@ -1,5 +1,5 @@
-import test_tabs { TestColor, css, open_tab }
-import ./driver { banner_as_badge, drag_row, headline, row, row_names, subject }
+import test_tabs { BrowserTab, TestColor, css, open_tab }
+import ./driver { banner_as_badge, drag_row, headline, merge_down, row, row_names, subject }
 import ./merge { can_merge, merge }
 import ./scene { Scene }
 
@@ -113,4 +113,30 @@ test "a thumbnail shows its layer's own paint, even while that's hidden and fade
   expect tab.color_at(thumbnail, 77.5 * 36.0 / 96.0, 31.5 * 24.0 / 64.0)
     == TestColor { r: 0x84, g: 0x78, b: 0xc0, a: 255 }
   expect tab.color_at(thumbnail, 2.0, 2.0).a == 0
+}
+
+// Each new group also takes in the layer that's beneath it, while there is one.
+fn nest(tab: BrowserTab, times: Int) {
+  for _ in 0..times {
+    tab.press("ctrl+g")
+    tab.press("ctrl+enter")
+  }
+}
+
+test "a name that's 20 groups deep is clear of its buttons, and a click on it only selects it" {
+  set_time_limit(400s)
+  tab = open_tab("/")
+  tab.resize(1440, 900)
+  tab.click(row("Gulls"))
+  nest(tab, 20)
+  for width in [1440, 390] {
+    tab.resize(width, 900)
+    tab.click(row("Group 20"))
+    name = tab.bounding_box(row("Gulls"))
+    expect not name.overlaps(tab.bounding_box(merge_down("Gulls")))
+    expect not name.overlaps(tab.bounding_box("Hide Gulls"))
+    tab.click(row("Gulls"))
+    expect tab.texts(css(".settings h2")) == ["Gulls"]
+    expect subject(tab) == "Last step: Group Group 19 privately"
+  }
 }
