@@ -1,4 +1,4 @@
-import test_tabs { BrowserTab, TestColor, css, open_tab }
+import test_tabs { BrowserTab, TestColor, css, open_blank_tab, open_tab }
 import ./driver { banner_as_badge, drag_row, headline, merge_down, row, row_names, subject }
 import ./merge { can_merge, merge }
 import ./scene { Scene }
@@ -138,5 +138,40 @@ test "a name that's 20 groups deep is clear of its buttons, and a click on it on
     tab.click(row("Gulls"))
     expect tab.texts(css(".settings h2")) == ["Gulls"]
     expect subject(tab) == "Last step: Group Group 19 privately"
+  }
+}
+
+// Every name is whole, and lies between the outline's edge and the first of its row's buttons.
+fn expect_room_for_names(tab: BrowserTab) {
+  for width in [320, 390, 900, 1440] {
+    tab.resize(width, 1400)
+    outline = tab.bounding_box(css("[role=tree]"))
+    names = tab.bounding_boxes(css(".layer-name"))
+    buttons = tab.bounding_boxes(css(".tree-buttons"))
+    expect names.size == buttons.size and not tab.overflows_horizontally(css(".layer-name"))
+    for index, name in names {
+      expect outline.x <= name.x and name.x + name.width <= buttons[index].x
+      expect buttons[index].x + buttons[index].width <= outline.x + outline.width
+    }
+  }
+}
+
+test "every name has room, in every scene and at each depth, for a mouse or a finger" {
+  set_time_limit(400s)
+  tab = open_blank_tab()
+  if each(false, true) { tab.add_touch_screen() }
+  tab.visit("/")
+  for scene in Scene.all.reversed() {
+    tab.click(css(".top-bar button", text: scene.label))
+    expect_room_for_names(tab)
+  }
+
+  // With these hidden there are few badges to work out, so that each step is quick.
+  for name in ["Sky", "Glitter", "Rocks", "Gulls", "Light"] { tab.click("Hide {name}") }
+  tab.click(row("Tower shade"))
+  for _ in 0..24 {
+    nest(tab, 1)
+    expect tab.is_visible(merge_down("Tower shade"))
+    expect_room_for_names(tab)
   }
 }
