@@ -1,6 +1,26 @@
 .outline {
+  container-type: inline-size;
   flex: 1;
   min-height: 0;
+}
+
+/* A row needs 17rem for its thumbnail, name, badge and eye, and the levels share what's left. */
+.outline :global(.tree-row) {
+  --step: clamp(0px, (100cqw - 17rem) / var(--deepest), 1rem);
+  --indent: calc(0.375rem + var(--depth) * var(--step));
+}
+
+.outline :global(.tree-arrow) {
+  padding-inline-start: var(--indent);
+}
+
+/* The line that shows where a dragged row will land follows suit. */
+.outline :global(.tree-row:is(.drop-above, .drop-below))::after {
+  inset-inline-start: var(--indent);
+}
+
+.outline :global(.tree-row.drop-below[aria-expanded="true"])::after {
+  inset-inline-start: calc(var(--indent) + var(--step));
 }
 
 .layer {

@@ -35,6 +35,7 @@ pub view Outline() {
     tree={@tree}
     label="Layers"
     class="outline"
+    style.--deepest="{max(deepest(studio.layers), 1)}"
     on.move={drop(value)}
     on.keydown={if event.key == commands.help_key { commands.run(:help) }}
   >
@@ -51,6 +52,14 @@ fn items(layers: [Layer]) -> List<trees.Item> {
     is_branch: layer.is_group(),
     starts_open: layer.is_visible,
   })
+}
+
+// How many groups are round the layer that has the most.
+fn deepest(layers: [Layer]) -> Int {
+  layers
+      .map(layer => if layer.children().is_empty() { 0 } else { deepest(layer.children()) + 1 })
+      .max()
+    else 0
 }
 
 fn id_from(text: Str) -> Int { text.to_int() else panic("a row's id is its layer's") }
