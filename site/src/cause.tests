@@ -5,7 +5,7 @@ import ./comparison { Picture }
 import ./layer { Grouping, Percent, all_layers }
 import ./mask { Mask }
 import ./run { Run }
-import ./samples { gray, group, hidden, orange, run_of, slate, wash }
+import ./samples { gray, group, hidden, orange, rivals, run_of, slate, wash }
 import ./scene { Scene }
 import ./suggest { suggest }
 
@@ -148,6 +148,11 @@ test "whatever is blamed has a part in the change, and nothing else would help m
     shift = change.comparison.shift(pixel)
     expect blamed.map(at => shifts_left[at]) == shifts_left.filter(left => left != shift).min()
   }
+}
+
+test "Merge all names a merge that another one made unsafe" {
+  expect cause(try_step(Picture(rivals()), :merge_suggested) else panic("both are listed"))
+    == "“Flatten Group 1” was left out, since it wasn't safe after the others."
 }
 
 test "after any drag, each merge that Merge all lists is either made or named as left out" {

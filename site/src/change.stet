@@ -2,6 +2,7 @@
 // badge, shown as a preview and then applied, so those three can't disagree.
 import ./arrange { Setting, is_grouping, is_move, is_ungrouping }
 import ./comparison { Comparison, Picture }
+import ./cover { compare_uncovered, matches_uncovered }
 import ./layer { Grouping, Layer, emptied, has_distinct_ids, inventory, row_count }
 import ./merge { can_merge, hidden_work, is_merge, is_on_show, merge }
 import ./render { look_alike }
@@ -112,6 +113,18 @@ pub fn Change.made_id(self) -> Int? {
     :move(id, _, _) => id
     :merge_suggested | :set(_, _) => none
   }
+}
+
+// How many pixels a safe merge would change, if the layers above it weren't there.
+pub fn Change.covered_count(self) -> Int {
+  claim (result > 0)
+    == (@step is :merge(merged)
+      and look_alike(@comparison.before.layers, @comparison.after.layers)
+      and not matches_uncovered(@comparison.before.layers, @comparison.after.layers, merged))
+
+  :merge(run) = @step else return 0
+  if @comparison.verdict() != :safe { return 0 }
+  compare_uncovered(@comparison.before.layers, @comparison.after.layers, run).changed.size
 }
 
 // A setting is meant to change the picture, so only the other steps are called safe or unsafe.

@@ -40,4 +40,14 @@ pub fn nested() -> List<Layer> {
   [wash(1, orange), group(6, :pass_through, [wash(2, gray, to: 40), inner]), wash(7, slate, to: 10)]
 }
 
+// Groups 1 and 2 can each be flattened, but not both. Only what's lighter than the gray shows.
+// Group 1 becomes a Lighten layer, which lets the dim wash through, and Group 2 then adds its ink
+// to that.
+pub fn rivals() -> List<Layer> {
+  (ink, dim) = (rgb(0x101010), rgb(0x787878))
+  lower = group(1, :pass_through, [wash(10, ink, to: 0, blend: :lighten), wash(11, ink)])
+  upper = group(2, :pass_through, [wash(20, ink, to: 0, blend: :add), wash(21, ink)])
+  [wash(5, gray), Layer { ..group(4, :private, [wash(3, dim), lower, upper]), blend: :lighten }]
+}
+
 pub fn run_of(layers: [Layer], id: Int) -> Run { find(layers, id) else panic("no layer {id}") }

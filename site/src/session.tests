@@ -4,6 +4,7 @@ import ./layer { Layer, all_layers }
 import ./options { steps_for }
 import ./run { Run }
 import ./samples { run_of }
+import ./suggest { suggest }
 
 test "a session remembers its original, and the picture before its last step" {
   start = Session(:lighthouse, 1)
@@ -26,6 +27,33 @@ test "every layer of every scene can be switched, and then switched back" {
       expect flipped.after(:set(run, :visible(layer.is_visible)))?.picture == start.picture
     }
   }
+}
+
+fn Session.hiding(self, name: Str) -> Session {
+  layer = all_layers(@picture.layers).first_where(it => it.name == name) else panic("no {name}")
+  @after(:set(run_of(@picture.layers, layer.id), :visible(false))) else panic("it was visible")
+}
+
+test "after Merge all, hiding the sea gives just what it would have without the merges" {
+  start = Session(:lighthouse, 1)
+  tidied = start.after(:merge_suggested) else panic("there are suggestions")
+  expect tidied.hiding("Sea").picture.colors == start.hiding("Sea").picture.colors
+}
+
+fn suggested(scene: Scene) -> List<Text> {
+  picture = Session(scene, 1).picture
+  suggest(picture).map(suggestion => Step.merge(suggestion.run).title(picture.layers))
+}
+
+test "nothing that's suggested for the lemons or the aquarium is only covered up" {
+  expect suggested(:lemons) == [
+    "Flatten Fruit",
+    "Merge Water into Flowers",
+    "Flatten Tablecloth",
+    "Merge Sunlight into Wall",
+  ]
+  expect suggested(:aquarium)
+    == ["Flatten Jellyfish", "Flatten Seabed", "Merge Haze and Far kelp into Water"]
 }
 
 // Each number picks one of the layers or steps that there are at the time.

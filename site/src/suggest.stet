@@ -1,6 +1,8 @@
 // Looks for merges that shrink the stack and leave the picture alone. The search only proposes a
-// run. It becomes a Suggestion by being merged, rendered and compared.
+// run. It becomes a Suggestion by being merged, rendered and compared, both with the layers above
+// it and without them.
 import ./comparison { Comparison, Picture }
+import ./cover { compare_uncovered, matches_uncovered }
 import ./layer { Layer, all_layers, has_distinct_ids, row_count }
 import ./merge { can_merge, hidden_work, is_merge, is_on_show, merge }
 import ./render { look_alike }
@@ -18,6 +20,7 @@ pub type Suggestion {
   // It merges neighbors in one group, and touches no other layer.
   claim is_merge(@before.layers, @after.layers, @run)
   claim look_alike(@before.layers, @after.layers)
+  claim matches_uncovered(@before.layers, @after.layers, @run)
   // Nothing that's hidden is lost to it.
   claim is_on_show(@before.layers, @run.path, @run.from, @run.to)
   claim hidden_work(@after.layers) == hidden_work(@before.layers)
@@ -37,11 +40,14 @@ fn try_merge(picture: Picture, run: Run) -> Suggestion? {
   proved require row_count(layers_in(picture.layers, run)) > 1
   claim if result is some(found) { found.before == picture and found.run == run }
   claim (result is not none)
-    == (can_merge(picture.layers, run) and look_alike(picture.layers, merge(picture.layers, run)))
+    == (can_merge(picture.layers, run)
+      and look_alike(picture.layers, merge(picture.layers, run))
+      and matches_uncovered(picture.layers, merge(picture.layers, run), run))
 
   if not can_merge(picture.layers, run) { return none }
   trial = Comparison(picture, Picture(merge(picture.layers, run)))
   if trial.verdict() != :safe { return none }
+  if compare_uncovered(picture.layers, trial.after.layers, run).verdict() != :safe { return none }
   Suggestion { run, before: trial.before, after: trial.after }
 }
 
@@ -150,6 +156,7 @@ spec fn makes(suggestion: Suggestion, before: [Layer], after: [Layer]) -> Bool {
   run = suggestion.run
   is_merge(before, after, run)
     and is_on_show(before, run.path, run.from, run.to)
+    and matches_uncovered(before, after, run)
     and layers_in(before, run) == layers_in(suggestion.before.layers, run)
 }
 

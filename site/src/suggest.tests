@@ -1,6 +1,6 @@
-import ./color { Blend, Color, rgb }
+import ./color { Blend, Color }
 import ./layer { Grouping, Percent }
-import ./samples { gray, group, hidden, nested, orange, shape, slate, wash }
+import ./samples { gray, group, hidden, nested, orange, rivals, shape, slate, wash }
 
 fn suggested(take layers: List<Layer>) -> List<Text> {
   suggest(Picture(layers))
@@ -38,19 +38,19 @@ test "merging all keeps a hidden group, and a hidden layer between two runs" {
   expect tidied.layers[1] == storm and tidied.layers[2].children()[1] == inside[2]
 }
 
-test "of two merges that are only safe apart, just one is made" {
-  // Both groups cover the picture in ink, and either becomes a Lighten layer when it's flattened.
-  // That doesn't show, for as long as the other is still there.
-  ink = rgb(0x101010)
-  twins = [1, 2].map(n => {
-    inside = [wash(10 * n, ink, to: 0, blend: :lighten), wash(10 * n + 1, ink)]
-    group(n, :pass_through, inside)
-  })
+test "a merge that's only covered up isn't suggested, and a run stops short of it" {
+  backdrop = group(9, :private, [group(8, :private, [wash(1, orange)])])
+  shadow = wash(4, gray, to: 99, blend: :multiply)
+  lid = group(7, :private, [group(6, :private, [wash(5, slate)])])
+  layers = [backdrop, wash(2, slate, to: 5), wash(3, gray, from: 9, to: 12), shadow, lid]
+  expect suggested(layers) == ["6[5]", "2 3", "8[1]"]
+}
 
-  picture = Picture([wash(5, orange)] + twins)
+test "of two merges that are only safe apart, just one is made" {
+  picture = Picture(rivals())
   expect suggest(picture).size == 2
   tidied = merge_suggested(picture)
-  expect shape(tidied.layers) == "5 1[10 11] 2" and tidied.colors == picture.colors
+  expect shape(tidied.layers) == "5 4[3 1[10 11] 2]" and tidied.colors == picture.colors
 }
 
 data Stroke { color: Color, from: u8, blend: Blend, opacity: Percent, is_hidden: Bool }

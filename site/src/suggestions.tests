@@ -1,17 +1,18 @@
 import test_tabs { css, open_tab }
-import ./driver { drag_row, headline, merge_down, row_names, subject }
+import ./driver { choice, drag_row, headline, merge_down, row, row_names, subject }
 
 with test_tabs
 
 const listed = css(".suggestions .choice")
 const progress = css(".progress .choice")
+const compared = "Both pictures were drawn in full, and every pixel was compared."
 
 test "a suggestion selects its layers, and merges just those" {
   tab = open_tab("/")
   expect tab.texts(listed) == [
     "Flatten Lighthouse −2 layers",
     "Merge Gulls and Boat into Rocks −2 layers",
-    "Flatten Sky −4 layers",
+    "Merge Stars into Dusk −1 layer",
   ]
   tab.click(css(".suggestions .choice", showing: "Gulls"))
   expect tab.texts(css(".reached .layer-name")) == ["Gulls", "Boat", "Rocks"]
@@ -25,7 +26,7 @@ test "merging all is one step, which keeps the picture and the hidden storm" {
   tab = open_tab("/")
   tab.click("Merge all")
   expect headline(tab) == "Safe: all 6,144 pixels match"
-  expect tab.texts(progress) == ["Since the start 22 → 14 layers Same"]
+  expect tab.texts(progress) == ["Since the start 22 → 17 layers Same"]
   expect tab.is_visible("Show Storm")
   tab.click("Undo")
   expect tab.texts(progress) == ["Since the start 22 → 22 layers Same"]
@@ -41,8 +42,8 @@ test "following every suggestion comes to an end, with the picture unchanged" {
 
   expect tab.has_text(css(".suggestions"), "There's nothing more to suggest.")
 
-  // All that's under Light has become one layer. Light has 3 rows, Storm 4 and Vignette 1.
-  expect tab.texts(progress) == ["Since the start 22 → 9 layers Same"]
+  // Merge all left 17, and the flattened lighthouse has then gone into the rocks.
+  expect tab.texts(progress) == ["Since the start 22 → 16 layers Same"]
 }
 
 test "a safe step doesn't hide an earlier change from the comparison with the start" {
@@ -58,14 +59,28 @@ test "a safe step doesn't hide an earlier change from the comparison with the st
   expect subject(tab) == "Last step: Merge Boat into Rocks"
 }
 
-test "merging all says which of the listed merges it left out" {
+test "a merge that would spoil another by being covered up isn't listed beside it" {
   tab = open_tab("/")
 
-  // With the vignette under the sea, each of these two merges is safe only without the other.
+  // With the vignette under the sea, Flatten Sky would be safe only without the sea's merge.
   drag_row(tab, "Vignette", "Sky", 0.1)
-  expect tab.texts(listed)[2..] == ["Merge Sea into Vignette −1 layer", "Flatten Sky −4 layers"]
+  expect tab.texts(listed)[2..]
+    == ["Merge Sea into Vignette −1 layer", "Merge Stars into Dusk −1 layer"]
   tab.click("Merge all")
-  expect row_names(tab).has("Clouds")
-  expect tab.texts(css(".cause"))
-    == ["“Flatten Sky” was left out, since it wasn't safe after the others."]
+  expect row_names(tab).last_items(5) == ["Vignette", "Sky", "Clouds", "Sun", "Dusk"]
+  expect tab.texts(css(".cause")) == [compared]
+}
+
+test "a merge that's only covered up is safe, and its verdict counts what's covered" {
+  tab = open_tab("/")
+  covered = "{compared} Layers above it cover a difference of 671 pixels."
+  tab.click(row("Lighthouse"))
+  tab.click(choice("Flatten Lighthouse"))
+  expect tab.texts(css(".cause")) == [compared]
+
+  tab.click(row("Sky"))
+  tab.click(choice("Flatten Sky"))
+  expect headline(tab) == "Safe: all 6,144 pixels match" and tab.texts(css(".cause")) == [covered]
+  tab.click("Apply")
+  expect subject(tab) == "Last step: Flatten Sky" and tab.texts(css(".cause")) == [covered]
 }

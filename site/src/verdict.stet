@@ -8,6 +8,7 @@ import ./studio
 pub view Banner() {
   live verdict = studio.comparison.verdict()
   live is_tidying = studio.change?.is_tidying() else false
+  live covered = studio.change?.covered_count() else 0
 
   <section class="banner verdict-{@verdict.name}" aria-label="Verdict" tabindex="-1">
     <div role="status">
@@ -24,6 +25,11 @@ pub view Banner() {
     }
     <p class="cause">
       if studio.change is some(change) { {cause(change)} } else { {measure(studio.comparison)} }
+      if @covered > 0 {
+        <strong>
+          " Layers above it cover a difference of {@covered.with_noun("pixel", "pixels")}."
+        </strong>
+      }
     </p>
   </section>
 }
