@@ -135,6 +135,11 @@ test "whatever is blamed has a part in the change, and nothing else would help m
     :set(first, :grouping(other)),
   ]
   for step in steps {
+    if step is :merge(_) and all_layers(layers).any(layer => layer.opacity == 0) {
+      expect try_step(Picture(layers), step) is none
+      continue
+    }
+
     change = try_step(Picture(layers), step) else panic("each of these does something")
     pixel = change.comparison.most_changed() else continue
     advice = possible_advice(folder, change)

@@ -40,4 +40,9 @@ pub fn merge_down(name: Str) -> Text {
   css(".merge-down[aria-label^='Preview: Merge {name} into']")
 }
 
+pub fn set_opacity(tab: BrowserTab, name: Str, percent: Int) {
+  tab.click(row(name))
+  tab.type("Opacity", "{percent}")
+}
+
 pub fn choice(title: Str) -> Text { css(".options .choice-title", text: title) }

@@ -29,6 +29,9 @@ pub fn Layer.is_group(self) -> Bool { @content is :group(_, _) }
 
 pub fn Layer.passes_through(self) -> Bool { @content is :group(:pass_through, _) }
 
+// For merging, paint at 0% opacity is as much out of sight as paint that's switched off.
+pub fn Layer.is_hidden(self) -> Bool { not @is_visible or @opacity == 0 }
+
 pub fn Layer.children(self) -> [Layer] {
   match @content {
     :paint(_) => []

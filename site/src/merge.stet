@@ -8,11 +8,13 @@ import ./run {
 
 part proofs/merge
 
-// Whether these layers, and all that they hold, are switched on.
+spec fn shows(layer: Layer) -> Bool { layer.is_visible and layer.opacity > 0 }
+
+// Whether these layers, and all that they hold, are switched on and above 0% opacity.
 pub spec fn all_visible(layers: [Layer]) -> Bool {
   layers.all(layer => match layer.content {
-    :paint(_) => layer.is_visible
-    :group(_, inside) => layer.is_visible and all_visible(inside)
+    :paint(_) => shows(layer)
+    :group(_, inside) => shows(layer) and all_visible(inside)
   })
 }
 
@@ -25,12 +27,12 @@ pub spec fn is_on_show(layers: [Layer], path: [Size], from: Size, to: Size) -> B
   }
 
   path[0] < layers.size
-    and layers[path[0]].is_visible
+    and shows(layers[path[0]])
     and is_on_show(layers[path[0]].children(), path[1..], from, to)
 }
 
 // Hidden paint is never merged. The picture would match today, and the artist would only find out
-// what had been lost on switching it back on.
+// what had been lost on showing it again.
 pub fn can_merge(layers: [Layer], run: Run) -> Bool {
   claim result == (run.size() > 0 and is_on_show(layers, run.path, run.from, run.to))
 
@@ -45,14 +47,14 @@ fn shows_run(layers: [Layer], path: [Size], from: Size, to: Size) -> Bool {
   }
 
   folder = layers.get(path[0]) else return false
-  folder.is_visible and shows_run(folder.children(), path[1..], from, to)
+  not folder.is_hidden() and shows_run(folder.children(), path[1..], from, to)
 }
 
 fn shows_all(layers: [Layer]) -> Bool {
   claim result == all_visible(layers)
 
   for layer in layers {
-    if not layer.is_visible or not shows_all(layer.children()) { return false }
+    if layer.is_hidden() or not shows_all(layer.children()) { return false }
   }
 
   true
@@ -64,7 +66,7 @@ pub spec fn is_merge(before: [Layer], after: [Layer], run: Run) -> Bool {
   merged = level(after, run.path).get(run.from) else return false
   lowest = layers_in(before, run).first() else return false
   not merged.is_group()
-    and merged.is_visible
+    and shows(merged)
     and merged.id == lowest.id
     and merged.name == lowest.name
     and is_swap(before, after, run.path, run.from, run.to, [merged])
@@ -89,10 +91,11 @@ pub fn merge(layers: [Layer], run: Run) -> List<Layer> {
   after
 }
 
-// The work that's out of sight: each layer that's switched off, with all that it holds, in order.
+// The work that's out of sight: each layer that's switched off or at 0%, with all that it holds, in
+// order.
 pub spec fn hidden_work(layers: [Layer]) -> [Layer] {
   layers.flat_map(layer => match layer.content {
-    _ if not layer.is_visible => [layer]
+    _ if not shows(layer) => [layer]
     :paint(_) => []
     :group(_, inside) => hidden_work(inside)
   })

@@ -2,7 +2,7 @@ import ./color { Color }
 import ./comparison { Comparison, Picture }
 import ./layer { Percent }
 import ./mask { Mask }
-import ./samples { gray, group, hidden, nested, orange, run_of, shape, slate, wash }
+import ./samples { gray, group, nested, orange, run_of, shape, slate, wash }
 
 fn merging(layers: [Layer], from: Size, to: Size) -> Comparison {
   run = Run { path: [], from, to }
@@ -39,7 +39,7 @@ test "two translucent layers can differ by rounding alone" {
   expect thin.verdict() == :safe
 }
 
-test "a private group always flattens safely" (
+test "a private group always flattens safely, unless it's at 0%" (
   top: Color,
   inner: Blend,
   blend: Blend,
@@ -49,14 +49,24 @@ test "a private group always flattens safely" (
   set_time_limit(120s)
   inside = [wash(2, slate, to: 200, opacity: 60), wash(3, top, from: 100, to: 300, blend: inner)]
   folder = Layer { ..group(4, :private, inside), blend, opacity, mask }
-  expect merging([wash(1, orange, to: 250), folder], 1, 2).verdict() == :safe
+  layers = [wash(1, orange, to: 250), folder]
+  if opacity == 0 {
+    expect not can_merge(layers, run_of(layers, 4))
+  } else {
+    expect merging(layers, 1, 2).verdict() == :safe
+  }
 }
 
 test "hidden paint can't be merged, however it's hidden" {
+  (is_visible, opacity): (Bool, Percent) = each((false, 100), (true, 0), (false, 0))
   layers = [
-    group(3, :private, [wash(1, gray), hidden(wash(2, gray))]),
-    hidden(group(6, :private, [wash(4, gray), wash(5, gray)])),
+    group(3, :private, [wash(1, gray), Layer { ..wash(2, gray), is_visible, opacity }]),
+    Layer { ..group(6, :private, [wash(4, gray), wash(5, gray)]), is_visible, opacity },
   ]
   expect [1, 2, 3, 4, 6].map(id => can_merge(layers, run_of(layers, id)))
     == [true, false, false, false, false]
+}
+
+test "the faintest paint can be merged" {
+  expect merging([wash(1, orange), wash(2, slate, opacity: 1)], 0, 2).verdict() == :safe
 }

@@ -89,7 +89,7 @@ test "any steps keep the ids apart, lose no hidden paint, and can be put into wo
     session = session.after(step_for(session.picture.layers, act)) else continue
     after = all_layers(session.picture.layers)
     expect Set.of(after.map(layer => layer.id)).size == after.size
-    for layer in before.filter(it => not it.is_visible and not it.is_group()) {
+    for layer in before.filter(it => (not it.is_visible or it.opacity == 0) and not it.is_group()) {
       expect after.any(it => it.id == layer.id and it.content == layer.content)
     }
 

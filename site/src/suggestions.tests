@@ -1,5 +1,5 @@
 import test_tabs { css, open_tab }
-import ./driver { choice, drag_row, headline, merge_down, row, row_names, subject }
+import ./driver { choice, drag_row, headline, merge_down, row, row_names, set_opacity, subject }
 
 with test_tabs
 
@@ -83,4 +83,25 @@ test "a merge that's only covered up is safe, and its verdict counts what's cove
   expect headline(tab) == "Safe: all 6,144 pixels match" and tab.texts(css(".cause")) == [covered]
   tab.click("Apply")
   expect subject(tab) == "Last step: Flatten Sky" and tab.texts(css(".cause")) == [covered]
+}
+
+test "a group at 0% is in no merge, so it's all there when it's turned up again" {
+  tab = open_tab("/")
+  names = ["Lighthouse", "Light", "Tower shade"]
+  expect names.all(name => tab.count(merge_down(name)) == 1)
+  set_opacity(tab, "Lighthouse", 0)
+  expect names.all(name => tab.count(merge_down(name)) == 0)
+  expect tab.texts(listed)
+    == ["Merge Gulls and Boat into Rocks −2 layers", "Merge Stars into Dusk −1 layer"]
+  tab.click("Merge all")
+  set_opacity(tab, "Lighthouse", 100)
+  expect tab.texts(progress) == ["Since the start 22 → 19 layers Same"]
+}
+
+test "a layer is left out of the suggestions at 0%, and not at 5%" {
+  tab = open_tab("/")
+  set_opacity(tab, "Boat", 0)
+  expect tab.texts(listed) == ["Flatten Lighthouse −2 layers", "Merge Stars into Dusk −1 layer"]
+  set_opacity(tab, "Boat", 5)
+  expect tab.texts(listed).has("Merge Gulls and Boat into Rocks −2 layers")
 }

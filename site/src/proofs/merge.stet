@@ -9,7 +9,7 @@ proof fn swap_keeps_hidden_work(
   merged: Layer,
 ) {
   require is_swap(before, after, path, from, to, [merged]) and is_on_show(before, path, from, to)
-  require merged.is_visible and not merged.is_group()
+  require shows(merged) and not merged.is_group()
   claim hidden_work(after) == hidden_work(before)
 
   if path.is_empty() {
