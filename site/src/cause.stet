@@ -87,10 +87,6 @@ fn merge_cause(change: Change, members: [Layer], pixel: Pixel) -> Text? {
 }
 
 fn ungroup_cause(change: Change, folder: Layer, pixel: Pixel) -> Text? {
-  if not folder.is_visible {
-    return "“{folder.name}” was hidden, but its layers keep their own visibility."
-  }
-
   var suspects = List<Suspect>()
   if folder.opacity < 100 {
     sentence = "{folder.name}'s {folder.opacity}% opacity is lost with the group."

@@ -5,7 +5,7 @@ import ./comparison { Picture }
 import ./layer { Grouping, Percent, all_layers }
 import ./mask { Mask }
 import ./run { Run }
-import ./samples { gray, group, hidden, orange, rivals, run_of, slate, wash }
+import ./samples { gray, group, orange, rivals, run_of, slate, wash }
 import ./scene { Scene }
 import ./suggest { suggest }
 
@@ -47,13 +47,11 @@ test "a private group shuts a blend in, and passing through lets it out" {
 test "ungrouping names the setting that's lost" {
   folder = group(3, :private, [wash(2, slate)])
   folders = [
-    hidden(folder),
     Layer { ..folder, opacity: 40 },
     Layer { ..folder, mask: :stripes },
     Layer { ..folder, blend: :screen },
   ]
   expect folders.map(it => why([it], :ungroup(first))) == [
-    "“Group 3” was hidden, but its layers keep their own visibility.",
     "Group 3's 40% opacity is lost with the group.",
     "Group 3's mask is lost with the group.",
     "Group 3's own Screen blend no longer applies.",

@@ -4,7 +4,7 @@ import ./arrange { Setting, is_grouping, is_move, is_ungrouping }
 import ./comparison { Comparison, Picture }
 import ./cover { compare_uncovered, matches_uncovered }
 import ./layer { Grouping, Layer, emptied, has_distinct_ids, inventory, row_count }
-import ./merge { can_merge, hidden_work, is_merge, is_on_show, merge }
+import ./merge { can_merge, hidden_at, hidden_work, is_merge, is_on_show, merge }
 import ./render { look_alike }
 import ./run { Run, layer_with_id, layers_in, level, level_at }
 import ./suggest { Suggestion, follows_suggestions, merge_suggested, suggest }
@@ -54,7 +54,9 @@ pub spec fn loses_no_work(before: [Layer], step: Step, after: [Layer]) -> Bool {
     :group(run, grouping) => level(after, run.path).get(run.from) is some(folder)
       and is_permutation(inventory(after), inventory(before) + [emptied(folder)])
       and (grouping == :private or look_alike(before, after))
+    // Ungrouping a group that's switched off would make its layers appear.
     :ungroup(run) => layers_in(before, run) is [folder]
+      and folder.is_visible
       and is_permutation(inventory(after) + [emptied(folder)], inventory(before))
     :move(_, _, _) => is_permutation(inventory(after), inventory(before))
     // A setting isn't tidying. `with_setting` claims what it leaves alone.
@@ -72,11 +74,18 @@ pub fn try_step(picture: Picture, take step: Step) -> Change? {
       (result is not none) == can_merge(picture.layers, run)
     }
     :merge_suggested => suggest(picture).is_empty() or result is not none
-    :group(_, _) | :ungroup(_) => result is not none
+    :group(_, _) => result is not none
+    :ungroup(run) => (result is not none) == layers_in(picture.layers, run)[0].is_visible
     :move(id, into, above) => (result is none)
       == ((arrange.move(picture.layers, id, into, above) else picture.layers) == picture.layers)
     :set(run, setting) =>
       (result is none) == (arrange.set(picture.layers, run, setting) == picture.layers)
+  }
+
+  // A merge or an ungrouping is refused just when there's a hidden layer to name.
+  claim if step is :ungroup(_)
+      or (step is :merge(run) and row_count(layers_in(picture.layers, run)) > 1) {
+    (result is none) == (step.obstacle(picture.layers) is not none)
   }
 
   after = try outcome(picture, step)
@@ -99,9 +108,24 @@ fn outcome(picture: Picture, step: Step) -> Picture? {
     :merge(run) => if can_merge(layers, run) { Picture(merge(layers, run)) } else { none }
     :merge_suggested => merge_suggested(picture)
     :group(run, grouping) => Picture(arrange.group(layers, run, grouping))
-    :ungroup(run) => Picture(arrange.ungroup(layers, run))
+    :ungroup(run) => if step.obstacle(layers) is none {
+      Picture(arrange.ungroup(layers, run))
+    } else {
+      none
+    }
     :move(id, into, above) => Picture(try arrange.move(layers, id, into, above))
     :set(run, setting) => Picture(arrange.set(layers, run, setting))
+  }
+}
+
+// The hidden layer that a merge or an ungrouping is refused for.
+pub fn Step.obstacle(self, layers: [Layer]) -> Layer? {
+  claim if result is some(layer) { not layer.is_visible or layer.opacity == 0 }
+
+  match self {
+    :merge(run) => hidden_at(layers, run.path, run.from, run.to)
+    :ungroup(run) => try run.members(layers).first_where(folder => not folder.is_visible)
+    else => none
   }
 }
 

@@ -1,5 +1,5 @@
 import test_tabs { css, open_tab, role }
-import ./driver { row, row_names, subject }
+import ./driver { headline, row, row_names, set_opacity, subject }
 
 with test_tabs
 
@@ -25,6 +25,34 @@ test "Escape cancels a preview, and the lowest layer has nothing to merge with" 
   tab.press("escape")
   tab.press("ctrl+e")
   expect subject(tab) == "Nothing has been done yet"
+}
+
+test "the key for a merge that's refused says why, and previews nothing" {
+  tab = open_tab("/")
+  set_opacity(tab, "Boat", 0)
+  tab.click(row("Gulls"))
+  tab.press("ctrl+e")
+  expect subject(tab) == "Refused: Merge Gulls into Boat"
+  expect headline(tab) == "Can't merge: Boat is at 0% opacity"
+  expect tab.texts(css(".cause")) == ["Hidden paint is never merged. Raise its opacity first."]
+  expect tab.count(css(".banner button")) == 0 and tab.is_visible("No pixel differs.")
+  tab.press("ctrl+enter")
+  expect row_names(tab).has("Gulls")
+}
+
+test "a refusal ends with Escape, another selection or a step" {
+  tab = open_tab("/")
+  tab.click(row("Vignette"))
+  tab.press("ctrl+e")
+  expect headline(tab) == "Can't merge: Storm is switched off"
+  match each(0..4) {
+    0 => tab.press("escape")
+    1 => tab.click(row("Boat"))
+    2 => tab.click("Take in fewer layers")
+    else => tab.click("Show Storm")
+  }
+
+  expect not subject(tab).starts_with("Refused")
 }
 
 test "closing the help leaves the preview as it was" {

@@ -36,28 +36,30 @@ pub spec fn is_on_show(layers: [Layer], path: [Size], from: Size, to: Size) -> B
 pub fn can_merge(layers: [Layer], run: Run) -> Bool {
   claim result == (run.size() > 0 and is_on_show(layers, run.path, run.from, run.to))
 
-  run.size() > 0 and shows_run(layers, run.path, run.from, run.to)
+  run.size() > 0 and hidden_at(layers, run.path, run.from, run.to) is none
 }
 
-fn shows_run(layers: [Layer], path: [Size], from: Size, to: Size) -> Bool {
-  claim result == is_on_show(layers, path, from, to)
+// The outline's first hidden layer that's round a run or in it.
+pub fn hidden_at(layers: [Layer], path: [Size], from: Size, to: Size) -> Layer? {
+  claim (result is none) == is_on_show(layers, path, from, to)
+  claim if result is some(found) { not shows(found) }
 
-  if path.is_empty() {
-    return from <= to <= layers.size and shows_all(layers[from..to])
-  }
+  if path.is_empty() { return hidden_in(layers[from..to]) }
 
-  folder = layers.get(path[0]) else return false
-  not folder.is_hidden() and shows_run(folder.children(), path[1..], from, to)
+  folder = layers[path[0]]
+  if folder.is_hidden() { folder } else { hidden_at(folder.children(), path[1..], from, to) }
 }
 
-fn shows_all(layers: [Layer]) -> Bool {
-  claim result == all_visible(layers)
+fn hidden_in(layers: [Layer]) -> Layer? {
+  claim (result is none) == all_visible(layers)
+  claim if result is some(found) { not shows(found) }
 
-  for layer in layers {
-    if layer.is_hidden() or not shows_all(layer.children()) { return false }
+  for layer in reverse layers {
+    if layer.is_hidden() { return layer }
+    if hidden_in(layer.children()) is some(found) { return found }
   }
 
-  true
+  none
 }
 
 // Whether `after` is `before` with one visible layer of paint in place of a run, and nothing else

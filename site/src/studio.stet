@@ -3,14 +3,15 @@ import extra/undo
 import ./arrange { Setting }
 import ./change { Change, Step, try_step }
 import ./comparison { Comparison }
-import ./layer { all_layers }
+import ./layer { Layer, all_layers }
 import ./options
 import ./run { Run, find }
 import ./scene { Scene }
 import ./session { Session }
 
-// What the stage compares. A preview is of a step that hasn't been taken.
-pub type Subject = last_step | preview(Change) | since_start
+// What the stage compares. A preview is of a step that hasn't been taken, and a refusal is of one
+// that can't be.
+pub type Subject = last_step | preview(Change) | refusal(Step, obstacle: Layer) | since_start
 
 pub var session = Session(:lighthouse, 1)
 pub var history = undo.History<Session>.new(max_steps: 200)
@@ -28,6 +29,11 @@ tested claim if @subject is :preview(shown) and shown.is_tidying() {
   @selection is some(selected) and options.steps_for(@layers, selected, @reach).has(shown.step)
 }
 
+// The same goes for a refusal, so it never names a layer that has since been shown.
+tested claim if @subject is :refusal(step, obstacle) {
+  @reached is some(run) and step == :merge(run) and step.obstacle(@layers) == obstacle
+}
+
 pub live picture = @session.picture
 pub live layers = @picture.layers
 pub live merges_down = options.merges_down(@picture)
@@ -35,11 +41,16 @@ pub live merges_down = options.merges_down(@picture)
 pub live change: Change? = match @subject {
   :last_step => @session.last_change
   :preview(change) => change
-  :since_start => none
+  :refusal(_, _) | :since_start => none
 }
 
 pub live since_start = Comparison(@session.original, @picture)
-pub live comparison = @change?.comparison else @since_start
+
+pub live comparison = if @subject is :refusal(_, _) {
+  Comparison(@picture, @picture)
+} else {
+  @change?.comparison else @since_start
+}
 
 // The selected layer's place. It's none once a step or Undo has removed that layer.
 pub live selection: Run? = if @selected_id is some(id) { find(@layers, id) } else { none }
@@ -82,11 +93,12 @@ pub fn preview_merge(run: Run) {
 
 pub fn set_reach(count: Size) {
   @reach = count
-  if @subject is :preview(_) { end_preview() }
+  if @subject is :preview(_) | :refusal(_, _) { end_preview() }
 }
 
 // A step that would do nothing has no preview, and ends any that was showing.
 pub fn preview(step: Step) {
+  if step.obstacle(@layers) is some(obstacle) { return look_at(:refusal(step, obstacle)) }
   look_at(if try_step(@picture, step) is some(change) { :preview(change) } else { :last_step })
 }
 

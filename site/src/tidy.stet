@@ -4,7 +4,7 @@ import ./change { Step, try_step }
 import ./options { reach_down, steps_for }
 import ./run { Run }
 import ./studio
-import ./verdict { Badge }
+import ./verdict { Badge, how_hidden, how_to_show }
 
 pub view TidyOptions() {
   <section class="panel options" aria-label="Try a step">
@@ -61,8 +61,8 @@ view Choice(step: Step) {
     <span class="choice-title">{step.title(studio.layers)}</span>
     if @change is some(change) {
       <Badge comparison={change.comparison}/>
-    } else {
-      <small>"Hidden paint is never merged. Show it first."</small>
+    } else if step.obstacle(studio.layers) is some(obstacle) {
+      <small>"{how_hidden(obstacle)}. {how_to_show(obstacle)}"</small>
     }
   </button>
 }

@@ -1,6 +1,6 @@
 import test_tabs { css, open_tab }
 import ./driver {
-  banner_as_badge, choice, drawn_color, headline, merge_down, row, row_names, subject,
+  banner_as_badge, choice, drawn_color, headline, merge_down, row, row_names, set_opacity, subject,
 }
 
 with test_tabs
@@ -94,11 +94,30 @@ test "merging with a hidden layer is refused, with the reason" {
   tab.click(row("Vignette"))
   refused = css(".options .choice:disabled")
   expect tab.texts(refused)
-    == ["Merge Vignette into Storm Hidden paint is never merged. Show it first."]
+    == ["Merge Vignette into Storm Storm is switched off. Show Storm first."]
 
   // The storm's lightning is still hidden.
   tab.click("Show Storm")
-  expect tab.count(refused) == 1
+  expect tab.texts(refused)
+    == ["Merge Vignette into Storm Lightning is switched off. Show Lightning first."]
+
+  set_opacity(tab, "Lighthouse", 0)
+  tab.click(row("Tower shade"))
+  expect tab.texts(refused)
+    == ["Merge Tower shade into Tower Lighthouse is at 0% opacity. Raise its opacity first."]
+}
+
+test "a group that's switched off can't be ungrouped until it's shown" {
+  tab = open_tab("/")
+  tab.click(row("Storm"))
+  expect tab.texts(css(".options .choice:disabled")).last()
+    == "Ungroup Storm Storm is switched off. Show Storm first."
+  tab.click("Show Storm")
+  tab.click(choice("Ungroup Storm"))
+  tab.click("Apply")
+  expect subject(tab) == "Last step: Ungroup Storm"
+    and headline(tab) == "Safe: all 6,144 pixels match"
+  expect tab.is_visible("Show Lightning") and not row_names(tab).has("Storm")
 }
 
 test "a merge that's off only by rounding isn't called safe" {

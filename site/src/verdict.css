@@ -10,6 +10,10 @@
   --tone: var(--changed);
 }
 
+.refused {
+  --tone: var(--foreground);
+}
+
 .banner {
   display: grid;
   grid-template-columns: minmax(0, 1fr) auto;

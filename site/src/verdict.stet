@@ -2,6 +2,7 @@
 import icons { Icon }
 import ./cause { cause, measure }
 import ./comparison { Comparison, Verdict }
+import ./layer { Layer }
 import ./raster { pixel_count }
 import ./studio
 
@@ -10,10 +11,21 @@ pub view Banner() {
   live is_tidying = studio.change?.is_tidying() else false
   live covered = studio.change?.covered_count() else 0
 
-  <section class="banner verdict-{@verdict.name}" aria-label="Verdict" tabindex="-1">
+  <section
+    class="banner verdict-{@verdict.name}"
+    class.refused={studio.subject is :refusal(_, _)}
+    aria-label="Verdict"
+    tabindex="-1"
+  >
     <div role="status">
       <p class="subject">{subject()}</p>
-      <h2><VerdictIcon verdict={@verdict}/>{headline(studio.comparison, @is_tidying)}</h2>
+      <h2>
+        if studio.subject is :refusal(_, obstacle) {
+          <Icon name={icons.ban}/>"Can't merge: {how_hidden(obstacle)}"
+        } else {
+          <VerdictIcon verdict={@verdict}/>{headline(studio.comparison, @is_tidying)}
+        }
+      </h2>
     </div>
     if studio.subject is :preview(_) and @is_tidying {
       <div class="buttons">
@@ -24,7 +36,7 @@ pub view Banner() {
       </div>
     }
     <p class="cause">
-      if studio.change is some(change) { {cause(change)} } else { {measure(studio.comparison)} }
+      {reason()}
       if @covered > 0 {
         <strong>
           " Layers above it cover a difference of {@covered.with_noun("pixel", "pixels")}."
@@ -36,9 +48,26 @@ pub view Banner() {
 
 fn subject() -> Text {
   if studio.subject == :since_start { return "Since the start" }
+  if studio.subject is :refusal(step, _) { return "Refused: {step.title(studio.layers)}" }
   change = studio.change else return "Nothing has been done yet"
   when = if studio.subject == :last_step { "Last step" } else { "Preview" }
   "{when}: {change.title()}"
+}
+
+fn reason() -> Text {
+  if studio.subject is :refusal(_, obstacle) {
+    return "Hidden paint is never merged. {how_to_show(obstacle)}"
+  }
+
+  if studio.change is some(change) { cause(change) } else { measure(studio.comparison) }
+}
+
+pub fn how_hidden(layer: Layer) -> Text {
+  "{layer.name} is {if layer.is_visible { "at 0% opacity" } else { "switched off" }}"
+}
+
+pub fn how_to_show(layer: Layer) -> Text {
+  if layer.is_visible { "Raise its opacity first." } else { "Show {layer.name} first." }
 }
 
 fn headline(comparison: Comparison, is_tidying: Bool) -> Text {
