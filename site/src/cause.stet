@@ -14,8 +14,8 @@ import ./suggest { left_out }
 pub fn cause(change: Change) -> Text {
   if change.step is :merge_suggested { return omissions(change.comparison) }
 
-  pixel = change.comparison.most_changed() else return measure(change.comparison)
-  layers = change.comparison.before.layers
+  pixel = change.evidence().most_changed() else return measure(change.evidence())
+  layers = change.evidence().before.layers
   found = match change.step {
     :merge(run) => merge_cause(change, run.members(layers), pixel)
     :group(run, _) => blame(change, shut_in(run.members(layers), pixel), pixel)
@@ -24,11 +24,11 @@ pub fn cause(change: Change) -> Text {
     :set(run, :grouping(:pass_through)) =>
       blame(change, let_out(run.members(layers)[0], pixel), pixel)
     :ungroup(run) => ungroup_cause(change, run.members(layers)[0], pixel)
-    :move(id, _, _) => move_cause(layer_with_id(layers, id), change.comparison)
+    :move(id, _, _) => move_cause(layer_with_id(layers, id), change.evidence())
     :set(_, _) | :merge_suggested => none
   }
 
-  found else measure(change.comparison)
+  found else measure(change.evidence())
 }
 
 // What there is to say about any comparison, whatever lies behind it.
@@ -38,7 +38,7 @@ pub fn measure(comparison: Comparison) -> Text {
     :safe => "Both pictures were drawn in full, and every pixel was compared."
     :faint =>
       "{most} That's too little to see, and usually comes from rounding, but it isn't a match."
-    :changed => most
+    :changed | :only_while_hidden => most
   }
 }
 
@@ -62,13 +62,13 @@ data Suspect { id: Int, remedy: Setting, sentence: Text }
 fn blame(change: Change, suspects: [Suspect], pixel: Pixel) -> Text? {
   suspects
     .map(suspect => (suspect.sentence, shift_with_remedy(change, suspect, pixel)))
-    .filter(((_, left)) => left != change.comparison.shift(pixel))
+    .filter(((_, left)) => left != change.evidence().shift(pixel))
     .min_by(((_, left)) => left)
     .map(((sentence, _)) => sentence)
 }
 
 fn shift_with_remedy(change: Change, suspect: Suspect, pixel: Pixel) -> Int {
-  layers = change.comparison.before.layers
+  layers = change.evidence().before.layers
   run = find(layers, suspect.id) else panic("a suspect is one of these layers")
   remedied = Picture(arrange.set(layers, run, suspect.remedy))
   retried = try_step(remedied, change.step) else panic("no remedy stops a step")
@@ -82,7 +82,7 @@ fn merge_cause(change: Change, members: [Layer], pixel: Pixel) -> Text? {
     return sentence
   }
 
-  if change.comparison.verdict() == :faint or blend == :normal { return none }
+  if change.evidence().verdict() == :faint or blend == :normal { return none }
   "Apart, these layers each act on the picture in turn. Merged, they're mixed first, and {blend.label} is applied once."
 }
 

@@ -5,7 +5,7 @@ import ./comparison { Picture }
 import ./layer { Grouping, Percent, all_layers }
 import ./mask { Mask }
 import ./run { Run }
-import ./samples { gray, group, orange, rivals, run_of, slate, wash }
+import ./samples { gray, group, hidden, orange, rivals, run_of, slate, wash }
 import ./scene { Scene }
 import ./suggest { suggest }
 
@@ -56,6 +56,13 @@ test "ungrouping names the setting that's lost" {
     "Group 3's mask is lost with the group.",
     "Group 3's own Screen blend no longer applies.",
   ]
+}
+
+test "a hidden layer is blamed for what it would do if it were shown" {
+  expect why([hidden(shadow(2))], :group(first, :private))
+    == why([shadow(2)], :group(first, :private))
+  expect why([group(3, :private, [hidden(shadow(2))])], :ungroup(first))
+    == "“Layer 2” is set to Multiply, which now reaches what's beneath Group 3."
 }
 
 test "a move names the layer that moved" {

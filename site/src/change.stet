@@ -1,12 +1,13 @@
 // Everything that a person can do to the layers, as a value. The same value is tried out for a
 // badge, shown as a preview and then applied, so those three can't disagree.
 import ./arrange { Setting, is_grouping, is_move, is_ungrouping }
-import ./comparison { Comparison, Picture }
+import ./comparison { Comparison, Picture, Verdict }
 import ./cover { compare_uncovered, matches_uncovered }
 import ./layer { Grouping, Layer, emptied, has_distinct_ids, inventory, row_count }
 import ./merge { can_merge, hidden_at, hidden_work, is_merge, is_on_show, merge }
 import ./render { look_alike }
-import ./run { Run, layer_with_id, layers_in, level, level_at }
+import ./run { Run, find, is_place_of, layer_with_id, layers_in, level, level_at }
+import ./second_look { is_second_look, look_again, switched_names }
 import ./suggest { Suggestion, follows_suggestions, merge_suggested, suggest }
 
 pub type Step =
@@ -17,8 +18,12 @@ pub type Step =
   | move(id: Int, into: Int?, above: Int?)
   | set(Run, Setting)
 
-// A step, and what it does to the picture.
-pub type Change { pub readonly step: Step, pub readonly comparison: Comparison }
+// A step, what it does to today's picture, and what it would do if its layers were shown.
+pub type Change {
+  pub readonly step: Step,
+  pub readonly comparison: Comparison,
+  pub readonly second_look: Comparison?,
+}
   // A merge that a person chooses keeps to neighbors and spares hidden paint, as a suggested one
   // does.
   claim if @step is :merge(run) {
@@ -31,6 +36,26 @@ pub type Change { pub readonly step: Step, pub readonly comparison: Comparison }
   claim if has_distinct_ids(@comparison.before.layers) {
     has_distinct_ids(@comparison.after.layers)
   }
+  // Every grouping, ungrouping or move that leaves today's picture alone gets a second look.
+  claim (@second_look is not none)
+    == (@step is :group(_, _) | :ungroup(_) | :move(_, _, _)
+      and look_alike(@comparison.before.layers, @comparison.after.layers))
+  claim if @second_look is some(second) { is_second_look_at(@step, @comparison, second) }
+
+// A grouping or an ungrouping leaves its layers in the groups that were round them already.
+spec fn is_second_look_at(step: Step, today: Comparison, second: Comparison) -> Bool {
+  match step {
+    :group(run, _) | :ungroup(run) => is_second_look(today, run, run, second)
+    :move(id, _, _) => any taken: Run {
+      any put: Run {
+        is_place_of(id, today.before.layers, taken)
+          and is_place_of(id, today.after.layers, put)
+          and is_second_look(today, taken, put, second)
+      }
+    }
+    :merge(_) | :merge_suggested | :set(_, _) => false
+  }
+}
 
 // What each step has to do.
 pub spec fn is_outcome(picture: Picture, step: Step, after: [Layer]) -> Bool {
@@ -90,7 +115,46 @@ pub fn try_step(picture: Picture, take step: Step) -> Change? {
 
   after = try outcome(picture, step)
   if after.layers == picture.layers { return none }
-  Change { step, comparison: Comparison(picture, after) }
+  comparison = Comparison(picture, after)
+  second_look = second_look_at(step, comparison)
+  Change { step, comparison, second_look }
+}
+
+fn second_look_at(step: Step, today: Comparison) -> Comparison? {
+  if today.verdict() != :safe { return none }
+
+  match step {
+    :group(run, _) | :ungroup(run) => look_again(today, run, run)
+    :move(id, _, _) => {
+      taken = find(today.before.layers, id) else panic("it was there to be moved")
+      put = find(today.after.layers, id) else panic("a move loses no layer")
+      look_again(today, taken, put)
+    }
+    :merge(_) | :merge_suggested | :set(_, _) => none
+  }
+}
+
+pub fn Change.verdict(self) -> Verdict {
+  spec is_exposed =
+    @second_look is some(second) and not look_alike(second.before.layers, second.after.layers)
+  claim (result == :safe)
+    == (look_alike(@comparison.before.layers, @comparison.after.layers) and not is_exposed)
+  claim result == if is_exposed { :only_while_hidden } else { @comparison.verdict() }
+
+  if @second_look is some(look) and look.verdict() != :safe { return :only_while_hidden }
+  @comparison.verdict()
+}
+
+// The comparison that the verdict rests on.
+pub fn Change.evidence(self) -> read Comparison {
+  claim result == if @verdict() == :only_while_hidden { @second_look } else { @comparison }
+
+  if @second_look is some(second) and second.verdict() != :safe { second } else { @comparison }
+}
+
+// The layers that are switched on in the evidence, but not really.
+pub fn Change.switched_on(self) -> List<Text> {
+  switched_names(@comparison.before.layers, @evidence().before.layers)
 }
 
 // Trying a suggestion gives the very layers that were checked, and the verdict Safe.
@@ -98,7 +162,7 @@ pub proof fn suggested_step_is_safe(suggestion: Suggestion) {
   claim if try_step(suggestion.before, :merge(suggestion.run)) returns tried {
     tried is some(change)
       and change.comparison.after.layers == suggestion.after.layers
-      and change.comparison.verdict() == :safe
+      and change.verdict() == :safe
   }
 }
 

@@ -1,4 +1,4 @@
-// Compares two pictures. This is the only place where a change is judged safe.
+// Compares two pictures. This is the only place where they're judged to match.
 import ./layer { Layer }
 import ./raster { Pixel, Raster, pixel_count }
 import ./render { look_alike, paper, render, stacked }
@@ -14,8 +14,9 @@ pub fn Picture.new(take layers: List<Layer>) -> Picture {
   Picture { layers, colors }
 }
 
-// A faint change is too small to see, and is usually from rounding. It still isn't safe.
-pub type Verdict = safe | faint | changed
+// A faint change is too small to see, and is usually from rounding. It still isn't safe. Only a
+// step can be `only_while_hidden`, since that takes two comparisons.
+pub type Verdict = safe | faint | changed | only_while_hidden
 
 // The most that a channel can shift in a faint change, out of 255.
 pub const faint_shift = 2
@@ -44,6 +45,7 @@ pub fn Comparison.new(take before: Picture, take after: Picture) -> Comparison {
 
 pub fn Comparison.verdict(self) -> Verdict {
   claim (result == :safe) == look_alike(@before.layers, @after.layers)
+  claim result != :only_while_hidden
 
   // "Not quite" is for a change of one or two levels, and no more.
   claim (result == :changed)

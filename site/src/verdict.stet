@@ -81,6 +81,7 @@ fn headline(comparison: Comparison, is_tidying: Bool) -> Text {
     (:faint, false) => "{differing} faintly"
     (:changed, true) => "Not safe: {differing}"
     (:changed, false) => differing
+    (:only_while_hidden, _) => "Only while hidden: {differing}"
   }
 }
 
@@ -104,5 +105,6 @@ view VerdictIcon(verdict: Verdict) {
     :safe => <Icon name={icons.check}/>
     :faint => <Icon name={icons.equal_approximately}/>
     :changed => <Icon name={icons.triangle_alert}/>
+    :only_while_hidden => <Icon name={icons.eye_off}/>
   }
 }

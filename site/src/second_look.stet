@@ -1,0 +1,85 @@
+// A step can match only because what it rearranges is switched off. This compares it as if shown.
+import ./comparison { Comparison, Picture }
+import ./layer { Layer, all_layers, emptied, rows_with_id }
+import ./run { Run, layers_in, level }
+
+// Whether a path goes through the group that has this id.
+spec fn goes_through(id: Int, layers: [Layer], path: [Size]) -> Bool {
+  any depth in 0..path.size { level(layers, path[..depth]).get(path[depth])?.id == id }
+}
+
+// The layers that a step takes, all that they hold, and every group that's round them on either
+// side.
+spec fn is_involved(id: Int, today: Comparison, taken: Run, put: Run) -> Bool {
+  rows_with_id(layers_in(today.before.layers, taken), id) > 0
+    or goes_through(id, today.before.layers, taken.path)
+    or goes_through(id, today.after.layers, put.path)
+}
+
+fn involved_ids(today: Comparison, taken: Run, put: Run) -> List<Int> {
+  claim every id: Int { result.has(id) == is_involved(id, today, taken, put) }
+
+  (before, after) = (today.before.layers, today.after.layers)
+  involved = all_layers(taken.members(before)) + taken.ancestors(before) + put.ancestors(after)
+  involved.map(layer => layer.id)
+}
+
+// Whether `shown` is `layers` with these ids switched on, and nothing else changed.
+spec fn is_switched_on(layers: [Layer], shown: [Layer], ids: [Int]) -> Bool {
+  shown.size == layers.size and every i in 0..layers.size {
+    emptied(shown[i])
+        == Layer { ..emptied(layers[i]), is_visible: layers[i].is_visible or ids.has(layers[i].id) }
+      and match layers[i].content {
+        :paint(_) => true
+        :group(_, inside) => is_switched_on(inside, shown[i].children(), ids)
+      }
+  }
+}
+
+fn switched_on(layers: [Layer], ids: [Int]) -> List<Layer> {
+  claim is_switched_on(layers, result, ids)
+
+  var shown = List<Layer>()
+  for layer in layers {
+    var next = Layer { ..layer, is_visible: layer.is_visible or ids.has(layer.id) }
+    if layer.content is :group(grouping, inside) {
+      next.content = :group(grouping, switched_on(inside, ids))
+    }
+
+    shown.push(next)
+  }
+
+  shown
+}
+
+// Whether `second` is the second look at a step that takes the run `taken`, and leaves those layers
+// in the group that holds `put`. The same layers are switched on in both of its pictures.
+pub spec fn is_second_look(today: Comparison, taken: Run, put: Run, second: Comparison) -> Bool {
+  any ids: List<Int> {
+    is_switched_on(today.before.layers, second.before.layers, ids)
+      and is_switched_on(today.after.layers, second.after.layers, ids)
+      and every id: Int { ids.has(id) == is_involved(id, today, taken, put) }
+  }
+}
+
+pub fn look_again(today: Comparison, taken: Run, put: Run) -> Comparison {
+  claim is_second_look(today, taken, put, result)
+
+  ids = involved_ids(today, taken, put)
+  (before, after) = (switched_on(today.before.layers, ids), switched_on(today.after.layers, ids))
+
+  // Most steps involve nothing that's switched off, so there's nothing new to draw.
+  if before == today.before.layers and after == today.after.layers { return today }
+  Comparison(Picture(before), Picture(after))
+}
+
+// The names of the layers that a second look switched on, in the outline's order.
+pub fn switched_names(real: [Layer], shown: [Layer]) -> List<Text> {
+  var names = List<Text>()
+  for position, layer in reverse real {
+    if layer.is_visible != shown[position].is_visible { names.push(layer.name) }
+    names += switched_names(layer.children(), shown[position].children())
+  }
+
+  names
+}

@@ -1,0 +1,139 @@
+import ./arrange
+import ./change { Change, Step, try_step }
+import ./color { Blend }
+import ./layer { Grouping }
+import ./options { steps_for }
+import ./render { render }
+import ./samples { gray, group, hidden, orange, run_of, slate, wash }
+
+// The layers go on an orange background.
+fn tried(layers: [Layer], take step: Step) -> Change {
+  try_step(Picture([wash(1, orange)] + layers), step) else panic("the step does something")
+}
+
+fn told(layers: [Layer], take step: Step) -> Text {
+  change = tried(layers, step)
+  "{change.verdict().name} {change.evidence().changed.size} [{change.switched_on().join(", ")}]"
+}
+
+const first = Run { path: [], from: 1, to: 2 }
+
+fn shadow(id: Int) -> Layer { wash(id, gray, to: 10, blend: :multiply) }
+
+test "a hidden shadow is shut in by a private group, and let out by ungrouping" {
+  expect told([hidden(shadow(2))], :group(first, :private)) == "only_while_hidden 10 [Layer 2]"
+  expect told([hidden(shadow(2))], :group(first, :pass_through)) == "safe 0 []"
+  expect told([group(3, :private, [hidden(shadow(2))])], :ungroup(first))
+    == "only_while_hidden 10 [Layer 2]"
+}
+
+test "a group that's round a moved layer on one side is switched on for both" {
+  // Each group has other paint, which would be counted if it showed on one side alone.
+  layers = [
+    hidden(group(4, :pass_through, [wash(2, gray, from: 50), wash(3, slate, to: 10)])),
+    hidden(group(6, :pass_through, [wash(5, gray, from: 7, to: 20)])),
+  ]
+  expect told(layers, :move(3, 6, none)) == "safe 0 []"
+  expect told(layers, :move(3, 6, 5)) == "only_while_hidden 3 [Group 6, Group 4]"
+}
+
+test "a difference that's only rounding still isn't safe" {
+  halves = [wash(2, slate, opacity: 50), hidden(wash(3, gray, opacity: 50))]
+  change = tried(halves, :group(Run { ..first, to: 3 }, :private))
+  expect change.verdict() == :only_while_hidden and change.evidence().verdict() == :faint
+}
+
+test "a step that changes today's picture keeps its verdict" {
+  layers = [shadow(2), hidden(wash(3, gray, blend: :multiply))]
+  expect told(layers, :group(Run { ..first, to: 3 }, :private)) == "changed 10 []"
+}
+
+test "a setting gets no second look" {
+  folder = hidden(group(3, :pass_through, [shadow(2)]))
+  expect told([folder], :set(first, :grouping(:private))) == "safe 0 []"
+}
+
+test "opacity, masks and other switches stay as they are" {
+  expect told([hidden(Layer { ..shadow(2), opacity: 0 })], :group(first, :private)) == "safe 0 []"
+  expect told([hidden(shadow(2)), wash(3, slate)], :move(3, none, 1)) == "safe 0 []"
+
+  // The stripes shut out the second row of pixels.
+  striped = Layer { ..wash(2, gray, from: 90, to: 99, blend: :multiply), mask: :stripes }
+  expect told([hidden(striped)], :group(first, :private)) == "only_while_hidden 6 [Layer 2]"
+}
+
+type Start = Int where 0 <= it <= 9
+data Piece { from: Start, blend: Blend, is_visible: Bool, grouping: Grouping }
+type Pieces = (Piece, Piece, Piece, Piece, Piece, Piece, Piece)
+type Id = Int where 2 <= it <= 8
+
+// Its shape is "1 2 6[3 5[4]] 8[7]".
+fn assemble(pieces: Pieces) -> List<Layer> {
+  inner = folder(5, pieces.3, [coat(4, pieces.2)])
+  outer = folder(6, pieces.4, [coat(3, pieces.1), inner])
+  [wash(1, orange), coat(2, pieces.0), outer, folder(8, pieces.6, [coat(7, pieces.5)])]
+}
+
+fn coat(id: Int, piece: Piece) -> Layer {
+  color = if id % 2 == 0 { gray } else { slate }
+  Layer { ..wash(id, color, piece.from, piece.from + 5, piece.blend), is_visible: piece.is_visible }
+}
+
+fn folder(id: Int, piece: Piece, take inside: List<Layer>) -> Layer {
+  Layer { ..group(id, piece.grouping, inside), blend: piece.blend, is_visible: piece.is_visible }
+}
+
+// The ids of the layers that are, or hold, any of these.
+fn holders(layers: [Layer], ids: [Int]) -> List<Int> {
+  all_layers(layers).filter(it => all_layers([it]).any(row => ids.has(row.id))).map(it => it.id)
+}
+
+// Clicks the eye of each that's there.
+fn by_hand(layers: [Layer], ids: [Int]) -> List<Layer> {
+  var shown = layers.list()
+  for layer in all_layers(layers).filter(it => ids.has(it.id)) {
+    shown = arrange.set(shown, run_of(shown, layer.id), :visible(true))
+  }
+
+  shown
+}
+
+test "a step is safe just when showing its layers, by hand, brings no surprise" (
+  pieces: Pieces,
+  id: Id,
+  target: Id,
+) {
+  set_time_limit(120s)
+  layers = assemble(pieces)
+  moves: List<Step> = [:move(id, none, none), :move(id, none, target), :move(id, target, none)]
+  for step in steps_for(layers, run_of(layers, id), 1) + moves {
+    members = match step {
+      :group(run, _) | :ungroup(run) => run.members(layers).list()
+      :move(_, _, _) => run_of(layers, id).members(layers).list()
+      else => continue
+    }
+
+    change = try_step(Picture(layers), step) else continue
+    after = change.comparison.after.layers
+    if render(layers) != render(after) {
+      expect change.verdict() is :faint | :changed and change.evidence() == change.comparison
+      continue
+    }
+
+    taken = all_layers(members).map(it => it.id)
+    ids = holders(layers, taken) + holders(after, taken)
+    (was, now) = (render(by_hand(layers, ids)), render(by_hand(after, ids)))
+    if was == now {
+      expect change.verdict() == :safe and change.evidence() == change.comparison
+    } else {
+      expect change.verdict() == :only_while_hidden
+      expect change.evidence().before.colors == Frozen.of(was)
+        and change.evidence().after.colors == Frozen.of(now)
+      expect change.switched_on().sorted()
+        == all_layers(layers)
+          .filter(it => ids.has(it.id) and not it.is_visible)
+          .map(it => it.name)
+          .sorted()
+    }
+  }
+}
