@@ -7,6 +7,7 @@
   --safe: #5fdc9a;
   --faint: #f5c451;
   --changed: #ff6b9d;
+  --hidden: #cfa8ff;
 }
 
 .app {
@@ -102,6 +103,13 @@
 
 .choice:hover:enabled {
   background: var(--accent);
+}
+
+/* A refused step isn't faded, since its reason has to be read. */
+.choice:disabled {
+  border-style: dashed;
+  color: var(--muted-foreground);
+  opacity: 1;
 }
 
 .choice[aria-pressed="true"] {

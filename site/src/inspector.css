@@ -32,6 +32,10 @@ input {
   margin: 0.35rem 0 0.5rem;
 }
 
+.supposing {
+  color: var(--hidden);
+}
+
 .recipes {
   display: grid;
   grid-template-columns: repeat(auto-fit, minmax(min(17rem, 100%), 1fr));

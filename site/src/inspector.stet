@@ -20,7 +20,10 @@ pub view Inspector() {
 
   <section class="inspector" aria-label="Why this color">
     <Picker/>
-    <p class="summary">{summary(studio.comparison.before, studio.comparison.after, @pixel)}</p>
+    <p class="summary">
+      if studio.supposing is some(how) { <span class="supposing">"Second look, {how}: "</span> }
+      {summary(studio.comparison.before, studio.comparison.after, @pixel)}
+    </p>
     <div class="recipes">
       <Recipe title="Before" parts={@before} others={@after}/>
       <Recipe title="After" parts={@after} others={@before}/>

@@ -120,7 +120,7 @@ view RowButtons(id: Int) {
       data-tip={change.title()}
       on.click={studio.preview_merge(reach_down(run, 1))}
     >
-      <Badge comparison={change.comparison}/>
+      <Badge verdict={change.verdict()} comparison={change.evidence()}/>
     </button>
   }
   <button

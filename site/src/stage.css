@@ -38,6 +38,11 @@
   line-height: 1.2;
 }
 
+.supposing {
+  margin: 0;
+  color: var(--hidden);
+}
+
 .picture {
   position: relative;
   width: 100cqw;

@@ -27,7 +27,9 @@ pub view Stage() {
             colors={colors_of(@side, studio.comparison, @heat)}
             id="picture"
             role="img"
-            aria-label={@side.label}
+            aria-label={
+              if studio.supposing is some(how) { "{@side.label}, {how}" } else { @side.label }
+            }
           />
           <Overlay has_border={@has_border and @side != :difference}/>
         </div>
@@ -43,6 +45,9 @@ pub view Stage() {
           </label>
         }
       </p>
+      if studio.supposing is some(how) {
+        <p class="supposing">"All three pictures are drawn {how}. No real switch has changed."</p>
+      }
     </tabs.Panel>
     <tabs.Tabs
       id="sides"

@@ -49,7 +49,16 @@ pub live since_start = Comparison(@session.original, @picture)
 pub live comparison = if @subject is :refusal(_, _) {
   Comparison(@picture, @picture)
 } else {
-  @change?.comparison else @since_start
+  @change?.evidence() else @since_start
+}
+
+pub live verdict = @change?.verdict() else @comparison.verdict()
+
+// While the comparison is a second look, this says how, as in "with Storm switched on".
+pub live supposing: Text? = match @change?.switched_on() else [] {
+  [] => none
+  [only] => "with {only} switched on"
+  names => "with {names[..names.size - 1].join(", ")} and {names[names.size - 1]} switched on"
 }
 
 // The selected layer's place. It's none once a step or Undo has removed that layer.

@@ -56,7 +56,11 @@ pub view Progress() {
       <span class="choice-title">
         "Since the start " <small>"{@started_with} → {@left.with_noun("layer", "layers")}"</small>
       </span>
-      <Badge comparison={studio.since_start} safe_word="Same"/>
+      <Badge
+        verdict={studio.since_start.verdict()}
+        comparison={studio.since_start}
+        safe_word="Same"
+      />
     </button>
   </section>
 }

@@ -60,7 +60,8 @@ view Choice(step: Step) {
   >
     <span class="choice-title">{step.title(studio.layers)}</span>
     if @change is some(change) {
-      <Badge comparison={change.comparison}/>
+      <Badge verdict={change.verdict()} comparison={change.evidence()}/>
+      if change.verdict() == :only_while_hidden { <small>"Only while hidden"</small> }
     } else if step.obstacle(studio.layers) is some(obstacle) {
       <small>"{how_hidden(obstacle)}. {how_to_show(obstacle)}"</small>
     }

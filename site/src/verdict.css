@@ -10,6 +10,10 @@
   --tone: var(--changed);
 }
 
+.verdict-only_while_hidden {
+  --tone: var(--hidden);
+}
+
 .refused {
   --tone: var(--foreground);
 }
@@ -57,6 +61,11 @@
   font-variant-numeric: tabular-nums;
   font-weight: 600;
   white-space: nowrap;
+}
+
+.chip.verdict-only_while_hidden {
+  outline: 1px dashed;
+  outline-offset: -1px;
 }
 
 /* It has room for two lines, so that the picture stays still from one verdict to the next. */

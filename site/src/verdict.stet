@@ -7,7 +7,7 @@ import ./raster { pixel_count }
 import ./studio
 
 pub view Banner() {
-  live verdict = studio.comparison.verdict()
+  live verdict = studio.verdict
   live is_tidying = studio.change?.is_tidying() else false
   live covered = studio.change?.covered_count() else 0
 
@@ -23,7 +23,7 @@ pub view Banner() {
         if studio.subject is :refusal(_, obstacle) {
           <Icon name={icons.ban}/>"Can't merge: {how_hidden(obstacle)}"
         } else {
-          <VerdictIcon verdict={@verdict}/>{headline(studio.comparison, @is_tidying)}
+          <VerdictIcon verdict={@verdict}/>{headline(@verdict, studio.comparison, @is_tidying)}
         }
       </h2>
     </div>
@@ -59,7 +59,9 @@ fn reason() -> Text {
     return "Hidden paint is never merged. {how_to_show(obstacle)}"
   }
 
-  if studio.change is some(change) { cause(change) } else { measure(studio.comparison) }
+  change = studio.change else return measure(studio.comparison)
+  supposing = studio.supposing else return cause(change)
+  "Today's picture matches, but not {supposing}. {cause(change)}"
 }
 
 pub fn how_hidden(layer: Layer) -> Text {
@@ -70,27 +72,25 @@ pub fn how_to_show(layer: Layer) -> Text {
   if layer.is_visible { "Raise its opacity first." } else { "Show {layer.name} first." }
 }
 
-fn headline(comparison: Comparison, is_tidying: Bool) -> Text {
+fn headline(verdict: Verdict, comparison: Comparison, is_tidying: Bool) -> Text {
   (count, total) = (comparison.changed.size, pixel_count.with_commas())
-  differing =
-    "{count.with_commas()} of {total} pixels {if count == 1 { "differs" } else { "differ" }}"
-  match (comparison.verdict(), is_tidying) {
+  share = "{count.with_commas()} of {total} pixels"
+  differing = "{share} {if count == 1 { "differs" } else { "differ" }}"
+  match (verdict, is_tidying) {
     (:safe, true) => "Safe: all {total} pixels match"
     (:safe, false) => "All {total} pixels match"
     (:faint, true) => "Not quite: {differing}"
     (:faint, false) => "{differing} faintly"
     (:changed, true) => "Not safe: {differing}"
     (:changed, false) => differing
-    (:only_while_hidden, _) => "Only while hidden: {differing}"
+    (:only_while_hidden, _) => "Only while hidden: {share} would differ"
   }
 }
 
-pub view Badge(comparison: Comparison, safe_word: Str = "Safe") {
-  live verdict = comparison.verdict()
-
-  <span class="chip verdict-{@verdict.name}">
-    <VerdictIcon verdict={@verdict}/>
-    if @verdict == :safe { {safe_word} } else { "{comparison.changed.size.with_commas()}" }
+pub view Badge(verdict: Verdict, comparison: Comparison, safe_word: Str = "Safe") {
+  <span class="chip verdict-{verdict.name}">
+    <VerdictIcon verdict={verdict}/>
+    if verdict == :safe { {safe_word} } else { "{comparison.changed.size.with_commas()}" }
   </span>
 }
 

@@ -1,0 +1,80 @@
+import test_tabs { BrowserTab, css, open_tab }
+import ./driver { choice, drag_row, drawn_color, row }
+
+with test_tabs
+
+const cause_line = css(".cause")
+
+fn open_storm() -> BrowserTab {
+  tab = open_tab("/")
+  tab.click(row("Storm"))
+  tab
+}
+
+test "a grouping that would spoil a hidden layer isn't safe, but can be applied" {
+  tab = open_storm()
+  tab.click(row("Gloom"))
+  expect tab.texts(css(".options .choice"))
+    == ["Group Gloom privately 6,144 Only while hidden", "Group Gloom as pass-through Safe"]
+  tab.click(choice("Group Gloom as pass-through"))
+  expect tab.count(css(".banner.verdict-safe")) == 1 and tab.count(css(".supposing")) == 0
+
+  verdict = "Only while hidden: 6,144 of 6,144 pixels would differ"
+  tab.click(choice("Group Gloom privately"))
+  expect driver.headline(tab) == verdict and tab.count(css(".banner.verdict-safe")) == 0
+  expect tab.texts(cause_line) == [
+    "Today's picture matches, but not with Storm switched on. “Gloom” is set to Multiply, which can't reach out of a private group to what's beneath.",
+  ]
+
+  tab.click("Apply anyway")
+  expect driver.subject(tab) == "Last step: Group Gloom privately"
+    and driver.headline(tab) == verdict
+  expect tab.is_visible("Show Storm") and tab.is_visible("Show Lightning")
+  expect tab.texts(css(".progress .chip")) == ["Same"]
+  tab.click(css(".progress .choice"))
+  expect driver.headline(tab) == "All 6,144 pixels match" and tab.count(css(".supposing")) == 0
+}
+
+// What the three pictures and the explanation have at one pixel.
+fn shown_at_sea(tab: BrowserTab) -> List<Text> {
+  colors = ["before", "after", "difference"].map(it => drawn_color(tab, css(".side-{it}"), 63, 48))
+  colors + tab.texts(css(".recipe li"))
+}
+
+test "a second look shows what the same step does with the storm really shown, and says so" {
+  tab = open_storm()
+  tab.click(row("Gloom"))
+  tab.press("ctrl+g")
+  supposed = shown_at_sea(tab)
+  expect tab.texts(css(".stage .supposing"))
+    == ["All three pictures are drawn with Storm switched on. No real switch has changed."]
+  expect tab.name_of(css("#picture")) == "After, with Storm switched on"
+  expect tab.has_text(
+    css(".inspector .summary"),
+    "Second look, with Storm switched on: Pixel (63, 48) goes",
+  )
+
+  tab.click("Show Storm")
+  tab.press("ctrl+g")
+  expect driver.headline(tab) == "Not safe: 6,144 of 6,144 pixels differ"
+  expect shown_at_sea(tab) == supposed and tab.count(css(".supposing")) == 0
+}
+
+test "a hidden layer's move names each layer that had to be switched on" {
+  tab = open_storm()
+  drag_row(tab, "Rain", "Gloom", 0.9)
+  expect driver.subject(tab) == "Last step: Move Rain to the bottom of Storm"
+  expect driver.headline(tab) == "Only while hidden: 349 of 6,144 pixels would differ"
+  expect tab.has_text(cause_line, "not with Storm switched on. At these pixels, “Rain” has")
+
+  tab.click("Undo")
+  drag_row(tab, "Lightning", "Gloom", 0.9)
+  expect driver.headline(tab) == "Only while hidden: 1,305 of 6,144 pixels would differ"
+  expect tab.has_text(cause_line, "not with Storm and Lightning switched on.")
+
+  tab.click("Lemons")
+  drag_row(tab, "Evening", "Wall", 0.9)
+  expect driver.subject(tab) == "Last step: Move Evening to the bottom"
+  expect driver.headline(tab) == "Only while hidden: 6,144 of 6,144 pixels would differ"
+  expect tab.has_text(cause_line, "not with Evening switched on.")
+}
