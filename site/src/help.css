@@ -36,3 +36,7 @@ dd {
 .changed {
   color: var(--changed);
 }
+
+.only-while-hidden {
+  color: var(--hidden);
+}

@@ -11,11 +11,16 @@ pub view Help() {
     </header>
     <p>
       "Tidying layers can change a picture. Here, each step is really made, and the two pictures "
-      "are compared."
+      "are compared. Your work isn't kept after a reload."
     </p>
     <dl class="terms">
       <dt class="safe">"Safe"</dt>
-      <dd>"Every pixel matches, with the layers set as they are now."</dd>
+      <dd>"Every pixel matches. A grouping, ungrouping or move has also passed a second look."</dd>
+      <dt class="only-while-hidden">"Only while hidden"</dt>
+      <dd>
+        "Today's picture matches, but a second look doesn't. That switches on the step's layers, all "
+        "they hold and the groups round them. It leaves opacity, masks and other switches alone."
+      </dd>
       <dt class="faint">"Not quite"</dt>
       <dd>"Some pixels are off by up to {faint_shift} levels in 255, usually from rounding."</dd>
       <dt class="changed">"Not safe"</dt>
@@ -26,9 +31,16 @@ pub view Help() {
       <dd>"The group's layers act on everything beneath it."</dd>
       <dt>"Merging"</dt>
       <dd>
-        "Neighbors are baked into one layer, with the lowest one's name and blend. Hidden paint is "
-        "never merged."
+        "Neighbors are baked into one layer, with the lowest one's name and blend. Paint that's "
+        "switched off or at 0% opacity is never merged."
       </dd>
+      <dt>"Suggestions"</dt>
+      <dd>
+        "A merge is suggested only if it also matches without the layers above it. If they cover a "
+        "difference, it's still Safe, and its verdict says so."
+      </dd>
+      <dt>"Ungrouping"</dt>
+      <dd>"A group that's switched off has to be shown first, since its layers would appear."</dd>
       <dt>"Moving"</dt>
       <dd>"Drag a row, or press Alt, Shift and an arrow key in the outline."</dd>
     </dl>
