@@ -188,7 +188,7 @@ pub fn Step.obstacle(self, layers: [Layer]) -> Layer? {
 
   match self {
     :merge(run) => hidden_at(layers, run.path, run.from, run.to)
-    :ungroup(run) => try run.members(layers).first_where(folder => not folder.is_visible)
+    :ungroup(run) if not run.members(layers)[0].is_visible => run.members(layers)[0]
     else => none
   }
 }

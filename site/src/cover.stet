@@ -21,6 +21,9 @@ spec fn is_uncovering(layers: [Layer], lower: [Layer], path: [Size], to: Int) ->
 
 fn uncovered(layers: [Layer], path: [Size], to: Int) -> List<Layer> {
   claim is_uncovering(layers, result, path, to)
+  claim every other: List<Layer> {
+    if is_uncovering(layers, other, path, to) { other == result }
+  }
 
   if path.is_empty() { return layers[..to].list() }
 
@@ -32,7 +35,13 @@ fn uncovered(layers: [Layer], path: [Size], to: Int) -> List<Layer> {
 
 // Whether merging a run leaves the picture alone, with the layers above it taken away.
 pub spec fn matches_uncovered(before: [Layer], after: [Layer], run: Run) -> Bool {
-  look_alike(uncovered(before, run.path, run.to), uncovered(after, run.path, run.from + 1))
+  any was: List<Layer> {
+    any now: List<Layer> {
+      is_uncovering(before, was, run.path, run.to)
+        and is_uncovering(after, now, run.path, run.from + 1)
+        and look_alike(was, now)
+    }
+  }
 }
 
 // Compares the layers before and after a run is merged, with those above it taken away.

@@ -75,7 +75,7 @@ pub spec fn is_merge(before: [Layer], after: [Layer], run: Run) -> Bool {
 }
 
 pub fn merge(layers: [Layer], run: Run) -> List<Layer> {
-  proved require can_merge(layers, run)
+  proved require run.size() > 0 and is_on_show(layers, run.path, run.from, run.to)
   claim is_merge(layers, result, run)
 
   // Nothing that's hidden is lost or altered, which the picture wouldn't give away.
