@@ -1,6 +1,8 @@
+import ./arrange
 import ./color { Blend, Color }
 import ./layer { Grouping, Percent }
-import ./samples { gray, group, hidden, nested, orange, rivals, shape, slate, wash }
+import ./render { render }
+import ./samples { gray, group, hidden, nested, orange, rivals, run_of, shape, slate, wash }
 
 fn suggested(take layers: List<Layer>) -> List<Text> {
   suggest(Picture(layers))
@@ -94,4 +96,32 @@ test "suggestions shrink the stack by what they say, and never share a layer" (s
   // Merging them all reaches no layer that wasn't listed.
   left = all_layers(merge_suggested(picture).layers).map(layer => layer.id)
   expect all_layers(picture.layers).all(layer => left.has(layer.id) or merged.has(layer.id))
+}
+
+fn hiding(layers: [Layer], rows: [Layer]) -> List<Layer> {
+  var left = layers.list()
+  for row in rows {
+    left = arrange.set(left, run_of(left, row.id), :visible(false))
+  }
+
+  left
+}
+
+test "after a suggested merge, hiding every row above it brings no surprise" (
+  strokes: (Stroke, Stroke),
+  grouping: Grouping,
+) {
+  set_time_limit(120s)
+
+  // The lid makes every merge beneath it safe.
+  coats = [(2, strokes.0), (3, strokes.1)].map(
+    ((id, it)) => wash(id, it.color, it.from, Int(it.from) + 99, it.blend, it.opacity)
+  )
+  layers = [wash(1, orange), group(4, grouping, coats), wash(5, slate)]
+  rows = all_layers(layers)
+  for suggestion in suggest(Picture(layers)) {
+    top = all_layers(suggestion.run.members(layers)).last()?.id
+    above = rows[(rows.find_where(row => row.id == top) else panic("it's a row")) + 1..]
+    expect render(hiding(suggestion.after.layers, above)) == render(hiding(layers, above))
+  }
 }
