@@ -18,8 +18,8 @@ pub view Help() {
       <dd>"Every pixel matches. A grouping, ungrouping or move has also passed a second look."</dd>
       <dt class="only-while-hidden">"Only while hidden"</dt>
       <dd>
-        "Today's picture matches, but a second look doesn't. That switches on the step's layers, all "
-        "they hold and the groups round them. It leaves opacity, masks and other switches alone."
+        "Today's picture matches, but a second look doesn't. That switches on the step's layers, "
+        "all they hold and the groups round them. Opacity, masks and other switches stay put."
       </dd>
       <dt class="faint">"Not quite"</dt>
       <dd>"Some pixels are off by up to {faint_shift} levels in 255, usually from rounding."</dd>
