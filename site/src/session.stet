@@ -81,7 +81,13 @@ pub proof fn showing_undoes_hiding(start: Session, run: Run, layer: Layer) {
     }
   }
 
-  swap_again(start.picture.layers, run, Layer { ..layer, is_visible: false }, [layer])
+  off = Layer { ..layer, is_visible: false }
+  swap_again(start.picture.layers, run, off, [layer])
+  if start.after(:set(run, :visible(false))) returns some(hidden) {
+    eye_flips_one_switch(start, run, layer)
+    eye_flips_one_switch(hidden, run, off)
+  }
+
   prove every after: List<Layer> {
     if is_swap(start.picture.layers, after, run.path, run.from, run.to, [layer]) {
       after == start.picture.layers
