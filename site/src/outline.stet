@@ -26,7 +26,11 @@ pub view Outline() {
   <header class="legend">
     <h2>"Layers"</h2>
     <small class="muted">
-      "Drag to move. A badge counts the pixels that would change if its layer were merged down."
+      if studio.layers.is_empty() {
+        "There are no layers. Add one to begin."
+      } else {
+        "Drag to move. A badge counts the pixels that would change if its layer were merged down."
+      }
     </small>
   </header>
 

@@ -6,11 +6,14 @@ import ./scenes/lemons
 import ./scenes/lighthouse
 
 // `example` names a layer that spoils the picture if it's merged down, which is shown first.
-pub table Scene | label: Str   | example: Str {
+pub table Scene | label: Str   | example: Str? {
   lighthouse    | "Lighthouse" | "Light"
   lemons        | "Lemons"     | "Vase"
   aquarium      | "Aquarium"   | "Jellyfish"
+  blank         | "Blank"      | none
 }
+
+pub fn Scene.has_variations(self) -> Bool { self != :blank }
 
 pub fn Scene.layers(self, variation: Int) -> List<Layer> {
   claim has_distinct_ids(result)
@@ -20,6 +23,7 @@ pub fn Scene.layers(self, variation: Int) -> List<Layer> {
     :lighthouse => lighthouse.layers(edit rng)
     :lemons => lemons.layers(edit rng)
     :aquarium => aquarium.layers(edit rng)
+    :blank => []
   }
 
   number(edit layers, edit last_id)

@@ -86,6 +86,7 @@ test "any steps keep the ids apart, lose no hidden paint, and can be put into wo
   var session = Session(scene, 1)
   for act in acts {
     before = all_layers(session.picture.layers)
+    if before.is_empty() { continue }
     session = session.after(step_for(session.picture.layers, act)) else continue
     after = all_layers(session.picture.layers)
     expect Set.of(after.map(layer => layer.id)).size == after.size

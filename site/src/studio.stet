@@ -88,7 +88,12 @@ fn start(take fresh: Session) {
 task open_on_example { show_example() }
 
 fn show_example() {
-  example = all_layers(@layers).first_where(layer => layer.name == @session.scene.example)?.id
+  name = @session.scene.example else {
+    @selected_id = none
+    return look_at(:last_step)
+  }
+
+  example = all_layers(@layers).first_where(layer => layer.name == name)?.id
   run = find(@layers, example else panic("a scene has its example")) else panic("it was just found")
   preview_merge(options.reach_down(run, 1))
 }

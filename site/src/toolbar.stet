@@ -14,9 +14,15 @@ pub view Toolbar() {
         </button>
       }
     </div>
-    <button class="ghost" data-tip="Start over with another variation" on.click={studio.repaint()}>
-      <Icon name={icons.dices}/><span>"Repaint"</span>
-    </button>
+    if studio.session.scene.has_variations() {
+      <button
+        class="ghost"
+        data-tip="Start over with another variation"
+        on.click={studio.repaint()}
+      >
+        <Icon name={icons.dices}/><span>"Repaint"</span>
+      </button>
+    }
     <button class="ghost end" disabled={not studio.history.can_undo()} on.click={studio.go_back()}>
       <Icon name={icons.undo_2}/><span>"Undo"</span>
     </button>

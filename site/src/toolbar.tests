@@ -16,6 +16,15 @@ test "each scene opens on a preview of a merge that isn't safe" {
   expect headline(tab).starts_with("Not safe")
 }
 
+test "Blank has no layers, no preview and no Repaint" {
+  tab = open_tab("/")
+  expect tab.is_visible("Repaint")
+  tab.click("Blank")
+  expect row_names(tab).is_empty() and tab.is_visible("There are no layers. Add one to begin.")
+  expect subject(tab) == "Nothing has been done yet" and not tab.is_visible("Repaint")
+  expect drawn_color(tab, css("#picture"), 5, 5) == "#ffffff"
+}
+
 test "Undo brings back the work that another scene or a repaint replaced" {
   tab = open_tab("/")
   tab.click("Merge all")
