@@ -79,7 +79,7 @@ pub fn group(layers: [Layer], run: Run, grouping: Grouping) -> List<Layer> {
   claim if grouping == :pass_through { look_alike(layers, result) }
 
   content = Content.group(grouping, run.members(layers).list())
-  folders: List<Layer> = [Layer { id: next_id(layers), name: next_group_name(layers), content }]
+  folders: List<Layer> = [Layer { id: next_id(layers), name: free_name(layers, "Group"), content }]
   grouped = run.replace(layers, folders)
   proof swap_puts_layer(layers, grouped, run.path, run.from, run.to, folders[0])
   proof swap_keeps_the_rest(layers, grouped, run.path, run.from, run.to, folders)
@@ -91,11 +91,12 @@ pub fn group(layers: [Layer], run: Run, grouping: Grouping) -> List<Layer> {
   grouped
 }
 
-fn next_group_name(layers: [Layer]) -> Text {
+// The word with the lowest number that no layer has after it, as in "Group 2".
+pub fn free_name(layers: [Layer], word: Str) -> Text {
   names = all_layers(layers).map(layer => layer.name)
   var number = 1
-  while names.has("Group {number}") { number += 1 }
-  "Group {number}"
+  while names.has("{word} {number}") { number += 1 }
+  "{word} {number}"
 }
 
 // Whether `after` is `before` with a group's layers in place of that group, and nothing else

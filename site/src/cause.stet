@@ -25,7 +25,7 @@ pub fn cause(change: Change) -> Text {
       blame(change, let_out(run.members(layers)[0], pixel), pixel)
     :ungroup(run) => ungroup_cause(change, run.members(layers)[0], pixel)
     :move(id, _, _) => move_cause(layer_with_id(layers, id), change.evidence())
-    :set(_, _) | :merge_suggested => none
+    :set(_, _) | :build(_, _) | :merge_suggested => none
   }
 
   found else measure(change.evidence())

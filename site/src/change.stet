@@ -1,6 +1,7 @@
 // Everything that a person can do to the layers, as a value. The same value is tried out for a
 // badge, shown as a preview and then applied, so those three can't disagree.
-import ./arrange { Setting, is_grouping, is_move, is_ungrouping }
+import ./arrange { Setting, free_name, is_grouping, is_move, is_ungrouping }
+import ./build { Edit, build, is_edit, makes_too_many }
 import ./comparison { Comparison, Picture, Verdict }
 import ./cover { compare_uncovered, matches_uncovered }
 import ./layer { Grouping, Layer, emptied, has_distinct_ids, inventory, row_count }
@@ -17,6 +18,7 @@ pub type Step =
   | ungroup(Run)
   | move(id: Int, into: Int?, above: Int?)
   | set(Run, Setting)
+  | build(Run, Edit)
 
 // A step, what it does to today's picture, and what it would do if its layers were shown.
 pub type Change {
@@ -53,7 +55,7 @@ spec fn is_second_look_at(step: Step, today: Comparison, second: Comparison) -> 
           and is_second_look(today, taken, put, second)
       }
     }
-    :merge(_) | :merge_suggested | :set(_, _) => false
+    :merge(_) | :merge_suggested | :set(_, _) | :build(_, _) => false
   }
 }
 
@@ -68,6 +70,7 @@ pub spec fn is_outcome(picture: Picture, step: Step, after: [Layer]) -> Bool {
     :ungroup(run) => is_ungrouping(before, after, run)
     :move(id, into, above) => is_move(before, after, id, into, above)
     :set(run, setting) => run.size() == 1 and after == arrange.set(before, run, setting)
+    :build(run, wanted) => is_edit(before, after, run, wanted)
   }
 }
 
@@ -84,8 +87,8 @@ pub spec fn loses_no_work(before: [Layer], step: Step, after: [Layer]) -> Bool {
       and folder.is_visible
       and is_permutation(inventory(after) + [emptied(folder)], inventory(before))
     :move(_, _, _) => is_permutation(inventory(after), inventory(before))
-    // A setting isn't tidying. `with_setting` claims what it leaves alone.
-    :set(_, _) => true
+    // These aren't tidying. `with_setting` and `is_edit` say what they leave alone.
+    :set(_, _) | :build(_, _) => true
   }
 }
 
@@ -105,6 +108,9 @@ pub fn try_step(picture: Picture, take step: Step) -> Change? {
       == ((arrange.move(picture.layers, id, into, above) else picture.layers) == picture.layers)
     :set(run, setting) =>
       (result is none) == (arrange.set(picture.layers, run, setting) == picture.layers)
+    :build(run, wanted) => (result is none)
+      == (makes_too_many(picture.layers, run, wanted)
+        or build(picture.layers, run, wanted) == picture.layers)
   }
 
   // A merge or an ungrouping is refused just when there's a hidden layer to name.
@@ -130,7 +136,7 @@ fn second_look_at(step: Step, today: Comparison) -> Comparison? {
       put = find(today.after.layers, id) else panic("a move loses no layer")
       look_again(today, taken, put)
     }
-    :merge(_) | :merge_suggested | :set(_, _) => none
+    :merge(_) | :merge_suggested | :set(_, _) | :build(_, _) => none
   }
 }
 
@@ -179,6 +185,8 @@ fn outcome(picture: Picture, step: Step) -> Picture? {
     }
     :move(id, into, above) => Picture(try arrange.move(layers, id, into, above))
     :set(run, setting) => Picture(arrange.set(layers, run, setting))
+    :build(run, wanted) if makes_too_many(layers, run, wanted) => none
+    :build(run, wanted) => Picture(build(layers, run, wanted))
   }
 }
 
@@ -196,10 +204,11 @@ pub fn Step.obstacle(self, layers: [Layer]) -> Layer? {
 // The id of the layer that the step made or moved, which is the one to select next.
 pub fn Change.made_id(self) -> Int? {
   match @step {
-    :merge(run) | :group(run, _) | :ungroup(run) =>
+    :merge(run) | :group(run, _) | :ungroup(run) | :build(run, :add(_)) =>
       level_at(@comparison.after.layers, run.path).get(run.from)?.id
+    :build(run, :duplicate) => level_at(@comparison.after.layers, run.path)[run.to].id
     :move(id, _, _) => id
-    :merge_suggested | :set(_, _) => none
+    :merge_suggested | :set(_, _) | :build(_, :rename(_) | :delete) => none
   }
 }
 
@@ -215,8 +224,8 @@ pub fn Change.covered_count(self) -> Int {
   compare_uncovered(@comparison.before.layers, @comparison.after.layers, run).changed.size
 }
 
-// A setting is meant to change the picture, so only the other steps are called safe or unsafe.
-pub fn Change.is_tidying(self) -> Bool { @step is not :set(_, _) }
+// A setting or an edit is meant to change the picture, so it's never called safe or unsafe.
+pub fn Change.is_tidying(self) -> Bool { @step is not :set(_, _) | :build(_, _) }
 
 pub fn Change.title(self) -> Text { @step.title(@comparison.before.layers) }
 
@@ -230,6 +239,10 @@ pub fn Step.title(self, layers: [Layer]) -> Text {
     :ungroup(run) => "Ungroup {names(run.members(layers))}"
     :move(id, into, above) => move_title(layers, id, into, above)
     :set(run, setting) => setting_title(names(run.members(layers)), setting)
+    :build(_, :add(_)) => "Add {free_name(layers, "Layer")}"
+    :build(run, :duplicate) => "Duplicate {names(run.members(layers))}"
+    :build(run, :rename(name)) => "Rename {names(run.members(layers))} to {name}"
+    :build(run, :delete) => "Delete {names(run.members(layers))}"
   }
 }
 

@@ -87,3 +87,37 @@ pub spec fn rows_with_id(layers: [Layer], id: Int) -> Int {
 pub spec fn has_distinct_ids(layers: [Layer]) -> Bool {
   every id: Int { rows_with_id(layers, id) <= 1 }
 }
+
+// Whether the layers have each id from just after `from` up to `to` once, and no other.
+pub spec fn is_numbered(layers: [Layer], from: Int, to: Int) -> Bool {
+  from <= to and every id: Int {
+    rows_with_id(layers, id) == if from < id <= to { 1 } else { 0 }
+  }
+}
+
+// Whether these are the same layers in all but their ids, at every depth.
+pub spec fn is_copy(layers: [Layer], copies: [Layer]) -> Bool {
+  copies.size == layers.size and every i in 0..layers.size {
+    emptied(copies[i]) == Layer { ..emptied(layers[i]), id: copies[i].id }
+      and match layers[i].content {
+        :paint(_) => true
+        :group(_, inside) => is_copy(inside, copies[i].children())
+      }
+  }
+}
+
+pub fn number(edit layers: List<Layer>, edit last_id: Int) {
+  claim is_numbered(layers, old last_id, last_id)
+  claim is_copy(old layers, layers)
+
+  for done, edit layer in layers {
+    invariant is_numbered(layers[..done], old last_id, last_id)
+
+    spec previous_id = last_id
+    last_id += 1
+    layer.id = last_id
+    if edit layer.content is :group(_, inside) { number(edit inside, edit last_id) }
+    prove inventory([layer]) == [emptied(layer)] + inventory(layer.children())
+    prove is_numbered([layer], previous_id, last_id)
+  }
+}

@@ -1,6 +1,6 @@
 // The generated pictures. The same scene and variation always give the same layers.
 import random
-import ./layer { Layer, emptied, has_distinct_ids, inventory, rows_with_id }
+import ./layer { Layer, has_distinct_ids, number }
 import ./scenes/aquarium
 import ./scenes/lemons
 import ./scenes/lighthouse
@@ -28,26 +28,4 @@ pub fn Scene.layers(self, variation: Int) -> List<Layer> {
 
   number(edit layers, edit last_id)
   layers
-}
-
-// Whether the layers have each id from just after `from` up to `to` once, and no other.
-spec fn is_numbered(layers: [Layer], from: Int, to: Int) -> Bool {
-  from <= to and every id: Int {
-    rows_with_id(layers, id) == if from < id <= to { 1 } else { 0 }
-  }
-}
-
-fn number(edit layers: List<Layer>, edit last_id: Int) {
-  claim is_numbered(layers, old last_id, last_id)
-
-  for done, edit layer in layers {
-    invariant is_numbered(layers[..done], old last_id, last_id)
-
-    spec previous_id = last_id
-    last_id += 1
-    layer.id = last_id
-    if edit layer.content is :group(_, inside) { number(edit inside, edit last_id) }
-    prove inventory([layer]) == [emptied(layer)] + inventory(layer.children())
-    prove is_numbered([layer], previous_id, last_id)
-  }
 }
