@@ -19,6 +19,7 @@
 .workspace {
   display: grid;
   grid-template-columns: 23rem minmax(0, 1fr) 18rem;
+  overflow-wrap: anywhere;
 }
 
 .bench {

@@ -1,4 +1,5 @@
 import widgets/shortcuts
+import widgets/toasts
 import widgets/tooltips
 import ./commands
 import ./help { Help }
@@ -32,6 +33,7 @@ view Page() {
       </div>
     </main>
     if commands.is_help_open { <Help/> }
+    <toasts.ToastList/>
     <tooltips.Tooltips/>
   </div>
 }

@@ -46,3 +46,25 @@ pub fn set_opacity(tab: BrowserTab, name: Str, percent: Int) {
 }
 
 pub fn choice(title: Str) -> Text { css(".options .choice-title", text: title) }
+
+// `rectangle` has the x, y, width and height to type, or nothing for the whole picture.
+pub fn add_layer(tab: BrowserTab, color: Str, rectangle: [Int] = []) {
+  tab.click("Add layer")
+  tab.type("Color", color)
+  for index, number in rectangle {
+    tab.type(["Left (x)", "Top (y)", "Width", "Height"][index], "{number}")
+  }
+
+  tab.click("Add")
+}
+
+// Renames the selected layer.
+pub fn rename(tab: BrowserTab, name: Str) {
+  tab.click("Rename")
+  tab.type("Name", name)
+  tab.click("Save")
+}
+
+pub fn selected(tab: BrowserTab) -> Text { tab.texts(css(".settings h2")).join("") }
+
+pub fn progress(tab: BrowserTab) -> Text { tab.texts(css(".progress .choice")).join("") }

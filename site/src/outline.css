@@ -42,7 +42,15 @@
   image-rendering: auto;
 }
 
+/* A name is cut short only once its settings have given up all their room. */
+.layer-name {
+  overflow: hidden;
+  text-overflow: ellipsis;
+  white-space: pre;
+}
+
 .layer-settings {
+  flex: 1;
   overflow: hidden;
   color: var(--muted-foreground);
   font-size: 0.8rem;

@@ -6,6 +6,7 @@ import extra/viewers/trees
 import ./canvas { Canvas }
 import ./color { clear }
 import ./commands
+import ./edits { EditButtons }
 import ./layer { Layer }
 import ./render { render }
 import ./options { reach_down }
@@ -33,6 +34,7 @@ pub view Outline() {
       }
     </small>
   </header>
+  <EditButtons/>
 
   // The tree takes any typed character as the start of a name, so the page never hears this one.
   <Movable

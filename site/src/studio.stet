@@ -141,22 +141,26 @@ pub fn set(id: Int, setting: Setting) {
 }
 
 pub fn go_back() {
-  name = selected_name()
-  if @history.undo(edit @session) { resume(name) }
+  was = selected_layer()
+  if @history.undo(edit @session) { resume(was) }
 }
 
 pub fn go_forward() {
-  name = selected_name()
-  if @history.redo(edit @session) { resume(name) }
+  was = selected_layer()
+  if @history.redo(edit @session) { resume(was) }
 }
 
 // At another point in the history, the selected id may belong to some other layer.
-fn resume(name: Text?) {
-  if selected_name() != name { @selected_id = none }
+fn resume(was: (Scene, Int, Int)?) {
+  if selected_layer() != was { @selected_id = none }
   look_at(:last_step)
 }
 
-fn selected_name() -> Text? { @selection.map(run => run.members(@layers)[0].name) }
+// Within a scene, one step never passes an id to another layer. A name would be no guide, since
+// names change and repeat.
+fn selected_layer() -> (Scene, Int, Int)? {
+  @selection.map(run => (@session.scene, @session.variation, run.members(@layers)[0].id))
+}
 
 // Whatever changes the layers ends by calling this, so a preview never outlives its picture.
 fn look_at(take subject: Subject) { @subject = subject }

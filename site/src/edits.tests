@@ -1,0 +1,110 @@
+import test_tabs { BrowserTab, css, open_tab, role }
+import ./driver {
+  add_layer, drawn_color, headline, progress, rename, row, row_names, selected, subject,
+}
+
+with test_tabs
+
+const picture = css("#picture")
+
+test "an added layer covers its rectangle, goes above the selection, and is then selected" {
+  tab = open_tab("/")
+  tab.click("Blank")
+  expect ["Duplicate", "Rename", "Delete"].all(button => tab.is_disabled(button))
+  add_layer(tab, "#3366cc")
+  expect subject(tab) == "Last step: Add Layer 1"
+    and headline(tab) == "6,144 of 6,144 pixels differ"
+  add_layer(tab, "#ff8800", [10, 20, 3, 2])
+  expect headline(tab) == "6 of 6,144 pixels differ"
+  expect [12, 13].map(x => drawn_color(tab, picture, x, 21)) == ["#ff8800", "#3366cc"]
+
+  tab.click(row("Layer 1"))
+  add_layer(tab, "#3366cc")
+  expect row_names(tab) == ["Layer 2", "Layer 3", "Layer 1"] and selected(tab) == "Layer 3"
+  expect headline(tab) == "All 6,144 pixels match"
+}
+
+test "the last layer can be deleted, and Undo brings it back" {
+  tab = open_tab("/")
+  tab.click("Blank")
+  add_layer(tab, "#3366cc")
+  tab.click("Delete")
+  expect row_names(tab).is_empty() and subject(tab) == "Last step: Delete Layer 1"
+  expect tab.is_focused("Add layer")
+  tab.click("Undo")
+  expect row_names(tab) == ["Layer 1"]
+}
+
+test "a duplicate of a hidden group is hidden too, and has switches of its own" {
+  tab = open_tab("/")
+  tab.click(row("Storm"))
+  tab.click("Duplicate")
+  expect row_names(tab)[..3] == ["Vignette", "Storm copy", "Storm"]
+  expect selected(tab) == "Storm copy" and headline(tab) == "All 6,144 pixels match"
+  tab.click("Show Storm copy")
+  expect drawn_color(tab, picture, 63, 48) != drawn_color(tab, css(".side-before"), 63, 48)
+  tab.click(row("Storm"))
+  tab.click("Delete")
+  expect headline(tab) == "All 6,144 pixels match" and progress(tab).contains("22 → 22 layers")
+}
+
+fn expect_refusal(tab: BrowserTab, words: Str) {
+  expect tab.has_text(css("dialog [role=alert]"), words)
+  tab.press("escape")
+  expect tab.count(role(:dialog)) == 0 and tab.is_disabled("Undo")
+}
+
+test "bad input is refused with its reason, and makes no step" {
+  tab = open_tab("/")
+  rename(tab, "   ")
+  expect_refusal(tab, "A name needs a character")
+  rename(tab, "a".repeat(41))
+  expect_refusal(tab, "up to 40 characters")
+  add_layer(tab, "#12345")
+  expect_refusal(tab, "six hex digits")
+  add_layer(tab, "#123456", [0, 0, 0, 64])
+  expect_refusal(tab, "can't be empty")
+  add_layer(tab, "#123456", [90, 0, 7, 64])
+  expect_refusal(tab, "inside the picture")
+}
+
+test "a renamed layer stays selected through Undo, and its namesake isn't touched" {
+  tab = open_tab("/")
+  tab.click(row("Boat"))
+  rename(tab, "Gulls")
+  expect subject(tab) == "Last step: Rename Boat to Gulls"
+  tab.click("Undo")
+  expect selected(tab) == "Boat"
+  tab.click("Redo")
+  tab.click("Delete")
+  tab.click("Hide Gulls")
+
+  // There are three gulls of five pixels each, and the boat has far more.
+  expect headline(tab) == "15 of 6,144 pixels differ"
+}
+
+test "the edits work by keyboard" {
+  tab = open_tab("/")
+  tab.press_in("Add layer", "enter")
+  expect tab.is_focused("Color")
+  tab.press("enter")
+  expect selected(tab) == "Layer 1" and tab.is_focused("Add layer")
+  for key in ["tab", "enter", "tab", "enter"] { tab.press(key) }
+  expect tab.is_focused("Name") and tab.value("Name") == "Layer 1 copy"
+  for key in ["escape", "tab", "enter"] { tab.press(key) }
+  expect subject(tab) == "Last step: Delete Layer 1 copy"
+}
+
+test "the longest name stays clear of its buttons, and widens nothing" {
+  tab = open_tab("/")
+  name = "W".repeat(40)
+  tab.click(row("Tower shade"))
+  rename(tab, name)
+  for width in [390, 1440] {
+    tab.resize(width, 900)
+    expect not tab.bounding_box(row(name)).overlaps(tab.bounding_box(driver.merge_down(name)))
+    for part in ["html", ".settings", ".banner", ".options", ".inspector"] {
+      expect not tab.overflows_horizontally(css(part))
+    }
+  }
+}
