@@ -13,6 +13,7 @@ import ./suggest { left_out }
 
 pub fn cause(change: Change) -> Text {
   if change.step is :merge_suggested { return omissions(change.comparison) }
+  if change.step is :start_here { return "Since the start compares with the layers as they are at this step." }
 
   pixel = change.evidence().most_changed() else return measure(change.evidence())
   layers = change.evidence().before.layers
@@ -25,7 +26,7 @@ pub fn cause(change: Change) -> Text {
       blame(change, let_out(run.members(layers)[0], pixel), pixel)
     :ungroup(run) => ungroup_cause(change, run.members(layers)[0], pixel)
     :move(id, _, _) => move_cause(layer_with_id(layers, id), change.evidence())
-    :set(_, _) | :build(_, _) | :merge_suggested => none
+    :set(_, _) | :build(_, _) | :merge_suggested | :start_here => none
   }
 
   found else measure(change.evidence())

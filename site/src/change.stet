@@ -19,6 +19,7 @@ pub type Step =
   | move(id: Int, into: Int?, above: Int?)
   | set(Run, Setting)
   | build(Run, Edit)
+  | start_here
 
 // A step, what it does to today's picture, and what it would do if its layers were shown.
 pub type Change {
@@ -55,7 +56,7 @@ spec fn is_second_look_at(step: Step, today: Comparison, second: Comparison) -> 
           and is_second_look(today, taken, put, second)
       }
     }
-    :merge(_) | :merge_suggested | :set(_, _) | :build(_, _) => false
+    :merge(_) | :merge_suggested | :set(_, _) | :build(_, _) | :start_here => false
   }
 }
 
@@ -71,6 +72,7 @@ pub spec fn is_outcome(picture: Picture, step: Step, after: [Layer]) -> Bool {
     :move(id, into, above) => is_move(before, after, id, into, above)
     :set(run, setting) => run.size() == 1 and after == arrange.set(before, run, setting)
     :build(run, wanted) => is_edit(before, after, run, wanted)
+    :start_here => after == before
   }
 }
 
@@ -89,10 +91,11 @@ pub spec fn loses_no_work(before: [Layer], step: Step, after: [Layer]) -> Bool {
     :move(_, _, _) => is_permutation(inventory(after), inventory(before))
     // These aren't tidying. `with_setting` and `is_edit` say what they leave alone.
     :set(_, _) | :build(_, _) => true
+    :start_here => after == before
   }
 }
 
-// This is none if the step isn't allowed, or would leave the layers just as they are.
+// This is none if the step isn't allowed, or is meant to change the layers and wouldn't.
 pub fn try_step(picture: Picture, take step: Step) -> Change? {
   claim if result is some(change) { change.step == step and change.comparison.before == picture }
 
@@ -111,6 +114,7 @@ pub fn try_step(picture: Picture, take step: Step) -> Change? {
     :build(run, wanted) => (result is none)
       == (makes_too_many(picture.layers, run, wanted)
         or build(picture.layers, run, wanted) == picture.layers)
+    :start_here => result is not none
   }
 
   // A merge or an ungrouping is refused just when there's a hidden layer to name.
@@ -120,7 +124,7 @@ pub fn try_step(picture: Picture, take step: Step) -> Change? {
   }
 
   after = try outcome(picture, step)
-  if after.layers == picture.layers { return none }
+  if after.layers == picture.layers and step != :start_here { return none }
   comparison = Comparison(picture, after)
   second_look = second_look_at(step, comparison)
   Change { step, comparison, second_look }
@@ -136,7 +140,7 @@ fn second_look_at(step: Step, today: Comparison) -> Comparison? {
       put = find(today.after.layers, id) else panic("a move loses no layer")
       look_again(today, taken, put)
     }
-    :merge(_) | :merge_suggested | :set(_, _) | :build(_, _) => none
+    :merge(_) | :merge_suggested | :set(_, _) | :build(_, _) | :start_here => none
   }
 }
 
@@ -187,6 +191,7 @@ fn outcome(picture: Picture, step: Step) -> Picture? {
     :set(run, setting) => Picture(arrange.set(layers, run, setting))
     :build(run, wanted) if makes_too_many(layers, run, wanted) => none
     :build(run, wanted) => Picture(build(layers, run, wanted))
+    :start_here => picture
   }
 }
 
@@ -208,7 +213,7 @@ pub fn Change.made_id(self) -> Int? {
       level_at(@comparison.after.layers, run.path).get(run.from)?.id
     :build(run, :duplicate) => level_at(@comparison.after.layers, run.path)[run.to].id
     :move(id, _, _) => id
-    :merge_suggested | :set(_, _) | :build(_, :rename(_) | :delete) => none
+    :merge_suggested | :set(_, _) | :build(_, :rename(_) | :delete) | :start_here => none
   }
 }
 
@@ -224,8 +229,8 @@ pub fn Change.covered_count(self) -> Int {
   compare_uncovered(@comparison.before.layers, @comparison.after.layers, run).changed.size
 }
 
-// A setting or an edit is meant to change the picture, so it's never called safe or unsafe.
-pub fn Change.is_tidying(self) -> Bool { @step is not :set(_, _) | :build(_, _) }
+// Only tidying is called safe or unsafe, since a setting or an edit is meant to change the picture.
+pub fn Change.is_tidying(self) -> Bool { @step is not :set(_, _) | :build(_, _) | :start_here }
 
 pub fn Change.title(self) -> Text { @step.title(@comparison.before.layers) }
 
@@ -243,6 +248,7 @@ pub fn Step.title(self, layers: [Layer]) -> Text {
     :build(run, :duplicate) => "Duplicate {names(run.members(layers))}"
     :build(run, :rename(name)) => "Rename {names(run.members(layers))} to {name}"
     :build(run, :delete) => "Delete {names(run.members(layers))}"
+    :start_here => "Start from here"
   }
 }
 

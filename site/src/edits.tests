@@ -41,11 +41,14 @@ test "a duplicate of a hidden group is hidden too, and has switches of its own" 
   tab.click("Duplicate")
   expect row_names(tab)[..3] == ["Vignette", "Storm copy", "Storm"]
   expect selected(tab) == "Storm copy" and headline(tab) == "All 6,144 pixels match"
-  tab.click("Show Storm copy")
-  expect drawn_color(tab, picture, 63, 48) != drawn_color(tab, css(".side-before"), 63, 48)
+  for button in ["Show Storm", "Start from here", "Hide Storm", "Show Storm copy"] {
+    tab.click(button)
+  }
+
+  expect progress(tab) == "Since the start 26 → 26 layers Same"
   tab.click(row("Storm"))
   tab.click("Delete")
-  expect headline(tab) == "All 6,144 pixels match" and progress(tab).contains("22 → 22 layers")
+  expect headline(tab) == "All 6,144 pixels match" and progress(tab).contains("26 → 22 layers")
 }
 
 fn expect_refusal(tab: BrowserTab, words: Str) {

@@ -8,45 +8,73 @@ import ./run {
 }
 import ./scene { Scene }
 
+// The changes are frozen, so that Undo's copies share them.
 pub type Session {
   pub readonly scene: Scene,
   pub readonly variation: Int,
-  pub readonly original: Picture,
+  pub readonly painted: Picture,
+  pub readonly changes: List<Frozen<Change>>,
   pub readonly picture: Picture,
-  pub readonly last_change: Change?,
 }
-  // The last change's verdict is always about the picture that's there now.
-  claim @picture == if @last_change is some(change) { change.comparison.after } else { @original }
-  // "Since the start" always compares with the scene as it was painted.
-  claim @original.layers == @scene.layers(@variation)
+  claim @painted.layers == @scene.layers(@variation)
+  // Each change starts from the picture that the one before it left, and the last one's verdict is
+  // about the picture that's there now.
+  claim every i in 0..@changes.size {
+    @changes[i].comparison.before == picture_after(@painted, @changes[..i])
+  }
+  claim @picture == picture_after(@painted, @changes)
   claim has_distinct_ids(@picture.layers)
 
+fn picture_after(painted: Picture, changes: [Frozen<Change>]) -> read Picture {
+  if changes.last() is some(change) { change.comparison.after } else { painted }
+}
+
 pub fn Session.new(scene: Scene, variation: Int) -> Session {
-  claim result.scene == scene and result.variation == variation and result.last_change is none
+  claim result.scene == scene and result.variation == variation and result.changes.is_empty()
 
   picture = Picture(scene.layers(variation))
-  Session { scene, variation, original: picture, picture, last_change: none }
+  Session { scene, variation, painted: picture, changes: [], picture }
 }
+
+pub fn Session.last_change(self) -> Change? { @changes.last()?.value }
 
 // Returns the session after a step, or none if the step does nothing.
 pub fn Session.after(self, take step: Step) -> Session? {
   // The verdict is the one that a badge or a preview of this step gave.
-  claim if result is some(next) { next.last_change == try_step(@picture, step) }
+  claim if result is some(next) { next.last_change() == try_step(@picture, step) }
   claim (result is none) == (try_step(@picture, step) is none)
 
   // It's about this step, and starts from the picture that was there.
   claim if result is some(next) {
-    next.last_change is some(change)
+    next.last_change() is some(change)
       and change.step == step
       and change.comparison.before == @picture
   }
 
+  // The earlier steps stay just as they were when they were taken.
   claim if result is some(next) {
-    next.original == @original and next.scene == @scene and next.variation == @variation
+    next.changes.size == @changes.size + 1 and next.changes[..@changes.size] == @changes
   }
 
-  change = try try_step(@picture, step)
-  Session { ..self, picture: change.comparison.after, last_change: change }
+  claim if result is some(next) { next.scene == @scene and next.variation == @variation }
+
+  change = Frozen.of(try try_step(@picture, step))
+  Session { ..self, changes: @changes + [change], picture: change.comparison.after }
+}
+
+// How many steps there are up to and including the latest Start from here.
+pub fn Session.start(self) -> Size {
+  claim result <= @changes.size and (result == 0 or @changes[result - 1].step == :start_here)
+  claim every i in result..@changes.size { @changes[i].step != :start_here }
+
+  @changes.find_last_where(change => change.step == :start_here).map(index => index + 1) else 0
+}
+
+// What Since the start compares with.
+pub fn Session.original(self) -> read Picture {
+  claim result == if @start() == 0 { @painted } else { @changes[@start() - 1].comparison.before }
+
+  picture_after(@painted, @changes[..@start()])
 }
 
 // The step that a layer's eye takes is never refused, and changes that layer's own switch and

@@ -11,9 +11,9 @@ test "a session remembers its original, and the picture before its last step" {
   bottom = Run { path: [], from: 0, to: 1 }
   hidden = start.after(:set(bottom, :visible(false))) else panic("it was visible")
   shown = hidden.after(:set(bottom, :visible(true))) else panic("it was hidden")
-  expect hidden.original == start.picture and hidden.picture != start.picture
+  expect hidden.original() == start.picture and hidden.picture != start.picture
   expect shown.picture == start.picture
-  expect shown.last_change?.comparison.before == hidden.picture
+  expect shown.last_change()?.comparison.before == hidden.picture
 }
 
 test "every layer of every scene can be switched, and then switched back" {
@@ -32,6 +32,13 @@ test "every layer of every scene can be switched, and then switched back" {
 fn Session.hiding(self, name: Str) -> Session {
   layer = all_layers(@picture.layers).first_where(it => it.name == name) else panic("no {name}")
   @after(:set(run_of(@picture.layers, layer.id), :visible(false))) else panic("it was visible")
+}
+
+test "the original is the picture at the latest Start from here" {
+  first = Session(:lighthouse, 1).hiding("Sea").after(:start_here) else panic("it's never refused")
+  second = first.hiding("Boat").after(:start_here) else panic("it's never refused")
+  expect first.hiding("Boat").original() == first.picture and first.picture != first.painted
+  expect second.hiding("Sun").original() == second.picture and second.picture != first.picture
 }
 
 test "after Merge all, hiding the sea gives just what it would have without the merges" {
@@ -94,6 +101,6 @@ test "any steps keep the ids apart, lose no hidden paint, and can be put into wo
       expect after.any(it => it.id == layer.id and it.content == layer.content)
     }
 
-    expect session.last_change is some(change) and change.title() != "" and cause(change) != ""
+    expect session.last_change() is some(change) and change.title() != "" and cause(change) != ""
   }
 }

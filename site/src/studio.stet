@@ -39,12 +39,12 @@ pub live layers = @picture.layers
 pub live merges_down = options.merges_down(@picture)
 
 pub live change: Change? = match @subject {
-  :last_step => @session.last_change
+  :last_step => @session.last_change()
   :preview(change) => change
   :refusal(_, _) | :since_start => none
 }
 
-pub live since_start = Comparison(@session.original, @picture)
+pub live since_start = Comparison(@session.original(), @picture)
 
 pub live comparison = if @subject is :refusal(_, _) {
   Comparison(@picture, @picture)
@@ -132,7 +132,7 @@ pub fn apply(step: Step) {
   next = @session.after(step) else return
   @history.record(@session)
   @session = next
-  if @session.last_change?.made_id() is some(id) { select(id) }
+  if @session.last_change()?.made_id() is some(id) { select(id) }
   look_at(:last_step)
 }
 

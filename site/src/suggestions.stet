@@ -44,7 +44,7 @@ view SuggestionRow(suggestion: Suggestion) {
 
 // Several small steps can add up to a change, or cancel out, so this looks back to the start.
 pub view Progress() {
-  live started_with = all_layers(studio.session.original.layers).size
+  live started_with = all_layers(studio.session.original().layers).size
   live left = all_layers(studio.layers).size
 
   <section class="panel progress" aria-label="Since the start">
@@ -61,6 +61,13 @@ pub view Progress() {
         comparison={studio.since_start}
         safe_word="Same"
       />
+    </button>
+    <button
+      class="small"
+      data-tip="Compare with the layers as they are now"
+      on.click={studio.apply(:start_here)}
+    >
+      "Start from here"
     </button>
   </section>
 }

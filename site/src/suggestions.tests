@@ -105,3 +105,17 @@ test "a layer is left out of the suggestions at 0%, and not at 5%" {
   set_opacity(tab, "Boat", 5)
   expect tab.texts(listed).has("Merge Gulls and Boat into Rocks −2 layers")
 }
+
+test "Start from here is a step, after which only later changes count" {
+  tab = open_tab("/")
+  tab.click(row("Gulls"))
+  tab.click("Delete")
+  tab.click("Start from here")
+  expect subject(tab) == "Last step: Start from here" and headline(tab) == "All 6,144 pixels match"
+  expect tab.texts(progress) == ["Since the start 21 → 21 layers Same"]
+  tab.click("Hide Tower shade")
+  expect tab.texts(progress) == ["Since the start 21 → 21 layers 78"]
+  tab.click("Undo")
+  tab.click("Undo")
+  expect tab.texts(progress) == ["Since the start 22 → 21 layers 15"]
+}
