@@ -7,6 +7,7 @@ import ./inspector { Inspector }
 import ./outline { Outline }
 import ./settings { Settings }
 import ./stage { Stage }
+import ./steps { Steps }
 import ./suggestions { Progress, Suggestions }
 import ./tidy { TidyOptions }
 import ./toolbar { Toolbar }
@@ -29,7 +30,7 @@ view Page() {
       </section>
       <div class="bench">
         <div class="middle"><Banner/><Stage/><Inspector/></div>
-        <div class="advice"><Progress/><Suggestions/><TidyOptions/></div>
+        <div class="advice"><Progress/><Suggestions/><TidyOptions/><Steps/></div>
       </div>
     </main>
     if commands.is_help_open { <Help/> }

@@ -10,7 +10,7 @@ pub const commands: List<Command<Action>> = [
   Command { id: :merge, label: "Preview merging the selection", keys: "mod+e" },
   Command { id: :group, label: "Preview grouping it privately", keys: "mod+g" },
   Command { id: :apply, label: "Apply the preview", keys: "mod+enter" },
-  Command { id: :cancel, label: "Cancel the preview", keys: "escape" },
+  Command { id: :cancel, label: "Cancel the preview, or return to today", keys: "escape" },
   Command { id: :undo, label: "Undo", keys: "mod+z" },
   Command { id: :redo, label: "Redo", keys: "mod+shift+z" },
   Command { id: :help, label: "Open this help", keys: help_key },

@@ -68,3 +68,24 @@ pub fn rename(tab: BrowserTab, name: Str) {
 pub fn selected(tab: BrowserTab) -> Text { tab.texts(css(".settings h2")).join("") }
 
 pub fn progress(tab: BrowserTab) -> Text { tab.texts(css(".progress .choice")).join("") }
+
+pub fn step_rows(tab: BrowserTab) -> List<Text> { tab.texts(css(".steps .choice")) }
+
+pub fn step_row(number: Int) -> Text { css(".steps li:nth-child({number}) .choice") }
+
+// The five steps of an artist's report on the lighthouse, and how Steps lists them.
+pub fn take_reported_steps(tab: BrowserTab) {
+  for target in ["Merge all", "Hide Sea", row("Storm"), row("Gloom")] { tab.click(target) }
+  for target in [choice("Group Gloom privately"), merge_down("Halo"), merge_down("Sun")] {
+    tab.click(target)
+    tab.click("Apply anyway")
+  }
+}
+
+pub const reported_rows: List<Text> = [
+  "1. Make all the suggested merges Safe",
+  "2. Hide Sea 1,702",
+  "3. Group Gloom privately 4,681 Only while hidden First to go wrong",
+  "4. Merge Halo into Beam 24",
+  "5. Merge Sun into Dusk 587",
+]

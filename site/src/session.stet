@@ -77,6 +77,24 @@ pub fn Session.original(self) -> read Picture {
   picture_after(@painted, @changes[..@start()])
 }
 
+// The position of the first tidying step that wasn't Safe, after the latest Start from here.
+pub fn Session.first_to_go_wrong(self) -> Size? {
+  claim if result is some(index) {
+    @start() <= index < @changes.size and went_wrong(@changes[index].value)
+  }
+
+  claim every i in @start()..(result else @changes.size) { not went_wrong(@changes[i].value) }
+
+  start = @start()
+  start
+    + try @changes[start..].find_where(change => change.is_tidying() and change.verdict() != :safe)
+}
+
+spec fn went_wrong(change: Change) -> Bool {
+  change.step is :merge(_) | :merge_suggested | :group(_, _) | :ungroup(_) | :move(_, _, _)
+    and change.verdict() != :safe
+}
+
 // The step that a layer's eye takes is never refused, and changes that layer's own switch and
 // nothing else. So each layer in a group keeps its own, whatever was done while the group was
 // hidden.

@@ -41,6 +41,24 @@ test "the original is the picture at the latest Start from here" {
   expect second.hiding("Sun").original() == second.picture and second.picture != first.picture
 }
 
+fn Session.taking(self, take step: Step) -> Session { @after(step) else panic("it was refused") }
+
+test "the first step to go wrong is tidying that isn't Safe, after the latest Start from here" {
+  light = Run { path: [], from: 8, to: 9 }
+  fine = Session(:lighthouse, 1)
+    .hiding("Sea")
+    .taking(:set(light, :grouping(:private)))
+    .taking(:build(light, :duplicate))
+    .taking(:group(light, :pass_through))
+  expect fine.first_to_go_wrong() is none
+
+  sky = fine.picture.layers[0].id
+  wrong = fine.taking(:move(sky, none, fine.picture.layers[4].id)).taking(:move(sky, none, none))
+  expect wrong.first_to_go_wrong() == 4
+  expect wrong.taking(:start_here).first_to_go_wrong() is none
+  expect wrong.taking(:start_here).taking(wrong.changes[4].step).first_to_go_wrong() == 7
+}
+
 test "after Merge all, hiding the sea gives just what it would have without the merges" {
   start = Session(:lighthouse, 1)
   tidied = start.after(:merge_suggested) else panic("there are suggestions")

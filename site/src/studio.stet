@@ -10,11 +10,13 @@ import ./scene { Scene }
 import ./session { Session }
 
 // What the stage compares. A preview is of a step that hasn't been taken, and a refusal is of one
-// that can't be.
-pub type Subject = last_step | preview(Change) | refusal(Step, obstacle: Layer) | since_start
+// that can't be. An earlier step is given by its position in the session.
+pub type Subject = last_step | preview(Change) | refusal(Step, obstacle: Layer) | since_start | earlier(Size)
 
 pub var session = Session(:lighthouse, 1)
-pub var history = undo.History<Session>.new(max_steps: 200)
+
+// Undo reaches every step that Steps lists.
+pub var history = undo.History<Session>.new(max_steps: Size.max_items())
 pub var subject = Subject.last_step
 pub var selected_id: Int? = none
 
@@ -41,6 +43,7 @@ pub live merges_down = options.merges_down(@picture)
 pub live change: Change? = match @subject {
   :last_step => @session.last_change()
   :preview(change) => change
+  :earlier(index) => @session.changes[index].value
   :refusal(_, _) | :since_start => none
 }
 
@@ -123,6 +126,8 @@ pub fn end_preview() { look_at(:last_step) }
 pub fn toggle_since_start() {
   look_at(if @subject == :since_start { :last_step } else { :since_start })
 }
+
+pub fn look_back(index: Size) { look_at(:earlier(index)) }
 
 pub fn apply_preview() {
   if @subject is :preview(change) { apply(copy change.step) }

@@ -34,6 +34,8 @@ pub view Banner() {
           if @verdict == :safe { "Apply" } else { "Apply anyway" }
         </button>
       </div>
+    } else if studio.subject is :earlier(_) {
+      <div class="buttons"><button on.click={studio.end_preview()}>"Back to today"</button></div>
     }
     <p class="cause">
       {reason()}
@@ -50,7 +52,12 @@ fn subject() -> Text {
   if studio.subject == :since_start { return "Since the start" }
   if studio.subject is :refusal(step, _) { return "Refused: {step.title(studio.layers)}" }
   change = studio.change else return "Nothing has been done yet"
-  when = if studio.subject == :last_step { "Last step" } else { "Preview" }
+  when = match studio.subject {
+    :last_step => "Last step"
+    :earlier(index) => "Earlier step {index + 1}"
+    else => "Preview"
+  }
+
   "{when}: {change.title()}"
 }
 
