@@ -13,7 +13,9 @@ import ./suggest { left_out }
 
 pub fn cause(change: Change) -> Text {
   if change.step is :merge_suggested { return omissions(change.comparison) }
-  if change.step is :start_here { return "Since the start compares with the layers as they are at this step." }
+  if change.step is :start_here {
+    return "Since the start compares with the layers as they are at this step."
+  }
 
   pixel = change.evidence().most_changed() else return measure(change.evidence())
   layers = change.evidence().before.layers

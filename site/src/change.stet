@@ -7,7 +7,7 @@ import ./cover { compare_uncovered, matches_uncovered }
 import ./layer { Grouping, Layer, emptied, has_distinct_ids, inventory, row_count }
 import ./merge { can_merge, hidden_at, hidden_work, is_merge, is_on_show, merge }
 import ./render { look_alike }
-import ./run { Run, find, is_place_of, layer_with_id, layers_in, level, level_at }
+import ./run { Run, find, has_place, is_place_of, layer_with_id, layers_in, level, level_at }
 import ./second_look { is_second_look, look_again, switched_names }
 import ./suggest { Suggestion, follows_suggestions, merge_suggested, suggest }
 
@@ -95,6 +95,27 @@ pub spec fn loses_no_work(before: [Layer], step: Step, after: [Layer]) -> Bool {
   }
 }
 
+// Whether the page has a way to ask for this step, on these layers. One from a link may name layers
+// that aren't there, or are of the wrong kind.
+pub fn Step.fits(self, layers: [Layer]) -> Bool {
+  run = match self {
+    :merge(it) | :group(it, _) | :ungroup(it) | :set(it, _) | :build(it, _) => it
+    // A move looks up its own layers, and is refused if one is missing.
+    :move(_, _, _) | :merge_suggested | :start_here => return true
+  }
+
+  if not has_place(layers, run.path, run.to) { return false }
+  named = run.members(layers)
+  match self {
+    :merge(_) => named.size > 1 or (named is [only] and only.is_group())
+    :group(_, _) => not named.is_empty()
+    :ungroup(_) => named is [only] and only.is_group()
+    :set(_, :blend(_)) => named is [only] and not only.passes_through()
+    :build(_, :add(_)) => named.is_empty()
+    else => named.size == 1
+  }
+}
+
 // This is none if the step isn't allowed, or is meant to change the layers and wouldn't.
 pub fn try_step(picture: Picture, take step: Step) -> Change? {
   claim if result is some(change) { change.step == step and change.comparison.before == picture }
@@ -125,7 +146,7 @@ pub fn try_step(picture: Picture, take step: Step) -> Change? {
 
   after = try outcome(picture, step)
   if after.layers == picture.layers and step != :start_here { return none }
-  comparison = Comparison(picture, after)
+  comparison = Comparison(copy picture, after)
   second_look = second_look_at(step, comparison)
   Change { step, comparison, second_look }
 }
@@ -191,7 +212,7 @@ fn outcome(picture: Picture, step: Step) -> Picture? {
     :set(run, setting) => Picture(arrange.set(layers, run, setting))
     :build(run, wanted) if makes_too_many(layers, run, wanted) => none
     :build(run, wanted) => Picture(build(layers, run, wanted))
-    :start_here => picture
+    :start_here => copy picture
   }
 }
 

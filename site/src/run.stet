@@ -77,6 +77,16 @@ pub fn level_at(layers: [Layer], path: [Size]) -> [Layer] {
   if path.is_empty() { layers } else { level_at(layers[path[0]].children(), path[1..]) }
 }
 
+// Whether the path goes only through groups, and the last of them reaches as far as the run does.
+pub fn has_place(layers: [Layer], path: [Size], to: Size) -> Bool {
+  claim if result { to <= level(layers, path).size }
+  claim if 0 < to <= level(layers, path).size { result }
+
+  if path.is_empty() { return to <= layers.size }
+  folder = layers.get(path[0]) else return false
+  folder.is_group() and has_place(folder.children(), path[1..], to)
+}
+
 pub fn Run.members(self, layers: [Layer]) -> [Layer] { level_at(layers, @path)[@from..@to] }
 
 // The groups that hold the run, from the outermost in.

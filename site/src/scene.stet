@@ -13,7 +13,10 @@ pub table Scene | label: Str   | example: Str? {
   blank         | "Blank"      | none
 }
 
-pub fn Scene.has_variations(self) -> Bool { self != :blank }
+// Variations are counted from 1, and Blank has no others.
+pub fn Scene.has_variation(self, variation: Int) -> Bool {
+  variation == 1 or (variation > 1 and self != :blank)
+}
 
 pub fn Scene.layers(self, variation: Int) -> List<Layer> {
   claim has_distinct_ids(result)

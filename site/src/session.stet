@@ -38,11 +38,11 @@ pub fn Session.new(scene: Scene, variation: Int) -> Session {
 
 pub fn Session.last_change(self) -> Change? { @changes.last()?.value }
 
-// Returns the session after a step, or none if the step does nothing.
+// Returns the session after a step, or none if the step is refused or does nothing.
 pub fn Session.after(self, take step: Step) -> Session? {
   // The verdict is the one that a badge or a preview of this step gave.
   claim if result is some(next) { next.last_change() == try_step(@picture, step) }
-  claim (result is none) == (try_step(@picture, step) is none)
+  claim (result is none) == (not step.fits(@picture.layers) or try_step(@picture, step) is none)
 
   // It's about this step, and starts from the picture that was there.
   claim if result is some(next) {
@@ -58,8 +58,23 @@ pub fn Session.after(self, take step: Step) -> Session? {
 
   claim if result is some(next) { next.scene == @scene and next.variation == @variation }
 
+  if not step.fits(@picture.layers) { return none }
   change = Frozen.of(try try_step(@picture, step))
-  Session { ..self, changes: @changes + [change], picture: change.comparison.after }
+  Session { ..copy self, changes: (copy @changes) + [change], picture: change.comparison.after }
+}
+
+// The session as it was after its first `count` steps.
+pub fn Session.back_to(self, count: Size) -> Session {
+  require count <= @changes.size
+  claim result.changes == @changes[..count]
+    and result.scene == @scene
+    and result.variation == @variation
+
+  Session {
+    ..self,
+    changes: @changes[..count],
+    picture: picture_after(@painted, @changes[..count]),
+  }
 }
 
 // How many steps there are up to and including the latest Start from here.

@@ -1,7 +1,6 @@
-import ./arrange { Setting }
+import ./acts { Acts, step_for }
 import ./cause { cause }
 import ./layer { Layer, all_layers }
-import ./options { steps_for }
 import ./run { Run }
 import ./samples { run_of }
 import ./suggest { suggest }
@@ -81,29 +80,7 @@ test "nothing that's suggested for the lemons or the aquarium is only covered up
     == ["Flatten Jellyfish", "Flatten Seabed", "Merge Haze and Far kelp into Water"]
 }
 
-// Each number picks one of the layers or steps that there are at the time.
-type Act =
-  | tidy(layer: u8, reach: u8, choice: u8)
-  | set(u8, Setting)
-  | move(u8, into: u8?)
-  | merge_all
-
-type Acts = List<Act> where it.size <= 10
-
-fn step_for(layers: [Layer], act: Act) -> Step {
-  ids = all_layers(layers).map(layer => layer.id)
-  match act {
-    :tidy(layer, reach, choice) => {
-      steps = steps_for(layers, run_of(layers, ids[layer % ids.size]), reach % 4)
-      steps[choice % steps.size]
-    }
-    :set(layer, setting) => :set(run_of(layers, ids[layer % ids.size]), setting)
-    :move(layer, into) => :move(ids[layer % ids.size], into.map(it => ids[it % ids.size]), none)
-    :merge_all => :merge_suggested
-  }
-}
-
-test "any steps keep the ids apart, lose no hidden paint, and can be put into words" (
+test "any steps keep the ids apart, lose no hidden paint but by Delete, and can be put into words" (
   scene: Scene,
   acts: Acts,
 ) {
@@ -111,12 +88,19 @@ test "any steps keep the ids apart, lose no hidden paint, and can be put into wo
   var session = Session(scene, 1)
   for act in acts {
     before = all_layers(session.picture.layers)
-    if before.is_empty() { continue }
-    session = session.after(step_for(session.picture.layers, act)) else continue
+    step = step_for(session.picture.layers, act)
+    deleted = if step is :build(run, :delete) {
+      all_layers(run.members(session.picture.layers))
+    } else {
+      []
+    }
+
+    session = session.after(step) else continue
     after = all_layers(session.picture.layers)
     expect Set.of(after.map(layer => layer.id)).size == after.size
     for layer in before.filter(it => (not it.is_visible or it.opacity == 0) and not it.is_group()) {
       expect after.any(it => it.id == layer.id and it.content == layer.content)
+        != deleted.has(layer)
     }
 
     expect session.last_change() is some(change) and change.title() != "" and cause(change) != ""

@@ -11,7 +11,12 @@ import ./session { Session }
 
 // What the stage compares. A preview is of a step that hasn't been taken, and a refusal is of one
 // that can't be. An earlier step is given by its position in the session.
-pub type Subject = last_step | preview(Change) | refusal(Step, obstacle: Layer) | since_start | earlier(Size)
+pub type Subject =
+  | last_step
+  | preview(Change)
+  | refusal(Step, obstacle: Layer)
+  | since_start
+  | earlier(Size)
 
 pub var session = Session(:lighthouse, 1)
 

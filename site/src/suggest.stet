@@ -45,7 +45,7 @@ fn try_merge(picture: Picture, run: Run) -> Suggestion? {
       and matches_uncovered(picture.layers, merge(picture.layers, run), run))
 
   if not can_merge(picture.layers, run) { return none }
-  trial = Comparison(picture, Picture(merge(picture.layers, run)))
+  trial = Comparison(copy picture, Picture(merge(picture.layers, run)))
   if trial.verdict() != :safe { return none }
   if compare_uncovered(picture.layers, trial.after.layers, run).verdict() != :safe { return none }
   Suggestion { run, before: trial.before, after: trial.after }
@@ -173,7 +173,7 @@ pub fn merge_suggested(picture: Picture) -> Picture {
 
   // Going from the top down keeps the positions of the runs that are still to come.
   listed = suggest(picture)
-  var tidied = picture
+  var tidied = copy picture
   spec var trail = Trail { stages: [picture.layers] }
   for done, suggestion in listed {
     invariant leads_to(picture.layers, tidied.layers, listed[..done], trail)

@@ -14,7 +14,7 @@ pub view Toolbar() {
         </button>
       }
     </div>
-    if studio.session.scene.has_variations() {
+    if studio.session.scene.has_variation(2) {
       <button
         class="ghost"
         data-tip="Start over with another variation"

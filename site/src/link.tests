@@ -1,0 +1,125 @@
+import ./acts { Acts, step_for }
+import ./cause { cause }
+import ./entry { Patch }
+import ./run { Run }
+
+fn top_level(from: Size, to: Size) -> Run { Run { path: [], from, to } }
+
+fn lighthouse(take steps: List<Step>) -> Text {
+  write(Work { scene: :lighthouse, variation: 1, steps })
+}
+
+fn switching_sea(count: Int) -> List<Step> {
+  List.filled_by(count, index => Step.set(top_level(1, 2), :visible(index % 2 == 1)))
+}
+
+// It has one step of each kind.
+fn sample() -> List<Step> {
+  [
+    :merge_suggested,
+    :set(top_level(1, 2), :visible(false)),
+    :set(top_level(2, 3), :opacity(35)),
+    :set(top_level(2, 3), :blend(:overlay)),
+    :set(top_level(2, 3), :mask(:fade_right)),
+    :set(top_level(0, 1), :grouping(:private)),
+    :group(Run { path: [7], from: 0, to: 1 }, :private),
+    :merge(Run { path: [6], from: 0, to: 2 }),
+    :ungroup(top_level(6, 7)),
+    :move(6, 1, 2),
+    :start_here,
+    :build(top_level(0, 0), :add(Patch { color: 0x3366cc, x: 1, y: 2, width: 3, height: 4 })),
+    :build(top_level(0, 1), :duplicate),
+    :build(top_level(1, 2), :rename("<b>50% & #1?/é</b>")),
+    :build(top_level(0, 1), :delete),
+  ]
+}
+
+test "a link gives back the very session that it was made from" (
+  scene: Scene,
+  repaints: u8,
+  acts: Acts,
+) {
+  set_time_limit(240s)
+  var session = Session(scene, if scene == :blank { 1 } else { Int(repaints) + 1 })
+  for act in acts {
+    session = session.after(step_for(session.picture.layers, act)) else continue
+  }
+
+  expect open(write(work_of(session))) == session
+}
+
+test "a link that the first version wrote still has the same steps" {
+  pieces = [
+    "work=adAhtoPhVQGdcOsBb8CcFcIkwYNhCrgVsckCAUDBW80AwiTBg2EKuBWxyQMCQMGkGxgjwiTBg2EKuBWxyQM",
+    "CQMFkS8Bm9cIkwYNhCrgVsckDAkDBHqLAqHTCJMGDYQq4FbHJAQBAwa9dwMdvwjVBg2EKuBWxyQEAQQfAx2_BUf-",
+    "DYQq4FbHJAgBBBsEtnYNhCrgVsckHBkDDXxgGAQLA1ArCODGDYQq4FbHJAABAwU0phSZf_26LrfiymPsazGYzBAE",
+    "CA8I4MYNhCrgVsckBAEDAeBHCODGDYQq4FbHJAgFAwSE2UzxiPjUwJSAmICMxPy_DqTwvYj7CODGDYQq4FbHJAQB",
+    "AwIgjwPJV",
+  ]
+  expect read(pieces.join("")) == Work { scene: :lighthouse, variation: 1, steps: sample() }
+}
+
+test "a link that's cut short anywhere, or has any character changed or added, is damaged" {
+  text = lighthouse(sample())
+  expect open(text)?.changes.size == 15
+  for size in 0..text.size {
+    expect open(text[..size]) is none
+    for other in ["A", "B", "_", "é"] {
+      slipped = text[..size] + other + text[size + 1..]
+      expect slipped == text or open(slipped) is none
+    }
+  }
+
+  expect open(text + each("A", "AA", "AAAA", "=", " ")) is none
+}
+
+test "one step that the page would refuse spoils the whole link" {
+  dot = Patch { color: 0, x: 0, y: 0, width: 1, height: 1 }
+  refused: List<Step> = [
+    // Storm is switched off.
+    :merge(top_level(8, 10)),
+    :ungroup(top_level(9, 10)),
+    // These layers aren't there.
+    :set(top_level(11, 12), :visible(false)),
+    :build(Run { path: [11], from: 0, to: 1 }, :delete),
+    :build(Run { path: [1], from: 0, to: 0 }, :add(dot)),
+    :move(99, none, none),
+    :move(1, 99, none),
+    :move(1, none, 99),
+    // These are of the wrong kind or number.
+    :merge(top_level(2, 3)),
+    :ungroup(top_level(2, 3)),
+    :group(top_level(2, 2), :private),
+    :set(top_level(0, 1), :blend(:add)),
+    :set(top_level(1, 3), :opacity(5)),
+    :build(top_level(1, 3), :delete),
+    :build(top_level(1, 2), :add(dot)),
+    :move(1, 1, none),
+    // This does nothing.
+    :set(top_level(2, 3), :visible(true)),
+  ]
+  expect open(lighthouse(switching_sea(1))) is not none
+  for step in refused { expect open(lighthouse(switching_sea(1) + [step])) is none }
+}
+
+test "a link can't pass the limit on layers, or name a variation that there isn't" {
+  copies = List.filled(16, Step.build(top_level(0, 1), :duplicate))
+  expect open(lighthouse(copies[..15])) is not none and open(lighthouse(copies)) is none
+  (scene, variation) = each((Scene.lemons, 0), (Scene.lemons, -1), (Scene.blank, 2))
+  expect open(write(Work { scene, variation, steps: [] })) is none
+}
+
+test "a link holds the first 200 steps, in under 8,000 characters, and one with more is damaged" {
+  set_time_limit(120s)
+  text = lighthouse(switching_sea(200))
+  full = open(text) else panic("200 steps fit")
+  expect full.changes.size == 200 and text.size < 7900
+  expect write(work_of(full.after(:start_here) else panic("work goes on"))) == text
+  expect open(lighthouse(switching_sea(201))) is none
+}
+
+test "whatever step a link has, it's refused or can be put into words" (scene: Scene, step: Step) {
+  set_time_limit(120s)
+  session = open(write(Work { scene, variation: 1, steps: [step] })) else return
+  expect session.last_change() is some(change) and change.title() != "" and cause(change) != ""
+}
