@@ -1,6 +1,7 @@
 import widgets/shortcuts
 import widgets/toasts
 import widgets/tooltips
+import ./address { BrowserCopier, Copier, Notice }
 import ./commands
 import ./help { Help }
 import ./inspector { Inspector }
@@ -14,6 +15,8 @@ import ./toolbar { Toolbar }
 import ./verdict { Banner }
 import ./studio
 
+with Copier = BrowserCopier {}
+
 view Page() {
   var listener = shortcuts.Listener()
 
@@ -24,6 +27,7 @@ view Page() {
     }
   >
     <Toolbar/>
+    <Notice/>
     <main class="workspace">
       <section class="layers-panel" aria-label="Layer outline">
         <Outline key={(studio.session.scene, studio.session.variation)}/><Settings/>

@@ -18,7 +18,9 @@ pub type Subject =
   | since_start
   | earlier(Size)
 
-pub var session = Session(:lighthouse, 1)
+pub fn untouched() -> Session { Session(:lighthouse, 1) }
+
+pub var session = untouched()
 
 // Undo reaches every step that Steps lists.
 pub var history = undo.History<Session>.new(max_steps: Size.max_items())
@@ -93,14 +95,22 @@ fn start(take fresh: Session) {
   show_example()
 }
 
-task open_on_example { show_example() }
+// Takes up the work from an address, with nothing else behind it or ahead of it.
+pub fn open(take opened: Session) {
+  @history.clear()
+  for count in 0..opened.changes.size { @history.record(opened.back_to(count)) }
+  @session = opened
+  show_example()
+}
 
+
+// A scene that has steps shows the last of those instead.
 fn show_example() {
-  name = @session.scene.example else {
-    @selected_id = none
-    return look_at(:last_step)
-  }
+  @selected_id = none
+  look_at(:last_step)
+  if not @session.changes.is_empty() { return }
 
+  name = @session.scene.example else return
   example = all_layers(@layers).first_where(layer => layer.name == name)?.id
   run = find(@layers, example else panic("a scene has its example")) else panic("it was just found")
   preview_merge(options.reach_down(run, 1))

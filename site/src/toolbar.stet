@@ -1,5 +1,6 @@
-// The bar along the top: which picture to work on, Undo and the help.
+// The bar along the top: which picture to work on, Undo, the link and the help.
 import icons { Icon }
+import ./address
 import ./commands
 import ./scene { Scene }
 import ./studio
@@ -28,6 +29,9 @@ pub view Toolbar() {
     </button>
     <button class="ghost" disabled={not studio.history.can_redo()} on.click={studio.go_forward()}>
       <Icon name={icons.redo_2}/><span>"Redo"</span>
+    </button>
+    <button class="ghost" disabled={address.is_full} on.click={address.copy_link()}>
+      <Icon name={icons.link}/><span>"Copy link"</span>
     </button>
     <button class="ghost" on.click={commands.run(:help)}>
       <Icon name={icons.circle_question_mark}/><span>"Help"</span>

@@ -1,0 +1,4 @@
+.alert {
+  margin: 0;
+  border-radius: 0;
+}

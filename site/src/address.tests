@@ -1,0 +1,158 @@
+import test_tabs { BrowserTab, css, open_tab }
+import ./change { Step }
+import ./driver {
+  add_layer, choice, drawn_color, headline, merge_down, progress, rename, reported_rows, row,
+  row_names, selected, step_row, step_rows, subject, take_reported_steps,
+}
+import ./link { Work }
+import ./run { Run }
+import ./scene { Scene }
+
+with test_tabs
+
+const notice = css(".alert")
+
+fn copied_address(tab: BrowserTab) -> Text {
+  tab.click("Copy link")
+  copied = tab.copied() else panic("nothing was copied")
+  expect copied.starts_with("http") and copied.ends_with(tab.address())
+  expect tab.has_text(css(".toasts"), "The link was copied.")
+  tab.address()
+}
+
+fn passed_on(tab: BrowserTab) -> BrowserTab { open_tab(copied_address(tab), browser: "stranger") }
+
+fn link_to(take steps: List<Step>, scene: Scene = :lighthouse, variation: Int = 1) -> Text {
+  "/#{link.write(Work { scene, variation, steps })}"
+}
+
+const sea = Run { path: [], from: 1, to: 2 }
+
+fn expect_untouched(tab: BrowserTab) {
+  expect progress(tab) == "Since the start 22 → 22 layers Same" and step_rows(tab).is_empty()
+  expect tab.is_disabled("Undo") and headline(tab) == "Not safe: 919 of 6,144 pixels differ"
+}
+
+test "a link opens the same layers and steps in another browser, and Undo goes back through them" {
+  set_time_limit(120s)
+  first = open_tab("/")
+  take_reported_steps(first)
+  tab = passed_on(first)
+  expect step_rows(tab) == reported_rows and subject(tab) == "Last step: Merge Sun into Dusk"
+  expect progress(tab) == "Since the start 22 → 16 layers 1,726" and selected(tab) == ""
+  tab.click(row("Storm"))
+  expect row_names(tab) == row_names(first)
+
+  for _ in 0..2 { tab.click("Undo") }
+  tab.reload()
+  expect step_rows(tab) == reported_rows[..3] and tab.is_disabled("Redo")
+  for _ in 0..3 { tab.click("Undo") }
+  expect progress(tab) == "Since the start 22 → 22 layers Same" and step_rows(tab).is_empty()
+  expect tab.is_disabled("Undo") and tab.address() == "/"
+}
+
+test "a link keeps the variation, but not the scenes before it" {
+  set_time_limit(120s)
+  first = open_tab("/")
+  for button in ["Lemons", "Repaint", "Repaint"] { first.click(button) }
+  tab = passed_on(first)
+  expect tab.address() == link_to([], scene: :lemons, variation: 3) and tab.is_disabled("Undo")
+  expect tab.texts(css(".merge-down")) == first.texts(css(".merge-down"))
+  first.click("Undo")
+  expect tab.texts(css(".merge-down")) != first.texts(css(".merge-down"))
+}
+
+test "a copy's own switch is still its own after a reload" {
+  set_time_limit(120s)
+  tab = open_tab("/")
+  for target in [row("Storm"), "Duplicate", row("Storm"), "Delete", "Undo", row("Storm copy")] {
+    tab.click(target)
+  }
+
+  tab.click(
+    css("[role=treeitem]:has([aria-label='Show Storm copy']) + * + * [aria-label='Show Lightning']")
+  )
+  tab.reload()
+  for name in ["Storm copy", "Storm"] { tab.click(row(name)) }
+  expect tab.count("Hide Lightning") == 1 and tab.count("Show Lightning") == 1
+  expect tab.bounding_box("Hide Lightning").y < tab.bounding_box("Show Storm").y
+}
+
+test "any name comes through a link as plain text, and an earlier step keeps its title" {
+  set_time_limit(120s)
+  name = "<b>50% & #1?/é</b>"
+  first = open_tab("/")
+  first.click(merge_down("Gulls"))
+  first.click("Apply")
+  rename(first, " {name} ")
+  for tab in [first, passed_on(first)] {
+    expect row_names(tab)[8] == name
+    expect step_rows(tab) == ["1. Merge Gulls into Boat Safe", "2. Rename Boat to {name} Same"]
+  }
+}
+
+test "a damaged link says so, and opens none of its work" {
+  set_time_limit(240s)
+  whole = link_to([:set(sea, :visible(false)), :start_here])
+  for address in [
+    whole[..3],
+    whole[..7],
+    whole[..40],
+    whole[..whole.size - 1],
+    "/#work=%E0%",
+    link_to([:set(sea, :visible(false)), :merge(Run { path: [], from: 8, to: 10 })]),
+    link_to([:set(Run { path: [1 << 55], from: 0, to: 1 }, :visible(false))]),
+    link_to([:move(Int.max_value(), none, none)]),
+  ] {
+    tab = open_tab(address)
+    expect tab.has_text(notice, "This link is damaged")
+    expect_untouched(tab)
+    tab.close()
+  }
+}
+
+test "the plain address has no complaint, and a step puts an end to one" {
+  tab = open_tab("/")
+  expect_untouched(tab)
+  expect tab.count(notice) == 0 and copied_address(tab) == "/"
+  tab.visit("/#work=")
+  expect tab.count(notice) == 1 and tab.address() == "/#work="
+  tab.click("Hide Sea")
+  expect tab.count(notice) == 0 and tab.address() == link_to([:set(sea, :visible(false))])
+}
+
+test "steps add nothing to Back, and a link that's pasted over the work is opened" {
+  set_time_limit(120s)
+  tab = open_tab(link_to([:start_here]))
+  tab.visit(link_to([], scene: :blank))
+  expect row_names(tab).is_empty() and tab.is_disabled("Undo")
+  for _ in 0..2 { add_layer(tab, "#3366cc") }
+  tab.back()
+  expect step_rows(tab) == ["1. Start from here"]
+  tab.forward()
+  expect row_names(tab) == ["Layer 2", "Layer 1"]
+}
+
+test "past 200 steps work goes on, but the address keeps the first 200" {
+  set_time_limit(240s)
+  full = link_to(List.filled_by(200, index => Step.set(sea, :visible(index % 2 == 1))))
+  tab = open_tab(full)
+  expect step_rows(tab).size == 200 and tab.count(notice) == 0 and tab.is_enabled("Copy link")
+  tab.click("Hide Sea")
+  expect tab.is_visible("Show Sea") and tab.is_disabled("Copy link") and tab.address() == full
+  expect tab.has_text(notice, "The address keeps only the first 200 steps.")
+  tab.click("Undo")
+  expect tab.count(notice) == 0 and copied_address(tab) == full
+}
+
+test "Copy link says when the browser wouldn't copy" with Copier = Unwilling {} {
+  tab = open_tab("/")
+  tab.click("Copy link")
+  expect tab.has_text(css(".toasts"), "The link couldn't be copied.") and tab.copied() is none
+}
+
+type Unwilling {}
+
+Unwilling is Copier {
+  fn write(self, text: Str) -> Copier.write { :refused }
+}
