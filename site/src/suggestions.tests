@@ -1,5 +1,7 @@
 import test_tabs { css, open_tab }
-import ./driver { choice, drag_row, headline, merge_down, row, row_names, set_opacity, subject }
+import ./driver {
+  add_layer, choice, drag_row, headline, merge_down, row, row_names, set_opacity, step_row, subject,
+}
 
 with test_tabs
 
@@ -118,4 +120,46 @@ test "Start from here is a step, after which only later changes count" {
   tab.click("Undo")
   tab.click("Undo")
   expect tab.texts(progress) == ["Since the start 22 → 21 layers 15"]
+}
+
+test "Merge all names the merge that it left out, and so does its row in Steps, even from a link" {
+  set_time_limit(120s)
+  first = open_tab("/")
+  first.click("Blank")
+  for color in ["#808080", "#787878", "#101010", "#101010", "#101010", "#101010"] {
+    add_layer(first, color)
+  }
+
+  for (name, blend) in [("Layer 3", "Lighten"), ("Layer 5", "Add")] {
+    first.click(row(name))
+    first.type("Blend", blend)
+  }
+
+  for target in [
+    row("Layer 4"),
+    choice("Group Layer 4 and Layer 3 as pass-through"),
+    "Apply",
+    row("Layer 6"),
+    choice("Group Layer 6 and Layer 5 as pass-through"),
+    "Apply",
+    "Take in more layers",
+    choice("Group Group 2, Group 1 and Layer 2 privately"),
+    "Apply",
+  ] {
+    first.click(target)
+  }
+
+  first.type("Blend", "Lighten")
+  expect first.texts(listed) == ["Flatten Group 2 −2 layers", "Flatten Group 1 −2 layers"]
+  first.click("Merge all")
+  told: List<Text> = ["“Flatten Group 1” was left out, since it wasn't safe after the others."]
+  expect headline(first) == "Safe: all 6,144 pixels match" and first.texts(css(".cause")) == told
+  expect row_names(first).size == 7
+
+  first.click("Hide Layer 1")
+  for tab in [first, open_tab(first.address(), browser: "stranger")] {
+    expect tab.texts(css(".cause")) != told
+    tab.click(step_row(13))
+    expect headline(tab) == "Safe: all 6,144 pixels match" and tab.texts(css(".cause")) == told
+  }
 }
