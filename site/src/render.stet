@@ -46,6 +46,9 @@ pub fn composite(layers: [Layer], pixel: Pixel, backdrop: Color) -> Color {
 fn lay(layer: Layer, paint: Color, pixel: Pixel, backdrop: Color) -> Color {
   // Most layers are clear at most pixels, so this saves most of the work.
   if paint.alpha == 0 { return backdrop }
+
+  // A layer that's added by hand is solid, and there can be a hundred of them.
+  if layer.opacity == 100 and layer.mask == :unmasked { return paint.over(backdrop, layer.blend) }
   paint.faded(layer.strength(pixel)).over(backdrop, layer.blend)
 }
 
