@@ -1,12 +1,10 @@
 import test_tabs { BrowserTab, css, open_tab }
 import ./change { Step }
 import ./driver {
-  add_layer, choice, drawn_color, headline, merge_down, progress, rename, reported_rows, row,
+  add_layer, headline, link_to, merge_down, progress, rename, reported_rows, row,
   row_names, selected, step_row, step_rows, subject, take_reported_steps,
 }
-import ./link { Work }
 import ./run { Run }
-import ./scene { Scene }
 
 with test_tabs
 
@@ -21,10 +19,6 @@ fn copied_address(tab: BrowserTab) -> Text {
 }
 
 fn passed_on(tab: BrowserTab) -> BrowserTab { open_tab(copied_address(tab), browser: "stranger") }
-
-fn link_to(take steps: List<Step>, scene: Scene = :lighthouse, variation: Int = 1) -> Text {
-  "/#{link.write(Work { scene, variation, steps })}"
-}
 
 const sea = Run { path: [], from: 1, to: 2 }
 

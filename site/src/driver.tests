@@ -1,6 +1,9 @@
 // Steps and questions that the page tests share.
 import test_tabs { BrowserTab, css }
+import ./change { Step }
 import ./color { Color }
+import ./link { Work }
+import ./scene { Scene }
 
 pub fn row(name: Str) -> Text { css(".layer-name", text: name) }
 
@@ -89,3 +92,7 @@ pub const reported_rows: List<Text> = [
   "4. Merge Halo into Beam 24",
   "5. Merge Sun into Dusk 587",
 ]
+
+pub fn link_to(take steps: List<Step>, scene: Scene = :lighthouse, variation: Int = 1) -> Text {
+  "/#{link.write(Work { scene, variation, steps })}"
+}

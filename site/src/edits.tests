@@ -1,6 +1,9 @@
 import test_tabs { BrowserTab, css, open_tab, role }
+import ./change { Step }
+import ./entry { Patch }
 import ./driver {
-  add_layer, drawn_color, headline, progress, rename, row, row_names, selected, subject,
+  add_layer, drawn_color, headline, link_to, progress, rename, row, row_names, selected, step_rows,
+  subject,
 }
 
 with test_tabs
@@ -110,4 +113,28 @@ test "the longest name stays clear of its buttons, and widens nothing" {
       expect not tab.overflows_horizontally(css(part))
     }
   }
+}
+
+test "an Add or a Duplicate that would make over 100 layers is refused, with the limit" {
+  set_time_limit(400s)
+  tab = open_tab(link_to(List.filled(15, Step.build(Run { path: [], from: 0, to: 1 }, :duplicate))))
+  expect progress(tab).contains("22 → 97 layers")
+  for key in ["end", "left", "enter"] { tab.press_in(css("[role=tree]"), key) }
+  expect selected(tab) == "Sky"
+  tab.click("Duplicate")
+  expect tab.has_text(css(".toasts"), "That would make over 100 layers")
+    and step_rows(tab).size == 15
+
+  dot = Patch { color: 0, x: 0, y: 0, width: 1, height: 1 }
+  out_of_sight = Run { path: [], from: 0, to: 1 }
+  full = open_tab(
+    link_to(
+      [Step.build(Run { path: [], from: 0, to: 0 }, :add(dot)), :set(out_of_sight, :visible(false))]
+        + List.filled(99, Step.build(out_of_sight, :duplicate)),
+      scene: :blank,
+    )
+  )
+  add_layer(full, "#3366cc")
+  expect full.has_text(css("dialog"), "That would make over 100 layers")
+    and step_rows(full).size == 101
 }
