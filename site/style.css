@@ -156,6 +156,8 @@
   }
 
   .app {
+    display: flex;
+    flex-direction: column;
     height: auto;
   }
 

@@ -67,7 +67,7 @@ pub action copy_link() {
 }
 
 pub view Notice() {
-  <div role="status">
+  <div class="notice" role="status">
     if @is_damaged {
       <p class="alert warning">
         "This link is damaged, so none of its work was opened. This is the untouched Lighthouse."

@@ -1,8 +1,8 @@
 import test_tabs { BrowserTab, css, open_tab }
 import ./change { Step }
 import ./driver {
-  add_layer, headline, link_to, merge_down, progress, rename, reported_rows, row,
-  row_names, selected, step_row, step_rows, subject, take_reported_steps,
+  add_layer, headline, link_to, merge_down, progress, rename, reported_rows, row, row_names,
+  selected, step_row, step_rows, subject, take_reported_steps,
 }
 import ./run { Run }
 
@@ -137,6 +137,30 @@ test "past 200 steps work goes on, but the address keeps the first 200" {
   expect tab.has_text(notice, "The address keeps only the first 200 steps.")
   tab.click("Undo")
   expect tab.count(notice) == 0 and copied_address(tab) == full
+}
+
+test "a link to the last variation that there can be has no Repaint to overflow" {
+  tab = open_tab(link_to([], variation: Int.max_value() - 1))
+  tab.click("Repaint")
+  expect tab.address() == link_to([], variation: Int.max_value()) and not tab.is_visible("Repaint")
+}
+
+test "the address keeps up with steps that come as fast as they can" {
+  set_time_limit(400s)
+  tab = open_tab("/")
+  tab.click("Blank")
+  add_layer(tab, "#3366cc", [0, 0, 1, 1])
+  for _ in 0..100 {
+    tab.click("Hide Layer 1")
+    tab.click("Show Layer 1")
+  }
+
+  // A phone's page scrolls, and the notice is in sight from anywhere on it.
+  tab.resize(390, 800)
+  tab.click(step_row(100))
+  expect 0.0 <= tab.bounding_box(notice).y < 780.0 and not tab.overflows_horizontally(css("html"))
+  tab.reload()
+  expect step_rows(tab).size == 200 and subject(tab) == "Last step: Hide Layer 1"
 }
 
 test "Copy link says when the browser wouldn't copy" with Copier = Unwilling {} {

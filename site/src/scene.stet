@@ -18,6 +18,12 @@ pub fn Scene.has_variation(self, variation: Int) -> Bool {
   variation == 1 or (variation > 1 and self != :blank)
 }
 
+// A link can name any variation, even the last that an Int holds.
+pub fn Scene.variation_after(self, variation: Int) -> Int? {
+  next = try variation.checked_add(1)
+  if @has_variation(next) { next } else { none }
+}
+
 pub fn Scene.layers(self, variation: Int) -> List<Layer> {
   claim has_distinct_ids(result)
 

@@ -86,7 +86,11 @@ pub fn choose_scene(scene: Scene) {
   if scene != @session.scene { start(Session(scene, 1)) }
 }
 
-pub fn repaint() { start(Session(@session.scene, @session.variation + 1)) }
+pub live next_variation = @session.scene.variation_after(@session.variation)
+
+pub fn repaint() {
+  if @next_variation is some(variation) { start(Session(@session.scene, variation)) }
+}
 
 // Starting over is a step like any other, so Undo brings the earlier work back.
 fn start(take fresh: Session) {
@@ -102,7 +106,6 @@ pub fn open(take opened: Session) {
   @session = opened
   show_example()
 }
-
 
 // A scene that has steps shows the last of those instead.
 fn show_example() {

@@ -15,7 +15,7 @@ pub view Toolbar() {
         </button>
       }
     </div>
-    if studio.session.scene.has_variation(2) {
+    if studio.next_variation is not none {
       <button
         class="ghost"
         data-tip="Start over with another variation"
