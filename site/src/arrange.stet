@@ -52,7 +52,9 @@ pub fn set(layers: [Layer], run: Run, setting: Setting) -> List<Layer> {
 
 // An id that no layer has.
 pub fn next_id(layers: [Layer]) -> Int {
-  claim rows_with_id(layers, result) == 0
+  claim every id: Int {
+    if id >= result { rows_with_id(layers, id) == 0 }
+  }
 
   (all_layers(layers).map(layer => layer.id).max() else 0) + 1
 }

@@ -2,8 +2,8 @@
 // a place and never a name, so it can't mistake a layer for its namesake.
 import ./arrange { free_name, next_id }
 import ./entry { Name, Patch, max_name_size }
-import ./layer { Layer, all_layers, has_distinct_ids, is_copy, number, row_count }
-import ./run { Run, is_swap, layers_in, level, swap_counts_ids, swap_keeps_the_rest }
+import ./layer { Layer, all_layers, has_distinct_ids, is_copy, number, row_count, rows_with_id }
+import ./run { Run, is_swap, layers_in, level, swap_counts_ids }
 
 pub const max_layers = 100
 
@@ -71,7 +71,14 @@ pub fn build(layers: [Layer], run: Run, wanted: Edit) -> List<Layer> {
     :delete => []
   }
 
-  run.replace(layers, made)
+  after = run.replace(layers, made)
+  proof swap_counts_ids(layers, after, run, made)
+  prove every id: Int {
+    rows_with_id(made, id)
+      <= rows_with_id(named, id) + if rows_with_id(layers, id) == 0 { 1 } else { 0 }
+  }
+
+  after
 }
 
 fn new_layer(layers: [Layer], patch: Patch) -> Layer {
@@ -84,6 +91,10 @@ fn new_layer(layers: [Layer], patch: Patch) -> Layer {
 
 // The copy, and each layer in it, gets an id that's new among these layers.
 fn twin_of(layers: [Layer], layer: Layer) -> Layer {
+  claim every id: Int {
+    rows_with_id([result], id) <= if rows_with_id(layers, id) == 0 { 1 } else { 0 }
+  }
+
   name = "{layer.name} copy"
   var twins: List<Layer> = [Layer { ..layer, name: name.first_chars(max_name_size) }]
   var last_id = next_id(layers) - 1

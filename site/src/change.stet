@@ -98,6 +98,8 @@ pub spec fn loses_no_work(before: [Layer], step: Step, after: [Layer]) -> Bool {
 // Whether the page has a way to ask for this step, on these layers. One from a link may name layers
 // that aren't there, or are of the wrong kind.
 pub fn Step.fits(self, layers: [Layer]) -> Bool {
+  claim if self is :set(place, :visible(_)) { result == (layers_in(layers, place).size == 1) }
+
   run = match self {
     :merge(it) | :group(it, _) | :ungroup(it) | :set(it, _) | :build(it, _) => it
     // A move looks up its own layers, and is refused if one is missing.

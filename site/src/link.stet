@@ -16,7 +16,17 @@ pub data Work { scene: Scene, variation: Int, steps: List<Step> }
 // People keep links, so a later version of the page has to read the same bytes.
 Work is Bytes { is_saved = true }
 
+// Whether some work is a session's, as far as a link holds that.
+pub spec fn holds(work: Work, session: Session) -> Bool {
+  work.scene == session.scene
+    and work.variation == session.variation
+    and work.steps.size == min(session.changes.size, 200)
+    and every i in 0..work.steps.size { work.steps[i] == session.changes[i].step }
+}
+
 pub fn work_of(session: Session) -> Work {
+  claim holds(result, session)
+
   held = session.changes[..min(session.changes.size, max_steps)]
   Work {
     scene: session.scene,
@@ -27,6 +37,8 @@ pub fn work_of(session: Session) -> Work {
 
 // A checksum goes first, since a slip in copying might otherwise spell some other work.
 pub fn write(work: Work) -> Text {
+  claim read(result) == work
+
   body = bytes.encode(work)
   prefix + codec.base64_url(concat([crc.crc32(0, body).be_bytes(), body]))
 }
@@ -39,12 +51,45 @@ fn read(text: Str) -> Work? {
 }
 
 fn replay(work: Work) -> Session? {
+  // It takes all of the steps, or none.
+  claim if result is some(opened) {
+    holds(work, opened) and opened.changes.size == work.steps.size
+  }
+
+  claim every made: Session {
+    if holds(work, made) {
+      result is some(opened) and opened.changes == made.changes[..work.steps.size]
+    }
+  }
+
   if work.steps.size > max_steps or not work.scene.has_variation(work.variation) { return none }
 
   var session = Session(work.scene, work.variation)
-  for step in work.steps { session = try session.after(step) }
+  for done, step in work.steps {
+    invariant session.scene == work.scene
+      and session.variation == work.variation
+      and session.changes.size == done
+    invariant every i in 0..done { session.changes[i].step == work.steps[i] }
+    invariant every made: Session {
+      if holds(work, made) {
+        session.painted == made.painted and session.changes == made.changes[..done]
+      }
+    }
+
+    session = try session.after(step)
+  }
+
   session
 }
 
 // This is none if the link is damaged in any way.
 pub fn open(text: Str) -> Session? { replay(try read(text)) }
+
+// A session's own link is never refused, and gives back all of it: each step, with its pictures and
+// its verdict, and so the layers too.
+pub proof fn link_gives_back_the_work(made: Session) {
+  require made.changes.size <= 200
+  claim if write(work_of(made)) returns text {
+    if open(text) returns opened { opened == made }
+  }
+}

@@ -16,20 +16,30 @@ pub type Session {
   pub readonly changes: List<Frozen<Change>>,
   pub readonly picture: Picture,
 }
-  claim @painted.layers == @scene.layers(@variation)
+  claim @scene.has_variation(@variation) and @painted.layers == @scene.layers(@variation)
   // Each change starts from the picture that the one before it left, and the last one's verdict is
   // about the picture that's there now.
   claim every i in 0..@changes.size {
     @changes[i].comparison.before == picture_after(@painted, @changes[..i])
   }
+  // Each has the outcome and the verdict that its step gives, and the page could have asked for it.
+  claim every change in @changes { is_genuine(change.value) }
   claim @picture == picture_after(@painted, @changes)
   claim has_distinct_ids(@picture.layers)
+  claim every change in @changes { has_distinct_ids(change.comparison.before.layers) }
 
-fn picture_after(painted: Picture, changes: [Frozen<Change>]) -> read Picture {
+pub spec fn is_genuine(change: Change) -> Bool {
+  before = change.comparison.before
+  (if change.step.fits(before.layers) returns fits { fits })
+    and if try_step(before, change.step) returns tried { tried == change }
+}
+
+pub fn picture_after(painted: Picture, changes: [Frozen<Change>]) -> read Picture {
   if changes.last() is some(change) { change.comparison.after } else { painted }
 }
 
 pub fn Session.new(scene: Scene, variation: Int) -> Session {
+  require scene.has_variation(variation)
   claim result.scene == scene and result.variation == variation and result.changes.is_empty()
 
   picture = Picture(scene.layers(variation))
@@ -43,6 +53,15 @@ pub fn Session.after(self, take step: Step) -> Session? {
   // The verdict is the one that a badge or a preview of this step gave.
   claim if result is some(next) { next.last_change() == try_step(@picture, step) }
   claim (result is none) == (not step.fits(@picture.layers) or try_step(@picture, step) is none)
+
+  // A layer's eye is refused only if it would do nothing.
+  claim if step is :set(run, :visible(is_visible))
+      and layers_in(@picture.layers, run) is [layer]
+      and result is none {
+    is_swap(@picture.layers, @picture.layers, run.path, run.from, run.to, [
+      Layer { ..layer, is_visible },
+    ])
+  }
 
   // It's about this step, and starts from the picture that was there.
   claim if result is some(next) {
