@@ -2,8 +2,11 @@
 // a place and never a name, so it can't mistake a layer for its namesake.
 import ./arrange { free_name, next_id }
 import ./entry { Name, Patch, max_name_size }
-import ./layer { Layer, all_layers, has_distinct_ids, is_copy, number, row_count, rows_with_id }
-import ./run { Run, is_swap, layers_in, level, swap_counts_ids }
+import ./layer {
+  Layer, all_layers, copy_has_as_many_rows, has_distinct_ids, is_copy, number, row_count,
+  rows_with_id,
+}
+import ./run { Run, is_swap, layers_in, level, swap_counts_ids, swap_keeps_the_rest }
 
 pub const max_layers = 100
 
@@ -63,6 +66,13 @@ pub fn build(layers: [Layer], run: Run, wanted: Edit) -> List<Layer> {
   claim is_edit(layers, result, run, wanted)
   claim if has_distinct_ids(layers) { has_distinct_ids(result) }
 
+  claim row_count(result)
+    <= row_count(layers) + match wanted {
+      :add(_) => 1
+      :duplicate => row_count(layers_in(layers, run))
+      :rename(_) | :delete => 0
+    }
+
   named = run.members(layers)
   made: List<Layer> = match wanted {
     :add(patch) => [new_layer(layers, patch)]
@@ -73,6 +83,7 @@ pub fn build(layers: [Layer], run: Run, wanted: Edit) -> List<Layer> {
 
   after = run.replace(layers, made)
   proof swap_counts_ids(layers, after, run, made)
+  proof swap_keeps_the_rest(layers, after, run.path, run.from, run.to, made)
   prove every id: Int {
     rows_with_id(made, id)
       <= rows_with_id(named, id) + if rows_with_id(layers, id) == 0 { 1 } else { 0 }
@@ -91,6 +102,7 @@ fn new_layer(layers: [Layer], patch: Patch) -> Layer {
 
 // The copy, and each layer in it, gets an id that's new among these layers.
 fn twin_of(layers: [Layer], layer: Layer) -> Layer {
+  claim row_count([result]) == row_count([layer])
   claim every id: Int {
     rows_with_id([result], id) <= if rows_with_id(layers, id) == 0 { 1 } else { 0 }
   }
@@ -98,6 +110,8 @@ fn twin_of(layers: [Layer], layer: Layer) -> Layer {
   name = "{layer.name} copy"
   var twins: List<Layer> = [Layer { ..layer, name: name.first_chars(max_name_size) }]
   var last_id = next_id(layers) - 1
+  spec unnumbered = twins
   number(edit twins, edit last_id)
+  proof copy_has_as_many_rows(unnumbered, twins)
   twins[0]
 }

@@ -122,6 +122,11 @@ pub fn Step.fits(self, layers: [Layer]) -> Bool {
 pub fn try_step(picture: Picture, take step: Step) -> Change? {
   claim if result is some(change) { change.step == step and change.comparison.before == picture }
 
+  // No edit takes the layers past the limit, or further past it.
+  claim if step is :build(_, _) and result is some(change) {
+    row_count(change.comparison.after.layers) <= max(row_count(picture.layers), 100)
+  }
+
   // A step that's offered isn't refused without cause.
   claim match step {
     :merge(run) => if row_count(layers_in(picture.layers, run)) > 1 {

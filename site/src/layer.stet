@@ -106,6 +106,19 @@ pub spec fn is_copy(layers: [Layer], copies: [Layer]) -> Bool {
   }
 }
 
+pub proof fn copy_has_as_many_rows(layers: [Layer], copies: [Layer]) {
+  require is_copy(layers, copies)
+  claim row_count(copies) == row_count(layers)
+
+  if not layers.is_empty() {
+    top = layers.size - 1
+    copy_has_as_many_rows(layers[..top], copies[..top])
+    if layers[top].content is :group(_, inside) {
+      copy_has_as_many_rows(inside, copies[top].children())
+    }
+  }
+}
+
 pub fn number(edit layers: List<Layer>, edit last_id: Int) {
   claim is_numbered(layers, old last_id, last_id)
   claim is_copy(old layers, layers)
