@@ -272,8 +272,6 @@ proof fn ids_round_layer(layers: [Layer], at: Int, id: Int) {
   claim every end in at + 1..=layers.size {
     rows_with_id(layers[..end], id) >= rows_with_id(layers[..at + 1], id)
   }
-
-  prove inventory(layers[at..at + 1]) == [emptied(layers[at])] + inventory(layers[at].children())
 }
 
 pub proof fn place_has_a_row(layers: [Layer], id: Int, run: Run) {
@@ -283,7 +281,6 @@ pub proof fn place_has_a_row(layers: [Layer], id: Int, run: Run) {
 
   at = start_at(run, 0)
   ids_round_layer(layers, at, id)
-  prove layers[..layers.size] == layers
   if not run.path.is_empty() { place_has_a_row(layers[at].children(), id, inward(run)) }
 }
 
