@@ -98,7 +98,18 @@ pub spec fn loses_no_work(before: [Layer], step: Step, after: [Layer]) -> Bool {
 // Whether the page has a way to ask for this step, on these layers. One from a link may name layers
 // that aren't there, or are of the wrong kind.
 pub fn Step.fits(self, layers: [Layer]) -> Bool {
-  claim if self is :set(place, :visible(_)) { result == (layers_in(layers, place).size == 1) }
+  // It turns away nothing that the page offers for layers that are there.
+  claim match self {
+    :merge(place) => result or row_count(layers_in(layers, place)) <= 1
+    :group(place, _) => result == (layers_in(layers, place).size > 0)
+    :ungroup(place) => result == (layers_in(layers, place) is [folder] and folder.is_group())
+    :set(place, :blend(_)) =>
+      result == (layers_in(layers, place) is [layer] and not layer.passes_through())
+    :build(place, :add(_)) =>
+      result == (place.size() == 0 and has_place(layers, place.path, place.to))
+    :set(place, _) | :build(place, _) => result == (layers_in(layers, place).size == 1)
+    :move(_, _, _) | :merge_suggested | :start_here => result
+  }
 
   run = match self {
     :merge(it) | :group(it, _) | :ungroup(it) | :set(it, _) | :build(it, _) => it

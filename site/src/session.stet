@@ -25,6 +25,7 @@ pub type Session {
   // Each has the outcome and the verdict that its step gives, and the page could have asked for it.
   claim every change in @changes { is_genuine(change.value) }
   claim @picture == picture_after(@painted, @changes)
+  // The ids are distinct now, and were at every earlier step.
   claim has_distinct_ids(@picture.layers)
   claim every change in @changes { has_distinct_ids(change.comparison.before.layers) }
 
@@ -34,7 +35,7 @@ pub spec fn is_genuine(change: Change) -> Bool {
     and if try_step(before, change.step) returns tried { tried == change }
 }
 
-pub fn picture_after(painted: Picture, changes: [Frozen<Change>]) -> read Picture {
+fn picture_after(painted: Picture, changes: [Frozen<Change>]) -> read Picture {
   if changes.last() is some(change) { change.comparison.after } else { painted }
 }
 
@@ -53,6 +54,13 @@ pub fn Session.after(self, take step: Step) -> Session? {
   // The verdict is the one that a badge or a preview of this step gave.
   claim if result is some(next) { next.last_change() == try_step(@picture, step) }
   claim (result is none) == (not step.fits(@picture.layers) or try_step(@picture, step) is none)
+
+  // A step that was once taken from this picture can be taken again.
+  claim every taken: Change {
+    if is_genuine(taken) and taken.step == step and taken.comparison.before == @picture {
+      result is not none
+    }
+  }
 
   // A layer's eye is refused only if it would do nothing.
   claim if step is :set(run, :visible(is_visible))
