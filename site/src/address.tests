@@ -31,6 +31,8 @@ test "a link opens the same layers and steps in another browser, and Undo goes b
   set_time_limit(120s)
   first = open_tab("/")
   take_reported_steps(first)
+  whole = first.address()[2..]
+  for size in 0..whole.size { expect link.open(whole[..size]) is none }
   tab = passed_on(first)
   expect step_rows(tab) == reported_rows and subject(tab) == "Last step: Merge Sun into Dusk"
   expect progress(tab) == "Since the start 22 → 16 layers 1,726" and selected(tab) == ""

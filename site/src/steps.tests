@@ -1,6 +1,7 @@
 import test_tabs { BrowserTab, css, open_tab }
+import ./change { Step }
 import ./driver {
-  add_layer, choice, drawn_color, headline, merge_down, progress, reported_rows, row, row_names,
+  add_layer, drawn_color, headline, link_to, merge_down, progress, reported_rows, row, row_names,
   step_row, step_rows, subject, take_reported_steps,
 }
 
@@ -99,4 +100,12 @@ test "an edit that changes no pixel is the Same, and never Safe" {
   tab.click(row("Storm"))
   tab.click("Duplicate")
   expect step_rows(tab) == ["1. Duplicate Storm Same"]
+}
+
+test "Undo reaches the first step, even when there are over 200" {
+  set_time_limit(400s)
+  tab = open_tab(link_to(List.filled(200, Step.start_here), scene: :blank))
+  tab.click("Start from here")
+  for _ in 0..201 { tab.press("ctrl+z") }
+  expect step_rows(tab).is_empty() and tab.is_disabled("Undo")
 }
