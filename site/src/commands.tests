@@ -58,9 +58,10 @@ test "a refusal ends with Escape, another selection or a step" {
 test "closing the help leaves the preview as it was" {
   tab = open_tab("/")
   tab.press("?")
-  expect ["Apply the preview", "Only while hidden", "at 0% opacity"].all(
-    words => tab.has_text(role(:dialog), words)
-  )
+  expect [
+    "Apply the preview", "Only while hidden", "at 0% opacity", "First to go wrong",
+    "up to 200 steps",
+  ].all(words => tab.has_text(role(:dialog), words))
   tab.press("escape")
   expect tab.count(role(:dialog)) == 0 and tab.is_visible("Apply anyway")
   tab.click("Help")

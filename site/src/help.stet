@@ -1,7 +1,9 @@
 import widgets/dialog
 import widgets/shortcuts
+import ./build { max_layers }
 import ./commands
 import ./comparison { faint_shift }
+import ./link { max_steps }
 
 pub view Help() {
   <dialog.Dialog aria-label="How it works" class="help" on.close={commands.close_help()}>
@@ -11,7 +13,7 @@ pub view Help() {
     </header>
     <p>
       "Tidying layers can change a picture. Here, each step is really made, and the two pictures "
-      "are compared. Your work isn't kept after a reload."
+      "are compared. Your work is kept in the page's address."
     </p>
     <dl class="terms">
       <dt class="safe">"Safe"</dt>
@@ -43,6 +45,26 @@ pub view Help() {
       <dd>"A group that's switched off has to be shown first, since its layers would appear."</dd>
       <dt>"Moving"</dt>
       <dd>"Drag a row, or press Alt, Shift and an arrow key in the outline."</dd>
+      <dt>"Building"</dt>
+      <dd>
+        "Add, duplicate, rename or delete layers in any scene, or start from Blank. These edits have "
+        "their pixels counted, but are never called Safe. They can make up to {max_layers} layers."
+      </dd>
+      <dt>"Start from here"</dt>
+      <dd>
+        "Since the start then compares with today's layers, so building isn't counted as damage."
+      </dd>
+      <dt>"Steps"</dt>
+      <dd>
+        "Click one to see it as it was, which changes no layer. Escape returns to today. The first "
+        "merge, grouping, ungrouping or move that wasn't Safe is marked “First to go wrong”, "
+        "counting from the latest Start from here."
+      </dd>
+      <dt>"Copy link"</dt>
+      <dd>
+        "A link holds the scene and up to {max_steps} steps, whose verdicts are worked out afresh "
+        "when it's opened. A damaged link opens none of its work."
+      </dd>
     </dl>
     <h3>"Keys"</h3>
     <shortcuts.Sheet commands={commands.commands}/>
