@@ -73,6 +73,28 @@ test "an earlier step is shown just as it was, and changes nothing" {
   expect subject(tab) == "Last step: Merge Sun into Dusk" and evidence(tab) == today
 }
 
+test "looking at any step, and pressing the keys that apply or cancel, changes none of the work" {
+  set_time_limit(120s)
+  tab = open_tab("/")
+  take_reported_steps(tab)
+  tab.click("Undo")
+  (address, names) = (tab.address(), row_names(tab))
+  for number in [1, 4, 3, 2] {
+    tab.click(step_row(number))
+    expect subject(tab).starts_with("Earlier step {number}:")
+    for key in ["ctrl+enter", "escape"] {
+      tab.press(key)
+      expect tab.address() == address
+        and row_names(tab) == names
+        and step_rows(tab) == reported_rows[..4]
+    }
+  }
+
+  tab.click(step_row(1))
+  tab.click("Redo")
+  expect step_rows(tab) == reported_rows
+}
+
 test "a button, a step or Undo also returns to today, and looking back keeps Redo" {
   tab = open_tab("/")
   for button in ["Hide Sea", "Hide Boat", "Hide Sun", "Undo"] { tab.click(button) }

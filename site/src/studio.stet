@@ -145,11 +145,7 @@ pub fn toggle_since_start() {
   look_at(if @subject == :since_start { :last_step } else { :since_start })
 }
 
-pub fn look_back(index: Size) {
-  tested claim @session == old @session and @history == old @history
-
-  look_at(:earlier(index))
-}
+pub fn look_back(index: Size) { look_at(:earlier(index)) }
 
 pub fn apply_preview() {
   if @subject is :preview(change) { apply(copy change.step) }
