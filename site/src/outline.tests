@@ -1,5 +1,7 @@
 import test_tabs { BrowserTab, TestColor, css, open_blank_tab, open_tab }
-import ./driver { banner_as_badge, drag_row, headline, merge_down, row, row_names, subject }
+import ./driver {
+  add_layer, banner_as_badge, drag_row, headline, merge_down, row, row_names, subject,
+}
 import ./merge { can_merge, merge }
 import ./scene { Scene }
 
@@ -163,6 +165,10 @@ test "every name has room, in every scene and at each depth, for a mouse or a fi
   tab.visit("/")
   for scene in Scene.all.reversed() {
     tab.click(css(".top-bar button", text: scene.label))
+    if scene == :blank {
+      for _ in 0..2 { add_layer(tab, "#3366cc") }
+    }
+
     expect_room_for_names(tab)
   }
 
