@@ -109,6 +109,24 @@ test "a link can't pass the limit on layers, or name a variation that there isn'
   expect open(write(Work { scene, variation, steps: [] })) is none
 }
 
+// A link with some of its bytes replaced, and a checksum to match.
+fn forged(take step: Step, honest: [u8], swapped: [u8]) -> Text {
+  original = bytes.encode(Work { scene: :lighthouse, variation: 1, steps: [step] })
+  expect original.contains(honest)
+  body = original.replace(honest, swapped)
+  prefix + codec.base64_url(concat([crc.crc32(0, body).be_bytes(), body]))
+}
+
+test "a forged link can't bring a name or a rectangle that the page would refuse" {
+  naming = Step.build(top_level(1, 2), :rename("é".repeat(40)))
+  expect open(forged(naming, "é", "ü")) is not none
+  expect open(forged(naming, "é", each("ab", "\u{a0}"))) is none
+
+  adding = Step.build(top_level(0, 0), :add(Patch { color: 0, x: 80, y: 0, width: 15, height: 1 }))
+  expect open(forged(adding, [15], [16])) is not none
+  expect open(forged(adding, [15], [each(u8(0), 17)])) is none
+}
+
 test "a link holds the first 200 steps, in under 8,000 characters, and one with more is damaged" {
   set_time_limit(120s)
   text = lighthouse(switching_sea(200))
