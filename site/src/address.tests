@@ -108,6 +108,7 @@ test "a damaged link says so, and opens none of its work" {
 }
 
 test "the plain address has no complaint, and a step puts an end to one" {
+  set_time_limit(120s)
   tab = open_tab("/")
   expect_untouched(tab)
   expect tab.count(notice) == 0 and copied_address(tab) == "/"

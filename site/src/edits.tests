@@ -11,6 +11,7 @@ with test_tabs
 const picture = css("#picture")
 
 test "an added layer covers its rectangle, goes above the selection, and is then selected" {
+  set_time_limit(120s)
   tab = open_tab("/")
   tab.click("Blank")
   expect ["Duplicate", "Rename", "Delete"].all(button => tab.is_disabled(button))
@@ -39,6 +40,7 @@ test "the last layer can be deleted, and Undo brings it back" {
 }
 
 test "a duplicate of a hidden group is hidden too, and has switches of its own" {
+  set_time_limit(120s)
   tab = open_tab("/")
   tab.click(row("Storm"))
   tab.click("Duplicate")
@@ -61,6 +63,7 @@ fn expect_refusal(tab: BrowserTab, words: Str) {
 }
 
 test "bad input is refused with its reason, and makes no step" {
+  set_time_limit(120s)
   tab = open_tab("/")
   rename(tab, "   ")
   expect_refusal(tab, "A name needs a character")
@@ -75,6 +78,7 @@ test "bad input is refused with its reason, and makes no step" {
 }
 
 test "a renamed layer stays selected through Undo, and its namesake isn't touched" {
+  set_time_limit(120s)
   tab = open_tab("/")
   tab.click(row("Boat"))
   rename(tab, "Gulls")

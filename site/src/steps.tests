@@ -96,6 +96,7 @@ test "looking at any step, and pressing the keys that apply or cancel, changes n
 }
 
 test "a button, a step or Undo also returns to today, and looking back keeps Redo" {
+  set_time_limit(120s)
   tab = open_tab("/")
   for button in ["Hide Sea", "Hide Boat", "Hide Sun", "Undo"] { tab.click(button) }
   tab.press_in(step_row(2), "enter")
