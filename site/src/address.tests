@@ -47,6 +47,21 @@ test "a link opens the same layers and steps in another browser, and Undo goes b
   expect tab.is_disabled("Undo") and tab.address() == "/"
 }
 
+test "a link from when Merge all made one round gives back the layers and steps that it had" {
+  set_time_limit(120s)
+  address = "/#work=WefIZoPhVQGdcOsBZcCcFcIkwYNhCrgVsckCAUDBW80AwjVBg2EKuBWxyQEAQQfAx2_BUf-DYQq4FbH"
+    + "JAgBBBsFR_4NhCrgVsckCAEEAwPJV"
+  tab = open_tab(address)
+  expect step_rows(tab) == reported_rows and tab.address() == address
+  expect progress(tab) == "Since the start 22 → 16 layers 1,726"
+  expect row_names(tab).last_items(9)
+    == ["Beam", "Lighthouse", "Rocks", "Shadows", "Glitter", "Sea", "Sky", "Clouds", "Dusk"]
+
+  for _ in 0..4 { tab.click("Undo") }
+  tab.reload()
+  expect progress(tab) == "Since the start 22 → 17 layers Same"
+}
+
 test "a link keeps the variation, but not the scenes before it" {
   set_time_limit(120s)
   first = open_tab("/")
