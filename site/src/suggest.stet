@@ -160,8 +160,8 @@ spec fn makes(suggestion: Suggestion, before: [Layer], after: [Layer]) -> Bool {
     and layers_in(before, run) == layers_in(suggestion.before.layers, run)
 }
 
-// Makes all the suggested merges. Two merges that are each safe might not be safe together, so each
-// is checked again after those before it, and left out if it has stopped being safe.
+// Makes one round of suggested merges. Two merges that are each safe might not be safe together, so
+// each is checked again after those before it, and left out if it has stopped being safe.
 pub fn merge_suggested(picture: Picture) -> Picture {
   claim follows_suggestions(picture.layers, result.layers, suggest(picture))
   claim look_alike(picture.layers, result.layers)
@@ -198,11 +198,58 @@ pub fn merge_suggested(picture: Picture) -> Picture {
   tidied
 }
 
-// The suggestions that `merge_suggested` didn't make on its way to `tidied`. A merge keeps only its
-// first row's id, so they're the ones whose last row is still there.
+// A round makes some of the merges that are suggested for the picture, and at least one.
+pub spec fn is_round(before: Picture, after: [Layer]) -> Bool {
+  follows_suggestions(before.layers, after, suggest(before))
+    and row_count(after) < row_count(before.layers)
+}
+
+// Whether `after` comes from `before` by just this many rounds, each on what the one before left.
+pub spec fn follows_rounds(before: Picture, after: [Layer], rounds: Int) -> Bool {
+  any history: History { goes_by_rounds(before, after, rounds, history) }
+}
+
+// The picture at the start, and then after each round.
+spec data History { stages: List<Picture> }
+
+spec fn goes_by_rounds(before: Picture, after: [Layer], rounds: Int, history: History) -> Bool {
+  stages = history.stages
+  rounds >= 0
+    and stages.size == rounds + 1
+    and stages[0] == before
+    and stages[rounds].layers == after
+    and every i in 0..rounds { is_round(stages[i], stages[i + 1].layers) }
+}
+
+// Goes on until there's nothing more to suggest, and returns how many rounds that took.
+pub fn merge_all(picture: Picture) -> (Picture, Int) {
+  spec after = result.0
+  claim follows_rounds(picture, after.layers, result.1)
+  claim suggest(after).is_empty()
+  claim look_alike(picture.layers, after.layers)
+  claim hidden_work(after.layers) == hidden_work(picture.layers)
+  claim if has_distinct_ids(picture.layers) { has_distinct_ids(after.layers) }
+  claim suggest(picture).is_empty() or row_count(after.layers) < row_count(picture.layers)
+
+  var tidied = copy picture, rounds = 0
+  loop {
+    next = merge_suggested(tidied)
+
+    // A round shrinks the stack if anything is suggested, so there can't be more rounds than rows.
+    if next.layers == tidied.layers { return (tidied, rounds) }
+    tidied = next
+    rounds += 1
+  }
+}
+
+// The picture's suggestions that had none of their layers merged on the way to `tidied`. A merge
+// keeps only its lowest row's id. So if one took in any of a suggestion's rows, then either one of
+// those has gone, or the layer just above them has.
 pub fn left_out(picture: Picture, tidied: [Layer]) -> List<Suggestion> {
   suggest(picture).filter(suggestion => {
-    rows = all_layers(suggestion.run.members(picture.layers))
-    find(tidied, rows[rows.size - 1].id) is not none
+    run = suggestion.run
+    var rows = all_layers(run.members(picture.layers))
+    if level_at(picture.layers, run.path).get(run.to) is some(above) { rows.push(above) }
+    rows.all(row => find(tidied, row.id) is not none)
   })
 }
