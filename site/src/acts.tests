@@ -14,6 +14,7 @@ pub type Act =
   | set(u8, Setting)
   | move(u8, into: u8?)
   | merge_all
+  | merge_one_round
   | add(above: u8?, shade: u8)
   | duplicate(u8)
   | rename(u8, namesake: u8)
@@ -32,7 +33,8 @@ pub fn step_for(layers: [Layer], act: Act) -> Step {
     }
     :set(layer, setting) => :set(place(layers, layer), setting)
     :move(layer, into) => :move(pick(layers, layer).id, into.map(it => pick(layers, it).id), none)
-    :merge_all => :merge_suggested
+    :merge_all => :merge_all
+    :merge_one_round => :merge_suggested
     :add(above, shade) =>
       :build(place_to_add(layers, above.map(it => place(layers, it))), :add(patch(shade)))
     :duplicate(layer) => :build(place(layers, layer), :duplicate)

@@ -12,7 +12,7 @@ import ./run { find, layer_with_id }
 import ./suggest { left_out }
 
 pub fn cause(change: Change) -> Text {
-  if change.step is :merge_suggested { return omissions(change.comparison) }
+  if change.step is :merge_all | :merge_suggested { return omissions(change.comparison) }
   if change.step is :start_here {
     return "Since the start compares with the layers as they are at this step."
   }
@@ -28,7 +28,7 @@ pub fn cause(change: Change) -> Text {
       blame(change, let_out(run.members(layers)[0], pixel), pixel)
     :ungroup(run) => ungroup_cause(change, run.members(layers)[0], pixel)
     :move(id, _, _) => move_cause(layer_with_id(layers, id), change.evidence())
-    :set(_, _) | :build(_, _) | :merge_suggested | :start_here => none
+    :set(_, _) | :build(_, _) | :merge_all | :merge_suggested | :start_here => none
   }
 
   found else measure(change.evidence())

@@ -161,11 +161,12 @@ test "whatever is blamed has a part in the change, and nothing else would help m
 }
 
 test "Merge all names a merge that another one made unsafe" {
-  expect cause(try_step(Picture(rivals()), :merge_suggested) else panic("both are listed"))
+  step = each(Step.merge_all, Step.merge_suggested)
+  expect cause(try_step(Picture(rivals()), step) else panic("both are listed"))
     == "“Flatten Group 1” was left out, since it wasn't safe after the others."
 }
 
-test "after any drag, each merge that Merge all lists is either made or named as left out" {
+test "after any drag, each merge that's listed for a round is either made or named as left out" {
   set_time_limit(120s)
   for scene in Scene.all {
     start = Picture(scene.layers(1))

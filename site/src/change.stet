@@ -9,10 +9,13 @@ import ./merge { can_merge, hidden_at, hidden_work, is_merge, is_on_show, merge 
 import ./render { look_alike }
 import ./run { Run, find, has_place, is_place_of, layer_with_id, layers_in, level, level_at }
 import ./second_look { is_second_look, look_again, switched_names }
-import ./suggest { Suggestion, follows_suggestions, merge_suggested, suggest }
+import ./suggest { Suggestion, follows_rounds, is_round, merge_all, merge_suggested, suggest }
 
+// The page only offers `merge_all`. `merge_suggested` is just its first round, which is all that
+// Merge all once did. Links from then have it, and their later steps count on the layers it leaves.
 pub type Step =
   | merge(Run)
+  | merge_all
   | merge_suggested
   | group(Run, Grouping)
   | ungroup(Run)
@@ -26,6 +29,7 @@ pub type Change {
   pub readonly step: Step,
   pub readonly comparison: Comparison,
   pub readonly second_look: Comparison?,
+  pub readonly rounds: Int,
 }
   // A merge that a person chooses keeps to neighbors and spares hidden paint, as a suggested one
   // does.
@@ -39,6 +43,14 @@ pub type Change {
   claim if has_distinct_ids(@comparison.before.layers) {
     has_distinct_ids(@comparison.after.layers)
   }
+  // Merge all took as many rounds as it says, and no other step has any.
+  claim match @step {
+    :merge_all => follows_rounds(@comparison.before, @comparison.after.layers, @rounds)
+    :merge_suggested => @rounds == 1
+    else => @rounds == 0
+  }
+  // After Merge all, there's nothing left to suggest.
+  claim if @step is :merge_all { suggest(@comparison.after).is_empty() }
   // Every grouping, ungrouping or move that leaves today's picture alone gets a second look.
   claim (@second_look is not none)
     == (@step is :group(_, _) | :ungroup(_) | :move(_, _, _)
@@ -56,7 +68,7 @@ spec fn is_second_look_at(step: Step, today: Comparison, second: Comparison) -> 
           and is_second_look(today, taken, put, second)
       }
     }
-    :merge(_) | :merge_suggested | :set(_, _) | :build(_, _) | :start_here => false
+    :merge(_) | :merge_all | :merge_suggested | :set(_, _) | :build(_, _) | :start_here => false
   }
 }
 
@@ -65,8 +77,9 @@ pub spec fn is_outcome(picture: Picture, step: Step, after: [Layer]) -> Bool {
   before = picture.layers
   match step {
     :merge(run) => can_merge(before, run) and after == merge(before, run)
-    :merge_suggested =>
-      follows_suggestions(before, after, suggest(picture)) and row_count(after) < row_count(before)
+    :merge_all => row_count(after) < row_count(before)
+      and any rounds: Int { follows_rounds(picture, after, rounds) }
+    :merge_suggested => is_round(picture, after)
     :group(run, grouping) => is_grouping(before, after, run, grouping)
     :ungroup(run) => is_ungrouping(before, after, run)
     :move(id, into, above) => is_move(before, after, id, into, above)
@@ -80,7 +93,8 @@ pub spec fn is_outcome(picture: Picture, step: Step, after: [Layer]) -> Bool {
 pub spec fn loses_no_work(before: [Layer], step: Step, after: [Layer]) -> Bool {
   match step {
     :merge(_) => hidden_work(after) == hidden_work(before)
-    :merge_suggested => hidden_work(after) == hidden_work(before) and look_alike(before, after)
+    :merge_all | :merge_suggested =>
+      hidden_work(after) == hidden_work(before) and look_alike(before, after)
     :group(run, grouping) => level(after, run.path).get(run.from) is some(folder)
       and is_permutation(inventory(after), inventory(before) + [emptied(folder)])
       and (grouping == :private or look_alike(before, after))
@@ -108,13 +122,13 @@ pub fn Step.fits(self, layers: [Layer]) -> Bool {
     :build(place, :add(_)) =>
       result == (place.size() == 0 and has_place(layers, place.path, place.to))
     :set(place, _) | :build(place, _) => result == (layers_in(layers, place).size == 1)
-    :move(_, _, _) | :merge_suggested | :start_here => result
+    :move(_, _, _) | :merge_all | :merge_suggested | :start_here => result
   }
 
   run = match self {
     :merge(it) | :group(it, _) | :ungroup(it) | :set(it, _) | :build(it, _) => it
     // A move looks up its own layers, and is refused if one is missing.
-    :move(_, _, _) | :merge_suggested | :start_here => return true
+    :move(_, _, _) | :merge_all | :merge_suggested | :start_here => return true
   }
 
   if not has_place(layers, run.path, run.to) { return false }
@@ -143,7 +157,7 @@ pub fn try_step(picture: Picture, take step: Step) -> Change? {
     :merge(run) => if row_count(layers_in(picture.layers, run)) > 1 {
       (result is not none) == can_merge(picture.layers, run)
     }
-    :merge_suggested => suggest(picture).is_empty() or result is not none
+    :merge_all | :merge_suggested => suggest(picture).is_empty() or result is not none
     :group(_, _) => result is not none
     :ungroup(run) => (result is not none) == layers_in(picture.layers, run)[0].is_visible
     :move(id, into, above) => (result is none)
@@ -162,11 +176,11 @@ pub fn try_step(picture: Picture, take step: Step) -> Change? {
     (result is none) == (step.obstacle(picture.layers) is not none)
   }
 
-  after = try outcome(picture, step)
+  (after, rounds) = try outcome(picture, step)
   if after.layers == picture.layers and step != :start_here { return none }
   comparison = Comparison(copy picture, after)
   second_look = second_look_at(step, comparison)
-  Change { step, comparison, second_look }
+  Change { step, comparison, second_look, rounds }
 }
 
 fn second_look_at(step: Step, today: Comparison) -> Comparison? {
@@ -179,7 +193,7 @@ fn second_look_at(step: Step, today: Comparison) -> Comparison? {
       put = find(today.after.layers, id) else panic("a move loses no layer")
       look_again(today, taken, put)
     }
-    :merge(_) | :merge_suggested | :set(_, _) | :build(_, _) | :start_here => none
+    :merge(_) | :merge_all | :merge_suggested | :set(_, _) | :build(_, _) | :start_here => none
   }
 }
 
@@ -215,11 +229,13 @@ pub proof fn suggested_step_is_safe(suggestion: Suggestion) {
   }
 }
 
-fn outcome(picture: Picture, step: Step) -> Picture? {
+// The picture after a step, and how many rounds of suggested merges that took.
+fn outcome(picture: Picture, step: Step) -> (Picture, Int)? {
   layers = picture.layers
-  match step {
+  after: Picture? = match step {
     :merge(run) => if can_merge(layers, run) { Picture(merge(layers, run)) } else { none }
-    :merge_suggested => merge_suggested(picture)
+    :merge_all => return merge_all(picture)
+    :merge_suggested => return (merge_suggested(picture), 1)
     :group(run, grouping) => Picture(arrange.group(layers, run, grouping))
     :ungroup(run) => if step.obstacle(layers) is none {
       Picture(arrange.ungroup(layers, run))
@@ -232,6 +248,8 @@ fn outcome(picture: Picture, step: Step) -> Picture? {
     :build(run, wanted) => Picture(build(layers, run, wanted))
     :start_here => copy picture
   }
+
+  (try after, 0)
 }
 
 // The hidden layer that a merge or an ungrouping is refused for.
@@ -252,7 +270,8 @@ pub fn Change.made_id(self) -> Int? {
       level_at(@comparison.after.layers, run.path).get(run.from)?.id
     :build(run, :duplicate) => level_at(@comparison.after.layers, run.path)[run.to].id
     :move(id, _, _) => id
-    :merge_suggested | :set(_, _) | :build(_, :rename(_) | :delete) | :start_here => none
+    :merge_all | :merge_suggested | :set(_, _) | :build(_, :rename(_) | :delete) | :start_here =>
+      none
   }
 }
 
@@ -277,7 +296,7 @@ pub fn Change.title(self) -> Text { @step.title(@comparison.before.layers) }
 pub fn Step.title(self, layers: [Layer]) -> Text {
   match self {
     :merge(run) => merge_title(run.members(layers))
-    :merge_suggested => "Make all the suggested merges"
+    :merge_all | :merge_suggested => "Make all the suggested merges"
     :group(run, :private) => "Group {names(run.members(layers))} privately"
     :group(run, :pass_through) => "Group {names(run.members(layers))} as pass-through"
     :ungroup(run) => "Ungroup {names(run.members(layers))}"

@@ -13,7 +13,7 @@ fn switching_sea(count: Int) -> List<Step> {
   List.filled_by(count, index => Step.set(top_level(1, 2), :visible(index % 2 == 1)))
 }
 
-// It has one step of each kind.
+// It has one step of each kind that the first version had.
 fn sample() -> List<Step> {
   [
     :merge_suggested,
@@ -59,9 +59,14 @@ test "a link that the first version wrote still has the same steps" {
   expect read(pieces.join("")) == Work { scene: :lighthouse, variation: 1, steps: sample() }
 }
 
+test "a link that was written with Merge all's rounds still has that step" {
+  expect read("work=Vtcm0oPhVQGdcOsBYcDxWcDyVQ")
+    == Work { scene: :lighthouse, variation: 1, steps: [:merge_all] }
+}
+
 test "a link that's cut short anywhere, or has any character changed or added, is damaged" {
-  text = lighthouse(sample())
-  expect open(text)?.changes.size == 15
+  text = lighthouse(sample() + [:merge_all])
+  expect open(text)?.changes.size == 16
   for size in 0..text.size {
     expect open(text[..size]) is none
     for other in ["A", "B", "_", "é"] {

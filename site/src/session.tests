@@ -60,8 +60,21 @@ test "the first step to go wrong is tidying that isn't Safe, after the latest St
 
 test "after Merge all, hiding the sea gives just what it would have without the merges" {
   start = Session(:lighthouse, 1)
-  tidied = start.after(:merge_suggested) else panic("there are suggestions")
+  tidied =
+    start.after(each(Step.merge_all, Step.merge_suggested)) else panic("there are suggestions")
   expect tidied.hiding("Sea").picture.colors == start.hiding("Sea").picture.colors
+}
+
+test "after any drag, Merge all changes no pixel, and leaves nothing to suggest" {
+  set_time_limit(120s)
+  start = Session(each(Scene.lighthouse, Scene.lemons, Scene.aquarium), 1)
+  for moved in start.picture.layers {
+    for lower in start.picture.layers {
+      dragged = start.after(:move(moved.id, none, lower.id)) else continue
+      tidied = dragged.taking(:merge_all).picture
+      expect tidied.colors == dragged.picture.colors and suggest(tidied).is_empty()
+    }
+  }
 }
 
 fn suggested(scene: Scene) -> List<Text> {
