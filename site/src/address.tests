@@ -35,7 +35,7 @@ test "a link opens the same layers and steps in another browser, and Undo goes b
   for size in 0..whole.size { expect link.open(whole[..size]) is none }
   tab = passed_on(first)
   expect step_rows(tab) == reported_rows and subject(tab) == "Last step: Merge Sun into Dusk"
-  expect progress(tab) == "Since the start 22 → 16 layers 1,726" and selected(tab) == ""
+  expect progress(tab) == "Since the start 22 → 15 layers 1,726" and selected(tab) == ""
   tab.click(row("Storm"))
   expect row_names(tab) == row_names(first)
 
@@ -60,6 +60,12 @@ test "a link from when Merge all made one round gives back the layers and steps 
   for _ in 0..4 { tab.click("Undo") }
   tab.reload()
   expect progress(tab) == "Since the start 22 → 17 layers Same"
+  expect tab.has_text(css(".cause"), "22 → 17 layers, in 1 round.")
+
+  // A press today finishes the job.
+  tab.click("Merge all")
+  expect tab.has_text(css(".cause"), "17 → 16 layers, in 1 round.")
+  expect tab.address() == link_to([:merge_suggested, :merge_all])
 }
 
 test "a link keeps the variation, but not the scenes before it" {

@@ -67,7 +67,7 @@ test "an earlier step is shown just as it was, and changes nothing" {
   expect tab.texts(css(".banner button")) == ["Back to today"]
   tab.press("ctrl+enter")
   expect row_names(tab) == names and step_rows(tab) == reported_rows
-  expect progress(tab) == "Since the start 22 → 16 layers 1,726"
+  expect progress(tab) == "Since the start 22 → 15 layers 1,726"
 
   tab.press("escape")
   expect subject(tab) == "Last step: Merge Sun into Dusk" and evidence(tab) == today

@@ -11,8 +11,8 @@ pub view Suggestions() {
   <section class="panel suggestions" aria-label="Safe merges" tabindex="-1">
     <header>
       <h2>"Safe merges"</h2>
-      if @found.size > 1 {
-        <button class="small" on.click={studio.apply(:merge_suggested)}>"Merge all"</button>
+      if not @found.is_empty() {
+        <button class="small" on.click={studio.apply(:merge_all)}>"Merge all"</button>
       }
     </header>
     if @found.is_empty() {

@@ -1,6 +1,7 @@
-import test_tabs { css, open_tab }
+import test_tabs { BrowserTab, css, open_tab }
 import ./driver {
-  add_layer, choice, drag_row, headline, merge_down, row, row_names, set_opacity, step_row, subject,
+  add_layer, choice, drag_row, step_rows, headline, merge_down, row, row_names, set_opacity,
+  step_row, subject,
 }
 
 with test_tabs
@@ -24,19 +25,85 @@ test "a suggestion selects its layers, and merges just those" {
   expect tab.texts(progress) == ["Since the start 22 → 20 layers Same"]
 }
 
+fn top_level_names(tab: BrowserTab) -> List<Text> {
+  tab.texts(css("[role=treeitem][aria-level='1'] .layer-name"))
+}
+
+fn expect_finished(tab: BrowserTab, tally: Str) {
+  expect subject(tab) == "Last step: Make all the suggested merges"
+  expect headline(tab) == "Safe: all 6,144 pixels match"
+  expect tab.texts(css(".cause")) == ["{tally} {compared}"]
+  expect tab.count(listed) == 0 and not tab.is_visible("Merge all")
+}
+
 test "merging all is one step, which keeps the picture and the hidden storm" {
+  set_time_limit(120s)
   tab = open_tab("/")
   tab.click("Merge all")
-  expect headline(tab) == "Safe: all 6,144 pixels match"
-  expect tab.texts(progress) == ["Since the start 22 → 17 layers Same"]
+  expect_finished(tab, "22 → 16 layers, in 2 rounds.")
+  expect top_level_names(tab)
+    == ["Vignette", "Storm", "Light", "Rocks", "Shadows", "Glitter", "Sea", "Sky"]
+  expect tab.texts(progress) == ["Since the start 22 → 16 layers Same"]
   expect tab.is_visible("Show Storm")
+    and step_rows(tab) == ["1. Make all the suggested merges Safe"]
   tab.click("Undo")
-  expect tab.texts(progress) == ["Since the start 22 → 22 layers Same"]
+  expect tab.texts(progress) == ["Since the start 22 → 22 layers Same"] and tab.count(listed) == 3
+  tab.click("Redo")
+  expect tab.texts(progress) == ["Since the start 22 → 16 layers Same"]
+  expect_finished(tab, "22 → 16 layers, in 2 rounds.")
+}
+
+test "one press finishes the lemons, and the aquarium" {
+  set_time_limit(120s)
+  tab = open_tab("/")
+  for (scene, counts) in [("Lemons", "16 → 8 layers"), ("Aquarium", "17 → 7 layers")] {
+    tab.click(scene)
+    tab.click("Merge all")
+    expect_finished(tab, "{counts}, in 2 rounds.")
+    expect tab.texts(progress) == ["Since the start {counts} Same"]
+  }
+
+  expect top_level_names(tab) == ["Night", "Surface", "Water"]
+}
+
+test "no round merges a hidden layer, or jumps over it" {
+  set_time_limit(120s)
+  tab = open_tab("/")
+  for button in ["Aquarium", "Hide Fish", "Merge all"] { tab.click(button) }
+  expect_finished(tab, "17 → 9 layers, in 2 rounds.")
+  expect top_level_names(tab) == ["Night", "Surface", "Jellyfish", "Fish", "Water"]
+  expect tab.is_visible("Show Fish")
+}
+
+test "Merge all is offered for one suggestion, and goes further than that suggestion does" {
+  set_time_limit(120s)
+  tab = open_tab("/")
+  tab.click("Blank")
+  add_layer(tab, "#3366cc")
+  expect not tab.is_visible("Merge all")
+  for name in ["Layer 1", "Group 1", "Group 2", "Group 3", "Group 4"] {
+    tab.click(choice("Group {name} privately"))
+    tab.click("Apply")
+  }
+
+  expect tab.texts(listed) == ["Flatten Group 1 −1 layer"]
+  tab.press_in("Merge all", "enter")
+  expect_finished(tab, "6 → 1 layer, in 5 rounds.")
+  expect row_names(tab) == ["Group 5"] and not tab.is_visible(choice("Ungroup Group 5"))
+
+  // The button has gone, and the keys still work.
+  expect tab.is_focused(css(".suggestions"))
+  tab.press("ctrl+z")
+  expect tab.is_visible(choice("Ungroup Group 5"))
+  tab.click(listed)
+  expect subject(tab) == "Preview: Flatten Group 1" and tab.texts(css(".cause")) == [compared]
+  tab.click("Apply")
+  expect tab.texts(progress) == ["Since the start 0 → 5 layers 6,144"]
 }
 
 test "following every suggestion comes to an end, with the picture unchanged" {
+  set_time_limit(120s)
   tab = open_tab("/")
-  tab.click("Merge all")
   while tab.count(listed) > 0 {
     tab.click(css(".suggestions li:first-child .choice"))
     tab.click("Apply")
@@ -44,7 +111,7 @@ test "following every suggestion comes to an end, with the picture unchanged" {
 
   expect tab.has_text(css(".suggestions"), "There's nothing more to suggest.")
 
-  // Merge all left 17, and the flattened lighthouse has then gone into the rocks.
+  // The first three leave 17, and the flattened lighthouse then goes into the rocks.
   expect tab.texts(progress) == ["Since the start 22 → 16 layers Same"]
 }
 
@@ -70,7 +137,7 @@ test "a merge that would spoil another by being covered up isn't listed beside i
     == ["Merge Sea into Vignette −1 layer", "Merge Stars into Dusk −1 layer"]
   tab.click("Merge all")
   expect row_names(tab).last_items(5) == ["Vignette", "Sky", "Clouds", "Sun", "Dusk"]
-  expect tab.texts(css(".cause")) == [compared]
+  expect_finished(tab, "22 → 15 layers, in 2 rounds.")
 }
 
 test "a merge that's only covered up is safe, and its verdict counts what's covered" {
@@ -152,9 +219,11 @@ test "Merge all names the merge that it left out, and so does its row in Steps, 
   first.type("Blend", "Lighten")
   expect first.texts(listed) == ["Flatten Group 2 −2 layers", "Flatten Group 1 −2 layers"]
   first.click("Merge all")
-  told: List<Text> = ["“Flatten Group 1” was left out, since it wasn't safe after the others."]
+  told: List<Text> = [
+    "9 → 7 layers, in 1 round. “Flatten Group 1” was left out, since it wasn't safe after the others.",
+  ]
   expect headline(first) == "Safe: all 6,144 pixels match" and first.texts(css(".cause")) == told
-  expect row_names(first).size == 7
+  expect row_names(first).size == 7 and first.count(listed) == 0
 
   first.click("Hide Layer 1")
   for tab in [first, open_tab(first.address(), browser: "stranger")] {

@@ -1,8 +1,9 @@
 // How a comparison is put into words, in the banner and on the badges.
 import icons { Icon }
 import ./cause { cause, measure }
+import ./change { Change }
 import ./comparison { Comparison, Verdict }
-import ./layer { Layer }
+import ./layer { Layer, all_layers }
 import ./raster { pixel_count }
 import ./studio
 
@@ -38,6 +39,9 @@ pub view Banner() {
       <div class="buttons"><button on.click={studio.end_preview()}>"Back to today"</button></div>
     }
     <p class="cause">
+      if studio.change is some(change) and change.rounds > 0 {
+        <strong>{tally(change)}</strong>" "
+      }
       {reason()}
       if @covered > 0 {
         <strong>
@@ -59,6 +63,13 @@ fn subject() -> Text {
   }
 
   "{when}: {change.title()}"
+}
+
+// What Merge all did, as in "17 → 7 layers, in 2 rounds."
+fn tally(change: Change) -> Text {
+  before = all_layers(change.comparison.before.layers).size
+  after = all_layers(change.comparison.after.layers).size.with_noun("layer", "layers")
+  "{before} → {after}, in {change.rounds.with_noun("round", "rounds")}."
 }
 
 fn reason() -> Text {
