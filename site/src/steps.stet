@@ -1,7 +1,7 @@
 // Every step since the scene began, each with the verdict that it had when it was taken.
 import ./change { Change }
 import ./studio
-import ./verdict { Badge }
+import ./verdict { Badge, PlainCount }
 
 pub view Steps() {
   live first_wrong = studio.session.first_to_go_wrong()
@@ -28,7 +28,9 @@ view StepRow(index: Size, change: Frozen<Change>, is_first_wrong: Bool) {
     on.click={studio.look_back(index)}
   >
     <span class="choice-title"><span class="muted">"{index + 1}. "</span>{change.title()}</span>
-    if change.step != :start_here {
+    if not change.is_tidying() and @verdict != :safe {
+      <PlainCount comparison={change.evidence()}/>
+    } else if change.step != :start_here {
       <Badge
         verdict={@verdict}
         comparison={change.evidence()}

@@ -125,6 +125,35 @@ test "an edit that changes no pixel is the Same, and never Safe" {
   expect step_rows(tab) == ["1. Duplicate Storm Same"]
 }
 
+// The counts in Steps that are plain gray with no sign, and those that are red with one.
+fn counts(tab: BrowserTab) -> (List<Text>, List<Text>) {
+  (
+    tab.texts(css(".steps .plain-count:not([class*='verdict-'], :has(svg))")),
+    tab.texts(css(".steps .verdict-changed:has(svg)")),
+  )
+}
+
+test "a setting's count is plain, and tidying keeps its warnings" {
+  set_time_limit(120s)
+  tab = open_tab("/")
+  take_reported_steps(tab)
+  expect counts(tab) == (["1,702"], ["24", "587"])
+  expect tab.texts(css(".steps .chip:has(svg)")) == ["Safe", "4,681", "24", "587"]
+  expect tab.texts(css(".progress .verdict-changed:has(svg)")) == ["1,726"]
+}
+
+test "an edit's count is plain too, even if the change is faint, and Same keeps its tick" {
+  set_time_limit(120s)
+  tab = open_tab("/")
+  tab.click("Blank")
+  add_layer(tab, "#3366cc")
+  add_layer(tab, "#3366cd", [0, 0, 2, 3])
+  expect headline(tab) == "6 of 6,144 pixels differ faintly"
+  tab.click("Duplicate")
+  expect counts(tab) == (["6,144", "6"], [])
+  expect tab.texts(css(".steps .verdict-safe:has(svg)")) == ["Same"]
+}
+
 test "Undo reaches the first step, even when there are over 200" {
   set_time_limit(400s)
   tab = open_tab(link_to(List.filled(200, Step.start_here), scene: :blank))

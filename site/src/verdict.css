@@ -14,6 +14,10 @@
   --tone: var(--hidden);
 }
 
+.plain-count {
+  --tone: var(--muted-foreground);
+}
+
 .refused {
   --tone: var(--foreground);
 }

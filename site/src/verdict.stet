@@ -112,6 +112,11 @@ pub view Badge(verdict: Verdict, comparison: Comparison, safe_word: Str = "Safe"
   </span>
 }
 
+// A count of changed pixels that's no cause for alarm.
+pub view PlainCount(comparison: Comparison) {
+  <span class="chip plain-count">"{comparison.changed.size.with_commas()}"</span>
+}
+
 // A badge's meaning, for those who can't see it.
 pub fn short_verdict(comparison: Comparison) -> Text {
   if comparison.verdict() == :safe { return "safe" }
