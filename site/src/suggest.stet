@@ -232,13 +232,19 @@ pub fn merge_all(picture: Picture) -> (Picture, Int) {
   claim suggest(picture).is_empty() or row_count(after.layers) < row_count(picture.layers)
 
   var tidied = copy picture, rounds = 0
+  spec var history = History { stages: [picture] }
   loop {
+    invariant goes_by_rounds(picture, tidied.layers, rounds, history)
+    invariant history.stages[rounds] == tidied
+    invariant tidied == picture or row_count(tidied.layers) < row_count(picture.layers)
+
     next = merge_suggested(tidied)
 
     // A round shrinks the stack if anything is suggested, so there can't be more rounds than rows.
     if next.layers == tidied.layers { return (tidied, rounds) }
     tidied = next
     rounds += 1
+    spec history = History { stages: history.stages + [tidied] }
   }
 }
 
