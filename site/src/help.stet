@@ -41,6 +41,11 @@ pub view Help() {
         "A merge is suggested only if it also matches without the layers above it. If they cover a "
         "difference, it's still Safe, and its verdict says so."
       </dd>
+      <dt>"Merge all"</dt>
+      <dd>
+        "It makes the suggested merges, and then any that those lead to, in rounds, until there are "
+        "none. That's one step, and changes no pixel. A listed merge that had to be left out is named."
+      </dd>
       <dt>"Ungrouping"</dt>
       <dd>"A group that's switched off has to be shown first, since its layers would appear."</dd>
       <dt>"Moving"</dt>
@@ -58,7 +63,8 @@ pub view Help() {
       <dd>
         "Click one to see it as it was, which changes no layer. Escape returns to today. The first "
         "merge, grouping, ungrouping or move that wasn't Safe is marked “First to go wrong”, "
-        "counting from the latest Start from here."
+        "counting from the latest Start from here. A setting or an edit is meant to change pixels, "
+        "so its count is gray."
       </dd>
       <dt>"Copy link"</dt>
       <dd>
