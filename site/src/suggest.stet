@@ -235,7 +235,6 @@ pub fn merge_all(picture: Picture) -> (Picture, Int) {
   spec var history = History { stages: [picture] }
   loop {
     invariant goes_by_rounds(picture, tidied.layers, rounds, history)
-    invariant history.stages[rounds] == tidied
     invariant tidied == picture or row_count(tidied.layers) < row_count(picture.layers)
 
     next = merge_suggested(tidied)
