@@ -60,3 +60,66 @@ All of it was on the built site, in Chromium alone.
 - Names with markup, emoji and control characters, and rectangles at and far past the edges.
 - Picking pixels in windows from 320 to 2560 wide. In a short one, the verdict stays on top, and
   the picture has to be scrolled out from under it.
+
+## 2027-01-09, a second review, at 7bfb673
+
+This looked where the review above didn't. I found three bugs, but no wrong verdict or count.
+
+### Bugs
+
+1. **An extra slash in the address makes a step panic, and a reload then loses the work.** Open the
+   page with its path typed as `//`, which `stet run` and Python's http.server both serve. Hide Sea,
+   press Merge all, and reload. A backslash in the query, as in `/?q=a\b`, does the same.
+   - Right: two steps and 16 layers, since README.md says that a reload keeps the work.
+   - Seen: each step is taken, but panics with "it's this page's own path", and the page says only
+     "Something went wrong." The address never changes, and the reload gives the untouched
+     Lighthouse. Copy link works, but its link keeps the `//`, so whoever opens it loses their own
+     steps in the same way.
+2. **A difference that comes from rounding is blamed on a layer's blend.** In Lemons, select Warp,
+   and apply "Group Warp and Weft privately". Set Group 1 to Multiply, and preview "Ungroup Group 1".
+   It's rightly Not quite, with 332 pixels off by one level.
+   - Right: the cause is rounding, since the same colors are only multiplied in another order. The
+     page says so for "Merge Warp into Weft", which also has 332, and the same two colors at (6, 43).
+   - Seen: "“Weft” is set to Multiply, which now reaches what's beneath Group 1.", with no word of
+     rounding. Acting on that makes it worse. With Weft set to Normal, the ungrouping is Not safe
+     with 958 pixels, and (6, 43) is off by 8 levels.
+3. **On a large phone held sideways, the outline shrinks to a sliver, or to nothing.** Open the page
+   in a touch window of 932 by 340, or of 892 by 312. These were emulated, and not real phones.
+   - Right: the layers can be seen and reached, as they can at 844 by 390, where the page scrolls.
+   - Seen: at 932 by 340 the outline is 24 pixels high, and a row is 40. At 892 by 312 it has no
+     height, so no row can be tapped, hidden or dragged, and scrolling doesn't bring it back.
+
+### For the owner to decide
+
+Both keep to README.md's rules. I saw each one, and each could hurt a user.
+
+1. **Moving a layer past a hidden one is Safe, and can spoil the picture for when that's shown.** In
+   the untouched Lighthouse, move Light above Storm, and show Storm.
+   - The move says Safe, and nothing is marked "First to go wrong". Yet 1,037 pixels differ, by up to
+     148 levels, from showing Storm without the move.
+   - Likewise, hide Sea, move Glitter beneath it, and show Sea. Since the start counts 207.
+   - Should the second look also switch on the hidden layers that a move passes?
+2. **Merge all throws away paint that a mask hides.** Give the Lighthouse group the Stripes mask, and
+   press Merge all. It says Safe, with no warning, and 146 pixels of the tower are gone, with no mask
+   left to take off. Only Undo brings them back. A layer that's wholly masked out is merged too.
+   Paint at 0% is spared for just this reason. Should masked paint be spared, or get a warning?
+
+### What I tried
+
+All of it was on the built site, in Chromium alone. These found nothing more:
+
+- 82 random sessions in the three painted scenes and their variations, of about 2,700 steps. After
+  each step and preview, I compared the count, the difference picture, the length of the outline of
+  changes and the explanation's last color with the Before and After canvases. I then opened each
+  session's link, and compared its rows, thumbnails and suggestions, and every earlier step's view.
+- 40 more such sessions on the page as it was before rounds (f6ac7cc), whose links all gave the same
+  layers, steps and pictures on today's page.
+- All eight blends, at five opacities on 36 pairs of solid colors, against Chromium's own canvas.
+  They agreed within 1.4 levels. Each mask is right at its corners and its middle.
+- Undo, Apply and Escape while a row is being dragged, drops on a closed group, and a drag that
+  scrolls through 97 layers. Taps, a drag by finger, and picking a pixel after a pinch.
+- Shortcuts with a dialog open, and bad numbers in the pixel's x field.
+- Addresses with queries, leaving the page and coming back, and Back just after a burst of steps.
+  That kept the earlier work, but Forward lacked the burst's last 7 steps, from the lag noted above.
+- A layer 199 groups deep, whose link opened in 3 s. After 200 steps and then 200 Repaints, the page
+  held 255 MB.
