@@ -68,6 +68,21 @@ test "a link from when Merge all made one round gives back the layers and steps 
   expect tab.address() == link_to([:merge_suggested, :merge_all])
 }
 
+test "a link from before the last look keeps the merges that its Merge all made, and stays Safe" {
+  set_time_limit(120s)
+  address = "/#work=6eJ3JoPhVQGdcOsBY8IkwYNhCrgVsckCAUDBW80AwPFZwiTBg2EKuBWxyQIBQMFbzQHA8lU"
+  tab = open_tab(address)
+  expect step_rows(tab)
+    == ["1. Hide Sea 1,702", "2. Make all the suggested merges Safe", "3. Show Sea 2,045"]
+  expect progress(tab) == "Since the start 22 → 16 layers 343" and tab.address() == address
+  expect row_names(tab).last_items(9)
+    == ["Beam", "Boat", "Shadows", "Glitter", "Sea", "Sky", "Clouds", "Sun", "Dusk"]
+  tab.click(step_row(2))
+  expect tab.texts(css(".cause")) == [
+    "22 → 16 layers, in 2 rounds. Both pictures were drawn in full, and every pixel was compared.",
+  ]
+}
+
 test "a link keeps the variation, but not the scenes before it" {
   set_time_limit(120s)
   first = open_tab("/")
