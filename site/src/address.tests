@@ -83,6 +83,17 @@ test "a link from before the last look keeps the merges that its Merge all made,
   ]
 }
 
+test "the other steps of a link from before the last look are given one" {
+  set_time_limit(120s)
+  tab = open_tab(
+    "/#work=pSLzF4PhVQGdcOsBY8IkwYNhCrgVsckCAUDBW80Aw18YB-ABwiTBg2EKuBWxyQMCQMFbzQHA8lU"
+  )
+  expect progress(tab) == "Since the start 22 → 22 layers 207"
+  expect step_rows(tab)[..2]
+    == ["1. Hide Sea 1,702", "2. Move Glitter above Sky 207 Only while hidden First to go wrong"]
+  expect step_rows(tab) is [_, _, last] and last.starts_with("3. Show Sea ")
+}
+
 test "a link keeps the variation, but not the scenes before it" {
   set_time_limit(120s)
   first = open_tab("/")

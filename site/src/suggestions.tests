@@ -75,6 +75,31 @@ test "no round merges a hidden layer, or jumps over it" {
   expect tab.is_visible("Show Fish")
 }
 
+test "Merge all over the hidden sea leaves the picture alone for when that's shown" {
+  set_time_limit(120s)
+  tab = open_tab("/")
+  tab.click("Hide Sea")
+  expect tab.texts(listed) == [
+    "Flatten Lighthouse −2 layers",
+    "Merge Gulls and Boat into Rocks −2 layers",
+    "Merge Stars into Dusk −1 layer",
+  ]
+  tab.click("Merge all")
+  expect_finished(tab, "22 → 16 layers, in 2 rounds.")
+  tab.click("Show Sea")
+  expect tab.texts(progress) == ["Since the start 22 → 16 layers Same"]
+}
+
+test "Merge all over the hidden linen leaves the warp and the weft apart" {
+  set_time_limit(120s)
+  tab = open_tab("/")
+  for button in ["Lemons", "Hide Linen", "Merge all"] { tab.click(button) }
+  expect_finished(tab, "16 → 12 layers, in 1 round.")
+  expect row_names(tab).has("Warp") and row_names(tab).has("Weft")
+  tab.click("Show Linen")
+  expect tab.texts(progress) == ["Since the start 16 → 12 layers Same"]
+}
+
 test "Merge all is offered for one suggestion, and goes further than that suggestion does" {
   set_time_limit(120s)
   tab = open_tab("/")
