@@ -8,7 +8,7 @@ import ./layer { Grouping, Layer, emptied, has_distinct_ids, inventory, row_coun
 import ./merge { can_merge, hidden_at, hidden_work, is_merge, is_on_show, merge }
 import ./render { look_alike }
 import ./run { Run, find, has_place, is_place_of, layer_with_id, layers_in, level, level_at }
-import ./second_look { is_second_look, look_again, switched_names }
+import ./second_look { is_second_look, look_again, matches_beneath, switched_names }
 import ./suggest { Suggestion, follows_rounds, is_round, merge_all, merge_suggested, suggest }
 
 // The page only offers `merge_all`. `merge_suggested` is just its first round, which is all that
@@ -69,6 +69,22 @@ spec fn is_second_look_at(step: Step, today: Comparison, second: Comparison) -> 
       }
     }
     :merge(_) | :merge_all | :merge_suggested | :set(_, _) | :build(_, _) | :start_here => false
+  }
+}
+
+// Whether showing the layers that lie beneath a step would bring the artist no surprise.
+spec fn spoils_nothing_beneath(before: [Layer], step: Step, after: [Layer]) -> Bool {
+  match step {
+    :merge(run) | :group(run, _) | :ungroup(run) => matches_beneath(before, after, run, run)
+    :move(id, _, _) => any taken: Run {
+      any put: Run {
+        is_place_of(id, before, taken)
+          and is_place_of(id, after, put)
+          and matches_beneath(before, after, taken, put)
+      }
+    }
+    // Merge all answers for each of its merges, and the rest aren't tidying.
+    :merge_all | :merge_suggested | :set(_, _) | :build(_, _) | :start_here => true
   }
 }
 
@@ -203,6 +219,9 @@ pub fn Change.verdict(self) -> Verdict {
   claim (result == :safe)
     == (look_alike(@comparison.before.layers, @comparison.after.layers) and not is_exposed)
   claim result == if is_exposed { :only_while_hidden } else { @comparison.verdict() }
+  claim if result == :safe {
+    spoils_nothing_beneath(@comparison.before.layers, @step, @comparison.after.layers)
+  }
 
   if @second_look is some(look) and look.verdict() != :safe { return :only_while_hidden }
   @comparison.verdict()

@@ -1,6 +1,7 @@
 // A step can match only because what it rearranges is switched off. This compares it as if shown.
 import ./comparison { Comparison, Picture }
 import ./layer { Layer, all_layers, emptied, rows_with_id }
+import ./render { look_alike }
 import ./run { Run, layers_in, level }
 
 // Whether a path goes through the group that has this id.
@@ -10,14 +11,16 @@ spec fn goes_through(id: Int, layers: [Layer], path: [Size]) -> Bool {
 
 // The layers that a step takes, all that they hold, and every group that's round them on either
 // side.
-spec fn is_involved(id: Int, today: Comparison, taken: Run, put: Run) -> Bool {
-  rows_with_id(layers_in(today.before.layers, taken), id) > 0
-    or goes_through(id, today.before.layers, taken.path)
-    or goes_through(id, today.after.layers, put.path)
+spec fn is_involved(id: Int, before: [Layer], after: [Layer], taken: Run, put: Run) -> Bool {
+  rows_with_id(layers_in(before, taken), id) > 0
+    or goes_through(id, before, taken.path)
+    or goes_through(id, after, put.path)
 }
 
 fn involved_ids(today: Comparison, taken: Run, put: Run) -> List<Int> {
-  claim every id: Int { result.has(id) == is_involved(id, today, taken, put) }
+  claim every id: Int {
+    result.has(id) == is_involved(id, today.before.layers, today.after.layers, taken, put)
+  }
 
   (before, after) = (today.before.layers, today.after.layers)
   involved = all_layers(taken.members(before)) + taken.ancestors(before) + put.ancestors(after)
@@ -58,7 +61,9 @@ pub spec fn is_second_look(today: Comparison, taken: Run, put: Run, second: Comp
   any ids: List<Int> {
     is_switched_on(today.before.layers, second.before.layers, ids)
       and is_switched_on(today.after.layers, second.after.layers, ids)
-      and every id: Int { ids.has(id) == is_involved(id, today, taken, put) }
+      and every id: Int {
+        ids.has(id) == is_involved(id, today.before.layers, today.after.layers, taken, put)
+      }
   }
 }
 
@@ -71,6 +76,49 @@ pub fn look_again(today: Comparison, taken: Run, put: Run) -> Comparison {
   // Most steps involve nothing that's switched off, so there's nothing new to draw.
   if before == today.before.layers and after == today.after.layers { return today }
   Comparison(Picture(before), Picture(after))
+}
+
+// Whether a layer is lower in the outline than position `from` of the group at `path`. It may be
+// beneath that place, beneath a group round it, or inside a layer that is.
+spec fn is_lower(id: Int, layers: [Layer], path: [Size], from: Size) -> Bool {
+  decreases path.size
+
+  if path.is_empty() {
+    return from <= layers.size and rows_with_id(layers[..from], id) > 0
+  }
+
+  at = path[0]
+  at < layers.size
+    and (rows_with_id(layers[..at], id) > 0 or is_lower(id, layers[at].children(), path[1..], from))
+}
+
+// Whether `was` and `now` are the two sides of the last look at a step. That switches on what a
+// second look does, and every layer that's lower than the step's layers on either side.
+pub spec fn is_last_look(
+  before: [Layer],
+  after: [Layer],
+  taken: Run,
+  put: Run,
+  was: [Layer],
+  now: [Layer],
+) -> Bool {
+  any ids: List<Int> {
+    is_switched_on(before, was, ids) and is_switched_on(after, now, ids) and every id: Int {
+      ids.has(id)
+        == (is_involved(id, before, after, taken, put)
+          or is_lower(id, before, taken.path, taken.from)
+          or is_lower(id, after, put.path, put.from))
+    }
+  }
+}
+
+// Whether a step leaves the picture alone, with its layers and those beneath them switched on.
+pub spec fn matches_beneath(before: [Layer], after: [Layer], taken: Run, put: Run) -> Bool {
+  any was: List<Layer> {
+    any now: List<Layer> {
+      is_last_look(before, after, taken, put, was, now) and look_alike(was, now)
+    }
+  }
 }
 
 // The names of the layers that a second look switched on, in the outline's order.

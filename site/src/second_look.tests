@@ -98,19 +98,29 @@ fn by_hand(layers: [Layer], ids: [Int]) -> List<Layer> {
   shown
 }
 
-test "a step is safe just when showing its layers, by hand, brings no surprise" (
+// The ids of the rows, as the outline lists them from the top down.
+fn listed(layers: [Layer]) -> List<Int> {
+  layers.reversed().flat_map(layer => [layer.id] + listed(layer.children()))
+}
+
+// The ids of the rows that come after all of these.
+fn listed_after(layers: [Layer], ids: [Int]) -> List<Int> {
+  rows = listed(layers)
+  rows[(rows.find_last_where(id => ids.has(id)) else panic("one of them is there")) + 1..].list()
+}
+
+test "a step is safe just when showing its layers, and then those beneath, brings no surprise" (
   pieces: Pieces,
   id: Id,
   target: Id,
 ) {
-  set_time_limit(120s)
+  set_time_limit(240s)
   layers = assemble(pieces)
   moves: List<Step> = [:move(id, none, none), :move(id, none, target), :move(id, target, none)]
   for step in steps_for(layers, run_of(layers, id), 1) + moves {
     members = match step {
-      :group(run, _) | :ungroup(run) => run.members(layers).list()
-      :move(_, _, _) => run_of(layers, id).members(layers).list()
-      else => continue
+      :merge(run) | :group(run, _) | :ungroup(run) => run.members(layers).list()
+      else => run_of(layers, id).members(layers).list()
     }
 
     change = try_step(Picture(layers), step) else continue
@@ -121,19 +131,21 @@ test "a step is safe just when showing its layers, by hand, brings no surprise" 
     }
 
     taken = all_layers(members).map(it => it.id)
-    ids = holders(layers, taken) + holders(after, taken)
-    (was, now) = (render(by_hand(layers, ids)), render(by_hand(after, ids)))
-    if was == now {
+    own = holders(layers, taken) + holders(after, taken)
+    lower = listed_after(layers, taken) + listed_after(after, taken)
+    looks: List<List<Int>> = [own, own + lower]
+    ids = looks.first_where(it => render(by_hand(layers, it)) != render(by_hand(after, it))) else {
       expect change.verdict() == :safe and change.evidence() == change.comparison
-    } else {
-      expect change.verdict() == :only_while_hidden
-      expect change.evidence().before.colors == Frozen.of(was)
-        and change.evidence().after.colors == Frozen.of(now)
-      expect change.switched_on().sorted()
-        == all_layers(layers)
-          .filter(it => ids.has(it.id) and not it.is_visible)
-          .map(it => it.name)
-          .sorted()
+      continue
     }
+
+    expect change.verdict() == :only_while_hidden and change.covered_count() == 0
+    expect change.evidence().before.colors == Frozen.of(render(by_hand(layers, ids)))
+      and change.evidence().after.colors == Frozen.of(render(by_hand(after, ids)))
+    expect change.switched_on().sorted()
+      == all_layers(layers)
+        .filter(it => ids.has(it.id) and not it.is_visible)
+        .map(it => it.name)
+        .sorted()
   }
 }

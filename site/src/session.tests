@@ -1,5 +1,6 @@
 import ./acts { Acts, step_for }
 import ./cause { cause }
+import ./comparison { Comparison }
 import ./layer { Layer, all_layers }
 import ./run { Run }
 import ./samples { run_of }
@@ -63,6 +64,24 @@ test "after Merge all, hiding the sea gives just what it would have without the 
   tidied =
     start.after(each(Step.merge_all, Step.merge_suggested)) else panic("there are suggestions")
   expect tidied.hiding("Sea").picture.colors == start.hiding("Sea").picture.colors
+}
+
+test "hiding any one layer, making a merge that's suggested above it and showing it changes nothing" {
+  set_time_limit(240s)
+  start = Session(each(Scene.lighthouse, Scene.lemons, Scene.aquarium), 1)
+  rows = all_layers(start.picture.layers)
+  for height, layer in rows {
+    if not layer.is_visible { continue }
+    hidden = start.hiding(layer.name)
+    for suggestion in suggest(hidden.picture) {
+      lowest = suggestion.run.members(hidden.picture.layers)[0]
+      if not rows[height..].any(row => row.id == lowest.id) { continue }
+
+      merged = hidden.taking(:merge(suggestion.run))
+      shown = merged.taking(:set(run_of(merged.picture.layers, layer.id), :visible(true)))
+      expect Comparison(start.picture, shown.picture).changed.size == 0
+    }
+  }
 }
 
 test "after any drag, Merge all changes no pixel, and leaves nothing to suggest" {

@@ -9,6 +9,7 @@ import ./render { look_alike }
 import ./run {
   Run, end_at, find, is_beneath, layers_in, level, level_at, start_at, swap_spares_lower,
 }
+import ./second_look { matches_beneath }
 
 part proofs/suggest
 
@@ -21,6 +22,7 @@ pub type Suggestion {
   claim is_merge(@before.layers, @after.layers, @run)
   claim look_alike(@before.layers, @after.layers)
   claim matches_uncovered(@before.layers, @after.layers, @run)
+  claim matches_beneath(@before.layers, @after.layers, @run, @run)
   // Nothing that's hidden is lost to it.
   claim is_on_show(@before.layers, @run.path, @run.from, @run.to)
   claim hidden_work(@after.layers) == hidden_work(@before.layers)
@@ -157,6 +159,7 @@ spec fn makes(suggestion: Suggestion, before: [Layer], after: [Layer]) -> Bool {
   is_merge(before, after, run)
     and is_on_show(before, run.path, run.from, run.to)
     and matches_uncovered(before, after, run)
+    and matches_beneath(before, after, run, run)
     and layers_in(before, run) == layers_in(suggestion.before.layers, run)
 }
 
