@@ -8,7 +8,9 @@ import ./layer { Grouping, Layer, emptied, has_distinct_ids, inventory, row_coun
 import ./merge { can_merge, hidden_at, hidden_work, is_merge, is_on_show, merge }
 import ./render { look_alike }
 import ./run { Run, find, has_place, is_place_of, layer_with_id, layers_in, level, level_at }
-import ./second_look { is_second_look, look_again, matches_beneath, switched_names }
+import ./second_look {
+  is_last_look, is_second_look, look_again, look_beneath, matches_beneath, switched_names,
+}
 import ./suggest { Suggestion, follows_rounds, is_round, merge_all, merge_suggested, suggest }
 
 // The page only offers `merge_all`. `merge_suggested` is just its first round, which is all that
@@ -24,11 +26,13 @@ pub type Step =
   | build(Run, Edit)
   | start_here
 
-// A step, what it does to today's picture, and what it would do if its layers were shown.
+// A step, what it does to today's picture, and what it would do if its layers were shown, and then
+// those beneath them too.
 pub type Change {
   pub readonly step: Step,
   pub readonly comparison: Comparison,
   pub readonly second_look: Comparison?,
+  pub readonly last_look: Comparison?,
   pub readonly rounds: Int,
 }
   // A merge that a person chooses keeps to neighbors and spares hidden paint, as a suggested one
@@ -56,6 +60,16 @@ pub type Change {
     == (@step is :group(_, _) | :ungroup(_) | :move(_, _, _)
       and look_alike(@comparison.before.layers, @comparison.after.layers))
   claim if @second_look is some(second) { is_second_look_at(@step, @comparison, second) }
+  // Every merge, grouping, ungrouping or move that would otherwise be Safe gets a last look.
+  claim (@last_look is not none)
+    == (@step is :merge(_) | :group(_, _) | :ungroup(_) | :move(_, _, _)
+      and look_alike(@comparison.before.layers, @comparison.after.layers)
+      and not differs(@second_look))
+  claim if @last_look is some(last) { is_last_look_at(@step, @comparison, last) }
+
+spec fn differs(look: Comparison?) -> Bool {
+  look is some(taken) and not look_alike(taken.before.layers, taken.after.layers)
+}
 
 // A grouping or an ungrouping leaves its layers in the groups that were round them already.
 spec fn is_second_look_at(step: Step, today: Comparison, second: Comparison) -> Bool {
@@ -69,6 +83,22 @@ spec fn is_second_look_at(step: Step, today: Comparison, second: Comparison) -> 
       }
     }
     :merge(_) | :merge_all | :merge_suggested | :set(_, _) | :build(_, _) | :start_here => false
+  }
+}
+
+spec fn is_last_look_at(step: Step, today: Comparison, last: Comparison) -> Bool {
+  (before, after) = (today.before.layers, today.after.layers)
+  (was, now) = (last.before.layers, last.after.layers)
+  match step {
+    :merge(run) | :group(run, _) | :ungroup(run) => is_last_look(before, after, run, run, was, now)
+    :move(id, _, _) => any taken: Run {
+      any put: Run {
+        is_place_of(id, before, taken)
+          and is_place_of(id, after, put)
+          and is_last_look(before, after, taken, put, was, now)
+      }
+    }
+    :merge_all | :merge_suggested | :set(_, _) | :build(_, _) | :start_here => false
   }
 }
 
@@ -195,27 +225,32 @@ pub fn try_step(picture: Picture, take step: Step) -> Change? {
   (after, rounds) = try outcome(picture, step)
   if after.layers == picture.layers and step != :start_here { return none }
   comparison = Comparison(copy picture, after)
-  second_look = second_look_at(step, comparison)
-  Change { step, comparison, second_look, rounds }
+  (second_look, last_look) = further_looks(step, comparison)
+  Change { step, comparison, second_look, last_look, rounds }
 }
 
-fn second_look_at(step: Step, today: Comparison) -> Comparison? {
-  if today.verdict() != :safe { return none }
+// The second look and the last. Each is only taken if all has matched so far.
+fn further_looks(step: Step, today: Comparison) -> (Comparison?, Comparison?) {
+  if today.verdict() != :safe { return (none, none) }
 
-  match step {
-    :group(run, _) | :ungroup(run) => look_again(today, run, run)
-    :move(id, _, _) => {
-      taken = find(today.before.layers, id) else panic("it was there to be moved")
-      put = find(today.after.layers, id) else panic("a move loses no layer")
-      look_again(today, taken, put)
-    }
-    :merge(_) | :merge_all | :merge_suggested | :set(_, _) | :build(_, _) | :start_here => none
+  (taken, put) = match step {
+    // A merge takes in nothing that's switched off, so a second look would show nothing new.
+    :merge(run) => return (none, look_beneath(today, run, run))
+    :group(run, _) | :ungroup(run) => (run, run)
+    :move(id, _, _) => (
+      find(today.before.layers, id) else panic("it was there to be moved"),
+      find(today.after.layers, id) else panic("a move loses no layer"),
+    )
+    :merge_all | :merge_suggested | :set(_, _) | :build(_, _) | :start_here => return (none, none)
   }
+
+  second = look_again(today, taken, put)
+  if second.verdict() != :safe { return (second, none) }
+  (second, look_beneath(today, taken, put))
 }
 
 pub fn Change.verdict(self) -> Verdict {
-  spec is_exposed =
-    @second_look is some(second) and not look_alike(second.before.layers, second.after.layers)
+  spec is_exposed = differs(@second_look) or differs(@last_look)
   claim (result == :safe)
     == (look_alike(@comparison.before.layers, @comparison.after.layers) and not is_exposed)
   claim result == if is_exposed { :only_while_hidden } else { @comparison.verdict() }
@@ -223,15 +258,18 @@ pub fn Change.verdict(self) -> Verdict {
     spoils_nothing_beneath(@comparison.before.layers, @step, @comparison.after.layers)
   }
 
-  if @second_look is some(look) and look.verdict() != :safe { return :only_while_hidden }
+  if @second_look is some(second) and second.verdict() != :safe { return :only_while_hidden }
+  if @last_look is some(last) and last.verdict() != :safe { return :only_while_hidden }
   @comparison.verdict()
 }
 
 // The comparison that the verdict rests on.
 pub fn Change.evidence(self) -> read Comparison {
-  claim result == if @verdict() == :only_while_hidden { @second_look } else { @comparison }
+  claim result
+    == if @verdict() == :only_while_hidden { @last_look else @second_look } else { @comparison }
 
-  if @second_look is some(second) and second.verdict() != :safe { second } else { @comparison }
+  if @second_look is some(second) and second.verdict() != :safe { return second }
+  if @last_look is some(last) and last.verdict() != :safe { last } else { @comparison }
 }
 
 // The layers that are switched on in the evidence, but not really.
@@ -298,11 +336,11 @@ pub fn Change.made_id(self) -> Int? {
 pub fn Change.covered_count(self) -> Int {
   claim (result > 0)
     == (@step is :merge(merged)
-      and look_alike(@comparison.before.layers, @comparison.after.layers)
+      and @verdict() == :safe
       and not matches_uncovered(@comparison.before.layers, @comparison.after.layers, merged))
 
   :merge(run) = @step else return 0
-  if @comparison.verdict() != :safe { return 0 }
+  if @verdict() != :safe { return 0 }
   compare_uncovered(@comparison.before.layers, @comparison.after.layers, run).changed.size
 }
 

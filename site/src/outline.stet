@@ -121,7 +121,7 @@ view RowButtons(id: Int) {
   if studio.merges_down.get(id) is some(change) {
     <button
       class="plain merge-down"
-      aria-label="Preview: {change.title()}, {short_verdict(change.comparison)}"
+      aria-label="Preview: {change.title()}, {short_verdict(change)}"
       aria-pressed={studio.is_previewing(change.step)}
       data-tip={change.title()}
       on.click={studio.preview_merge(reach_down(run, 1))}

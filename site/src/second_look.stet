@@ -1,4 +1,5 @@
-// A step can match only because what it rearranges is switched off. This compares it as if shown.
+// A step can match only because what it rearranges is switched off, or what lies beneath that is. A
+// second look compares it with the former shown, and a last look with both.
 import ./comparison { Comparison, Picture }
 import ./layer { Layer, all_layers, emptied, rows_with_id }
 import ./render { look_alike }
@@ -70,7 +71,13 @@ pub spec fn is_second_look(today: Comparison, taken: Run, put: Run, second: Comp
 pub fn look_again(today: Comparison, taken: Run, put: Run) -> Comparison {
   claim is_second_look(today, taken, put, result)
 
-  ids = involved_ids(today, taken, put)
+  as_if_shown(today, involved_ids(today, taken, put))
+}
+
+fn as_if_shown(today: Comparison, ids: [Int]) -> Comparison {
+  claim is_switched_on(today.before.layers, result.before.layers, ids)
+  claim is_switched_on(today.after.layers, result.after.layers, ids)
+
   (before, after) = (switched_on(today.before.layers, ids), switched_on(today.after.layers, ids))
 
   // Most steps involve nothing that's switched off, so there's nothing new to draw.
@@ -90,6 +97,14 @@ spec fn is_lower(id: Int, layers: [Layer], path: [Size], from: Size) -> Bool {
   at = path[0]
   at < layers.size
     and (rows_with_id(layers[..at], id) > 0 or is_lower(id, layers[at].children(), path[1..], from))
+}
+
+fn lower_ids(layers: [Layer], path: [Size], from: Size) -> List<Int> {
+  claim every id: Int { result.has(id) == is_lower(id, layers, path, from) }
+
+  beneath = all_layers(layers[..path.first() else from]).map(layer => layer.id)
+  if path.is_empty() { return beneath }
+  beneath + lower_ids(layers[path[0]].children(), path[1..], from)
 }
 
 // Whether `was` and `now` are the two sides of the last look at a step. That switches on what a
@@ -121,7 +136,17 @@ pub spec fn matches_beneath(before: [Layer], after: [Layer], taken: Run, put: Ru
   }
 }
 
-// The names of the layers that a second look switched on, in the outline's order.
+pub fn look_beneath(today: Comparison, taken: Run, put: Run) -> Comparison {
+  claim is_last_look(
+    today.before.layers, today.after.layers, taken, put, result.before.layers, result.after.layers,
+  )
+
+  lower = lower_ids(today.before.layers, taken.path, taken.from)
+    + lower_ids(today.after.layers, put.path, put.from)
+  as_if_shown(today, involved_ids(today, taken, put) + lower)
+}
+
+// The names of the layers that a look switched on, in the outline's order.
 pub fn switched_names(real: [Layer], shown: [Layer]) -> List<Text> {
   var names = List<Text>()
   for position, layer in reverse real {

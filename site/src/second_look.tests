@@ -1,6 +1,6 @@
 import ./arrange
 import ./change { Change, Step, try_step }
-import ./color { Blend }
+import ./color { Blend, white }
 import ./layer { Grouping }
 import ./options { steps_for }
 import ./render { render }
@@ -53,13 +53,48 @@ test "a setting gets no second look" {
   expect told([folder], :set(first, :grouping(:private))) == "safe 0 []"
 }
 
-test "opacity, masks and other switches stay as they are" {
+test "opacity, masks and the switches of higher layers stay as they are" {
   expect told([hidden(Layer { ..shadow(2), opacity: 0 })], :group(first, :private)) == "safe 0 []"
-  expect told([hidden(shadow(2)), wash(3, slate)], :move(3, none, 1)) == "safe 0 []"
+
+  // The top layer would cover the difference.
+  expect told([hidden(shadow(2)), wash(3, slate), hidden(wash(4, gray))], :move(3, none, 1))
+    == "only_while_hidden 10 [Layer 2]"
 
   // The stripes shut out the second row of pixels.
   striped = Layer { ..wash(2, gray, from: 90, to: 99, blend: :multiply), mask: :stripes }
   expect told([hidden(striped)], :group(first, :private)) == "only_while_hidden 6 [Layer 2]"
+}
+
+test "a last look switches on every lower layer, at any depth, and all at once" {
+  // The shadow has nothing to fall on in its group, until the gray is shown.
+  floor = [hidden(group(3, :private, [hidden(wash(2, slate))])), wash(4, white, from: 10)]
+  shaded = group(7, :private, [hidden(wash(5, gray, to: 4)), shadow(6)])
+  grouping = Step.group(Run { path: [3], from: 1, to: 2 }, :private)
+  expect told(floor + [shaded], grouping) == "only_while_hidden 4 [Layer 5, Group 3, Layer 2]"
+
+  // With only the slate shown, this would change 10 pixels, but the white covers it.
+  blanket = [wash(2, white), hidden(wash(3, slate)), hidden(wash(4, white)), shadow(5)]
+  expect told(blanket, :group(Run { path: [], from: 4, to: 5 }, :private)) == "safe 0 []"
+}
+
+test "a step that fails its second look keeps that look's names and count" {
+  layers = [hidden(wash(2, white, to: 4)), hidden(shadow(3))]
+  expect told(layers, :group(Run { path: [], from: 2, to: 3 }, :private))
+    == "only_while_hidden 10 [Layer 3]"
+}
+
+test "a merge that fails its last look has no count of covered pixels" {
+  // The lid covers what the merge does to the orange, but not to the hidden wash beside that.
+  layers = [
+    wash(2, white, from: 5),
+    hidden(wash(3, slate, from: 5)),
+    wash(4, slate, to: 0),
+    shadow(5),
+    wash(6, slate, to: 5),
+  ]
+  merging = Step.merge(Run { path: [], from: 3, to: 5 })
+  expect told(layers, merging) == "only_while_hidden 5 [Layer 3]"
+  expect tried(layers, merging).covered_count() == 0
 }
 
 type Start = Int where 0 <= it <= 9

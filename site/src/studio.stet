@@ -64,7 +64,7 @@ pub live comparison = if @subject is :refusal(_, _) {
 
 pub live verdict = @change?.verdict() else @comparison.verdict()
 
-// While the comparison is a second look, this says how, as in "with Storm switched on".
+// While the comparison is a second or last look, this says how, as in "with Storm switched on".
 pub live supposing: Text? = match @change?.switched_on() else [] {
   [] => none
   [only] => "with {only} switched on"

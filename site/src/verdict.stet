@@ -118,9 +118,13 @@ pub view PlainCount(comparison: Comparison) {
 }
 
 // A badge's meaning, for those who can't see it.
-pub fn short_verdict(comparison: Comparison) -> Text {
-  if comparison.verdict() == :safe { return "safe" }
-  "changes {comparison.changed.size.with_noun("pixel", "pixels")}"
+pub fn short_verdict(change: Change) -> Text {
+  count = change.evidence().changed.size.with_noun("pixel", "pixels")
+  match change.verdict() {
+    :safe => "safe"
+    :faint | :changed => "changes {count}"
+    :only_while_hidden => "only while hidden, would change {count}"
+  }
 }
 
 view VerdictIcon(verdict: Verdict) {
