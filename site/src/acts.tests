@@ -14,6 +14,7 @@ pub type Act =
   | set(u8, Setting)
   | move(u8, into: u8?)
   | merge_all
+  | merge_without_last_look
   | merge_one_round
   | add(above: u8?, shade: u8)
   | duplicate(u8)
@@ -33,7 +34,8 @@ pub fn step_for(layers: [Layer], act: Act) -> Step {
     }
     :set(layer, setting) => :set(place(layers, layer), setting)
     :move(layer, into) => :move(pick(layers, layer).id, into.map(it => pick(layers, it).id), none)
-    :merge_all => :merge_all
+    :merge_all => :merge_all_safe
+    :merge_without_last_look => :merge_all
     :merge_one_round => :merge_suggested
     :add(above, shade) =>
       :build(place_to_add(layers, above.map(it => place(layers, it))), :add(patch(shade)))

@@ -1,6 +1,6 @@
 import ./arrange { Setting }
 import ./change { Step, try_step }
-import ./color { Color }
+import ./color { Color, rgb }
 import ./comparison { Picture }
 import ./layer { Grouping, Percent, all_layers }
 import ./mask { Mask }
@@ -161,9 +161,23 @@ test "whatever is blamed has a part in the change, and nothing else would help m
 }
 
 test "Merge all names a merge that another one made unsafe" {
-  step = each(Step.merge_all, Step.merge_suggested)
+  step = each(Step.merge_all_safe, Step.merge_all, Step.merge_suggested)
   expect cause(try_step(Picture(rivals()), step) else panic("both are listed"))
     == "“Flatten Group 1” was left out, since it wasn't safe after the others."
+}
+
+test "an old link's Merge all names what it left out then, though neither merge is suggested now" {
+  // These are `rivals` over a hidden black wash, with the upper one too small to cover the lower.
+  (ink, dim) = (rgb(0x101010), rgb(0x787878))
+  lower = group(1, :pass_through, [wash(10, ink, to: 0, blend: :lighten), wash(11, ink)])
+  upper = group(2, :pass_through, [wash(20, ink, to: 0, blend: :add), wash(21, ink, to: 9)])
+  shade = Layer { ..group(4, :private, [wash(3, dim), lower, upper]), blend: :lighten }
+  picture = Picture([wash(5, gray), hidden(wash(6, rgb(0))), shade])
+  expect try_step(picture, :merge_all_safe) is none
+  change =
+    try_step(picture, each(Step.merge_all, Step.merge_suggested)) else panic("both were listed")
+  expect change.verdict() == :safe
+  expect cause(change) == "“Flatten Group 1” was left out, since it wasn't safe after the others."
 }
 
 test "after any drag, each merge that's listed for a round is either made or named as left out" {
@@ -175,7 +189,7 @@ test "after any drag, each merge that's listed for a round is either made or nam
         picture = try_step(start, :move(moved.id, none, lower.id))?.comparison.after else continue
         change = try_step(picture, :merge_suggested) else continue
         sentence = cause(change)
-        promised = suggest(picture)
+        promised = suggest(picture, checks: :without_last_look)
           .filter(it => not sentence.contains("“{Step.merge(it.run).title(picture.layers)}”"))
           .sum(it => it.saving())
         expect all_layers(change.comparison.after.layers).size

@@ -11,12 +11,16 @@ import ./run { Run, find, has_place, is_place_of, layer_with_id, layers_in, leve
 import ./second_look {
   is_last_look, is_second_look, look_again, look_beneath, matches_beneath, switched_names,
 }
-import ./suggest { Suggestion, follows_rounds, is_round, merge_all, merge_suggested, suggest }
+import ./suggest {
+  Checks, Suggestion, follows_rounds, is_round, merge_all, merge_suggested, suggest,
+}
 
-// The page only offers `merge_all`. `merge_suggested` is just its first round, which is all that
-// Merge all once did. Links from then have it, and their later steps count on the layers it leaves.
+// The page's Merge all is `merge_all_safe`. The two after it are what Merge all once did:
+// `merge_all` gives no merge a last look, and `merge_suggested` is just its first round. Links from
+// then have them, and their later steps count on the layers that they leave.
 pub type Step =
   | merge(Run)
+  | merge_all_safe
   | merge_all
   | merge_suggested
   | group(Run, Grouping)
@@ -25,6 +29,11 @@ pub type Step =
   | set(Run, Setting)
   | build(Run, Edit)
   | start_here
+
+// How the merges that Merge all makes are checked.
+pub fn Step.checks(self) -> Checks {
+  if self is :merge_all | :merge_suggested { :without_last_look } else { :with_last_look }
+}
 
 // A step, what it does to today's picture, and what it would do if its layers were shown, and then
 // those beneath them too.
@@ -49,12 +58,17 @@ pub type Change {
   }
   // Merge all took as many rounds as it says, and no other step has any.
   claim match @step {
-    :merge_all => follows_rounds(@comparison.before, @comparison.after.layers, @rounds)
+    :merge_all_safe =>
+      follows_rounds(@comparison.before, @comparison.after.layers, :with_last_look, @rounds)
+    :merge_all =>
+      follows_rounds(@comparison.before, @comparison.after.layers, :without_last_look, @rounds)
     :merge_suggested => @rounds == 1
     else => @rounds == 0
   }
   // After Merge all, there's nothing left to suggest.
-  claim if @step is :merge_all { suggest(@comparison.after).is_empty() }
+  claim if @step is :merge_all_safe | :merge_all {
+    suggest(@comparison.after, @step.checks()).is_empty()
+  }
   // Every grouping, ungrouping or move that leaves today's picture alone gets a second look.
   claim (@second_look is not none)
     == (@step is :group(_, _) | :ungroup(_) | :move(_, _, _)
@@ -82,7 +96,13 @@ spec fn is_second_look_at(step: Step, today: Comparison, second: Comparison) -> 
           and is_second_look(today, taken, put, second)
       }
     }
-    :merge(_) | :merge_all | :merge_suggested | :set(_, _) | :build(_, _) | :start_here => false
+    :merge(_)
+      | :merge_all_safe
+      | :merge_all
+      | :merge_suggested
+      | :set(_, _)
+      | :build(_, _)
+      | :start_here => false
   }
 }
 
@@ -98,7 +118,8 @@ spec fn is_last_look_at(step: Step, today: Comparison, last: Comparison) -> Bool
           and is_last_look(before, after, taken, put, was, now)
       }
     }
-    :merge_all | :merge_suggested | :set(_, _) | :build(_, _) | :start_here => false
+    :merge_all_safe | :merge_all | :merge_suggested | :set(_, _) | :build(_, _) | :start_here =>
+      false
   }
 }
 
@@ -114,7 +135,8 @@ spec fn spoils_nothing_beneath(before: [Layer], step: Step, after: [Layer]) -> B
       }
     }
     // Merge all answers for each of its merges, and the rest aren't tidying.
-    :merge_all | :merge_suggested | :set(_, _) | :build(_, _) | :start_here => true
+    :merge_all_safe | :merge_all | :merge_suggested | :set(_, _) | :build(_, _) | :start_here =>
+      true
   }
 }
 
@@ -123,9 +145,9 @@ pub spec fn is_outcome(picture: Picture, step: Step, after: [Layer]) -> Bool {
   before = picture.layers
   match step {
     :merge(run) => can_merge(before, run) and after == merge(before, run)
-    :merge_all => row_count(after) < row_count(before)
-      and any rounds: Int { follows_rounds(picture, after, rounds) }
-    :merge_suggested => is_round(picture, after)
+    :merge_all_safe | :merge_all => row_count(after) < row_count(before)
+      and any rounds: Int { follows_rounds(picture, after, step.checks(), rounds) }
+    :merge_suggested => is_round(picture, after, :without_last_look)
     :group(run, grouping) => is_grouping(before, after, run, grouping)
     :ungroup(run) => is_ungrouping(before, after, run)
     :move(id, into, above) => is_move(before, after, id, into, above)
@@ -139,7 +161,7 @@ pub spec fn is_outcome(picture: Picture, step: Step, after: [Layer]) -> Bool {
 pub spec fn loses_no_work(before: [Layer], step: Step, after: [Layer]) -> Bool {
   match step {
     :merge(_) => hidden_work(after) == hidden_work(before)
-    :merge_all | :merge_suggested =>
+    :merge_all_safe | :merge_all | :merge_suggested =>
       hidden_work(after) == hidden_work(before) and look_alike(before, after)
     :group(run, grouping) => level(after, run.path).get(run.from) is some(folder)
       and is_permutation(inventory(after), inventory(before) + [emptied(folder)])
@@ -168,13 +190,13 @@ pub fn Step.fits(self, layers: [Layer]) -> Bool {
     :build(place, :add(_)) =>
       result == (place.size() == 0 and has_place(layers, place.path, place.to))
     :set(place, _) | :build(place, _) => result == (layers_in(layers, place).size == 1)
-    :move(_, _, _) | :merge_all | :merge_suggested | :start_here => result
+    :move(_, _, _) | :merge_all_safe | :merge_all | :merge_suggested | :start_here => result
   }
 
   run = match self {
     :merge(it) | :group(it, _) | :ungroup(it) | :set(it, _) | :build(it, _) => it
     // A move looks up its own layers, and is refused if one is missing.
-    :move(_, _, _) | :merge_all | :merge_suggested | :start_here => return true
+    :move(_, _, _) | :merge_all_safe | :merge_all | :merge_suggested | :start_here => return true
   }
 
   if not has_place(layers, run.path, run.to) { return false }
@@ -203,7 +225,8 @@ pub fn try_step(picture: Picture, take step: Step) -> Change? {
     :merge(run) => if row_count(layers_in(picture.layers, run)) > 1 {
       (result is not none) == can_merge(picture.layers, run)
     }
-    :merge_all | :merge_suggested => suggest(picture).is_empty() or result is not none
+    :merge_all_safe | :merge_all | :merge_suggested =>
+      suggest(picture, step.checks()).is_empty() or result is not none
     :group(_, _) => result is not none
     :ungroup(run) => (result is not none) == layers_in(picture.layers, run)[0].is_visible
     :move(id, into, above) => (result is none)
@@ -233,17 +256,21 @@ pub fn try_step(picture: Picture, take step: Step) -> Change? {
 fn further_looks(step: Step, today: Comparison) -> (Comparison?, Comparison?) {
   if today.verdict() != :safe { return (none, none) }
 
-  (taken, put) = match step {
+  match step {
     // A merge takes in nothing that's switched off, so a second look would show nothing new.
-    :merge(run) => return (none, look_beneath(today, run, run))
-    :group(run, _) | :ungroup(run) => (run, run)
-    :move(id, _, _) => (
-      find(today.before.layers, id) else panic("it was there to be moved"),
-      find(today.after.layers, id) else panic("a move loses no layer"),
-    )
-    :merge_all | :merge_suggested | :set(_, _) | :build(_, _) | :start_here => return (none, none)
+    :merge(run) => (none, look_beneath(today, run, run))
+    :group(run, _) | :ungroup(run) => both_looks(today, run, run)
+    :move(id, _, _) => {
+      taken = find(today.before.layers, id) else panic("it was there to be moved")
+      put = find(today.after.layers, id) else panic("a move loses no layer")
+      both_looks(today, taken, put)
+    }
+    :merge_all_safe | :merge_all | :merge_suggested | :set(_, _) | :build(_, _) | :start_here =>
+      (none, none)
   }
+}
 
+fn both_looks(today: Comparison, taken: Run, put: Run) -> (Comparison?, Comparison?) {
   second = look_again(today, taken, put)
   if second.verdict() != :safe { return (second, none) }
   (second, look_beneath(today, taken, put))
@@ -279,6 +306,7 @@ pub fn Change.switched_on(self) -> List<Text> {
 
 // Trying a suggestion gives the very layers that were checked, and the verdict Safe.
 pub proof fn suggested_step_is_safe(suggestion: Suggestion) {
+  require suggestion.checks == :with_last_look
   claim if try_step(suggestion.before, :merge(suggestion.run)) returns tried {
     tried is some(change)
       and change.comparison.after.layers == suggestion.after.layers
@@ -291,8 +319,8 @@ fn outcome(picture: Picture, step: Step) -> (Picture, Int)? {
   layers = picture.layers
   after: Picture? = match step {
     :merge(run) => if can_merge(layers, run) { Picture(merge(layers, run)) } else { none }
-    :merge_all => return merge_all(picture)
-    :merge_suggested => return (merge_suggested(picture), 1)
+    :merge_all_safe | :merge_all => return merge_all(picture, step.checks())
+    :merge_suggested => return (merge_suggested(picture, step.checks()), 1)
     :group(run, grouping) => Picture(arrange.group(layers, run, grouping))
     :ungroup(run) => if step.obstacle(layers) is none {
       Picture(arrange.ungroup(layers, run))
@@ -327,8 +355,12 @@ pub fn Change.made_id(self) -> Int? {
       level_at(@comparison.after.layers, run.path).get(run.from)?.id
     :build(run, :duplicate) => level_at(@comparison.after.layers, run.path)[run.to].id
     :move(id, _, _) => id
-    :merge_all | :merge_suggested | :set(_, _) | :build(_, :rename(_) | :delete) | :start_here =>
-      none
+    :merge_all_safe
+      | :merge_all
+      | :merge_suggested
+      | :set(_, _)
+      | :build(_, :rename(_) | :delete)
+      | :start_here => none
   }
 }
 
@@ -353,7 +385,7 @@ pub fn Change.title(self) -> Text { @step.title(@comparison.before.layers) }
 pub fn Step.title(self, layers: [Layer]) -> Text {
   match self {
     :merge(run) => merge_title(run.members(layers))
-    :merge_all | :merge_suggested => "Make all the suggested merges"
+    :merge_all_safe | :merge_all | :merge_suggested => "Make all the suggested merges"
     :group(run, :private) => "Group {names(run.members(layers))} privately"
     :group(run, :pass_through) => "Group {names(run.members(layers))} as pass-through"
     :ungroup(run) => "Ungroup {names(run.members(layers))}"

@@ -64,9 +64,14 @@ test "a link that was written with Merge all's rounds still has that step" {
     == Work { scene: :lighthouse, variation: 1, steps: [:merge_all] }
 }
 
+test "a link that was written with Merge all's last look still has that step" {
+  expect read("work=hS4-vYPhVQGdcOsBYcA-WMDyVQ")
+    == Work { scene: :lighthouse, variation: 1, steps: [:merge_all_safe] }
+}
+
 test "a link that's cut short anywhere, or has any character changed or added, is damaged" {
-  text = lighthouse(sample() + [:merge_all])
-  expect open(text)?.changes.size == 16
+  text = lighthouse(sample() + [:merge_all, :build(top_level(0, 1), :duplicate), :merge_all_safe])
+  expect open(text)?.changes.size == 18
   for size in 0..text.size {
     expect open(text[..size]) is none
     for other in ["A", "B", "_", "é"] {

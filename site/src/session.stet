@@ -134,6 +134,7 @@ pub fn Session.first_to_go_wrong(self) -> Size? {
 
 spec fn went_wrong(change: Change) -> Bool {
   change.step is :merge(_)
+      | :merge_all_safe
       | :merge_all
       | :merge_suggested
       | :group(_, _)

@@ -61,8 +61,8 @@ test "the first step to go wrong is tidying that isn't Safe, after the latest St
 
 test "after Merge all, hiding the sea gives just what it would have without the merges" {
   start = Session(:lighthouse, 1)
-  tidied =
-    start.after(each(Step.merge_all, Step.merge_suggested)) else panic("there are suggestions")
+  tidied = start.after(each(Step.merge_all_safe, Step.merge_all, Step.merge_suggested))
+    else panic("there are suggestions")
   expect tidied.hiding("Sea").picture.colors == start.hiding("Sea").picture.colors
 }
 
@@ -90,7 +90,7 @@ test "after any drag, Merge all changes no pixel, and leaves nothing to suggest"
   for moved in start.picture.layers {
     for lower in start.picture.layers {
       dragged = start.after(:move(moved.id, none, lower.id)) else continue
-      tidied = dragged.taking(:merge_all).picture
+      tidied = dragged.taking(:merge_all_safe).picture
       expect tidied.colors == dragged.picture.colors and suggest(tidied).is_empty()
     }
   }

@@ -35,7 +35,10 @@ test "merging all keeps a hidden group, and a hidden layer between two runs" {
   storm = hidden(group(5, :private, [wash(3, gray), hidden(wash(4, slate))]))
   inside = [wash(6, gray, to: 9), wash(7, slate, to: 5), hidden(wash(8, gray))]
   shown = group(11, :pass_through, inside + [wash(9, gray, to: 3), wash(10, slate, to: 1)])
-  tidied = merge_suggested(Picture([wash(1, orange), wash(2, gray, to: 20), storm, shown]))
+  tidied = merge_suggested(
+    Picture([wash(1, orange), wash(2, gray, to: 20), storm, shown]),
+    :with_last_look,
+  )
   expect shape(tidied.layers) == "1 5[3 4] 11[6 8 9]"
   expect tidied.layers[1] == storm and tidied.layers[2].children()[1] == inside[2]
 }
@@ -51,15 +54,16 @@ test "a merge that's only covered up isn't suggested, and a run stops short of i
 test "of two merges that are only safe apart, just one is made" {
   picture = Picture(rivals())
   expect suggest(picture).size == 2
-  tidied = merge_suggested(picture)
+  tidied = merge_suggested(picture, :with_last_look)
   expect shape(tidied.layers) == "5 4[3 1[10 11] 2]" and tidied.colors == picture.colors
 }
 
 // The layers after Merge all, its rounds, and the layers of each merge that it left out.
 fn finished(take layers: List<Layer>) -> (Text, Int, List<Text>) {
   picture = Picture(layers)
-  (tidied, rounds) = merge_all(picture)
-  omitted = left_out(picture, tidied.layers).map(it => shape(it.run.members(picture.layers)))
+  (tidied, rounds) = merge_all(picture, :with_last_look)
+  omitted = left_out(picture, tidied.layers, :with_last_look)
+    .map(it => shape(it.run.members(picture.layers)))
   (shape(tidied.layers), rounds, omitted)
 }
 
@@ -101,7 +105,8 @@ test "a merge that comes up in a later round, and is left out of it, isn't named
     group(id / 10, :pass_through, [tint, group(id + 2, :private, [ink])])
   })
 
-  expect suggested(merge_suggested(Picture(in_shade(deep))).layers) == ["2[20 22]", "1[10 12]"]
+  expect suggested(merge_suggested(Picture(in_shade(deep)), :with_last_look).layers)
+    == ["2[20 22]", "1[10 12]"]
   expect finished(in_shade(deep)) == ("5 4[3 6 1[10 12] 2]", 2, [])
 }
 
@@ -144,7 +149,7 @@ test "suggestions shrink the stack by what they say, and never share a layer" (s
   }
 
   // Merging them all reaches no layer that wasn't listed.
-  left = all_layers(merge_suggested(picture).layers).map(layer => layer.id)
+  left = all_layers(merge_suggested(picture, :with_last_look).layers).map(layer => layer.id)
   expect all_layers(picture.layers).all(layer => left.has(layer.id) or merged.has(layer.id))
 }
 
@@ -155,7 +160,7 @@ fn finished_slowly(layers: [Layer]) -> (Text, Int, List<Text>) {
   while not suggest(picture).is_empty() {
     rounds += 1
     for suggestion in suggest(copy picture) {
-      made = try_merge(picture, suggestion.run) else continue
+      made = try_merge(picture, suggestion.run, :with_last_look) else continue
       merged += all_layers(suggestion.run.members(picture.layers)).map(layer => layer.id)
       picture = made.after
     }
