@@ -5,6 +5,8 @@ import ./layer { Layer, all_layers, emptied, rows_with_id }
 import ./render { look_alike }
 import ./run { Run, layers_in, level }
 
+part proofs/second_look
+
 // Whether a path goes through the group that has this id.
 spec fn goes_through(id: Int, layers: [Layer], path: [Size]) -> Bool {
   any depth in 0..path.size { level(layers, path[..depth]).get(path[depth])?.id == id }
@@ -140,10 +142,14 @@ pub fn look_beneath(today: Comparison, taken: Run, put: Run) -> Comparison {
   claim is_last_look(
     today.before.layers, today.after.layers, taken, put, result.before.layers, result.after.layers,
   )
+  claim (result.verdict() == :safe)
+    == matches_beneath(today.before.layers, today.after.layers, taken, put)
 
   lower = lower_ids(today.before.layers, taken.path, taken.from)
     + lower_ids(today.after.layers, put.path, put.from)
-  as_if_shown(today, involved_ids(today, taken, put) + lower)
+  last = as_if_shown(today, involved_ids(today, taken, put) + lower)
+  proof last_look_decides(today, taken, put, last)
+  last
 }
 
 // The names of the layers that a look switched on, in the outline's order.
