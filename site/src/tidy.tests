@@ -1,6 +1,7 @@
 import test_tabs { css, open_tab }
 import ./driver {
-  banner_as_badge, choice, drawn_color, headline, merge_down, row, row_names, set_opacity, subject,
+  add_layer, banner_as_badge, choice, drawn_color, headline, merge_down, row, row_names,
+  set_opacity, subject,
 }
 
 with test_tabs
@@ -128,6 +129,29 @@ test "a merge that's off only by rounding isn't called safe" {
   expect headline(tab) == "Not quite: {count} of 6,144 pixels differ"
   expect tab.has_text(css(".cause"), "No channel moves by more than 1 of")
   expect tab.is_visible("Apply anyway") and not tab.has_text(css(".suggestions"), "Warp")
+}
+
+test "rounding isn't blamed on a blend, but a faint change that one setting makes is named" {
+  set_time_limit(120s)
+  tab = open_tab("/")
+  for target in ["Lemons", row("Warp"), choice("Group Warp and Weft privately"), "Apply anyway"] {
+    tab.click(target)
+  }
+
+  tab.type("Blend", "Multiply")
+  tab.click(choice("Ungroup Group 1"))
+  expect headline(tab) == "Not quite: 332 of 6,144 pixels differ"
+  expect tab.texts(css(".cause")) == [
+    "No channel moves by more than 1 of its 255 levels. That's too little to see, and usually comes from rounding, but it isn't a match.",
+  ]
+
+  tab.click("Blank")
+  add_layer(tab, "#f0f0f0")
+  for target in [choice("Group Layer 1 privately"), "Apply"] { tab.click(target) }
+  set_opacity(tab, "Group 1", 95)
+  tab.click(choice("Ungroup Group 1"))
+  expect headline(tab) == "Not quite: 6,144 of 6,144 pixels differ"
+  expect tab.texts(css(".cause")) == ["Group 1's 95% opacity is lost with the group."]
 }
 
 test "a layer that's taken out of the selection isn't merged by an earlier preview" {
