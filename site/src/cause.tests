@@ -126,37 +126,64 @@ fn possible_advice(folder: Layer, change: Change) -> List<Advice> {
     .map(layer => Advice { words: "“{layer.name}” is set to", id: layer.id, setting: :blend(kept) })
 }
 
-test "whatever is blamed has a part in the change, and nothing else would help more" (
-  bundle: Bundle,
-) {
-  set_time_limit(120s)
-  folder = bundle.folder()
-  layers = [wash(1, orange), folder]
-  other: Grouping = if folder.passes_through() { :private } else { :pass_through }
+// Each way to tidy a group that's just above the background, unless its paint is hidden.
+fn changes_to(layers: [Layer]) -> List<Change> {
+  other: Grouping = if layers[1].passes_through() { :private } else { :pass_through }
   steps: List<Step> = [
     :merge(first),
     :group(first, :private),
     :ungroup(first),
     :set(first, :grouping(other)),
   ]
-  for step in steps {
-    if step is :merge(_) and all_layers(layers).any(layer => layer.opacity == 0) {
-      expect try_step(Picture(layers), step) is none
-      continue
-    }
+  steps.filter_map(step => {
+    change = try_step(Picture(layers.list()), step)
+    expect (change is none) == (step is :merge(_) and all_layers(layers).any(it => it.opacity == 0))
+    change
+  })
+}
 
-    change = try_step(Picture(layers), step) else panic("each of these does something")
-    pixel = change.comparison.most_changed() else continue
+// What the same step does once the advice has been taken.
+fn Advice.followed(self, change: Change) -> Comparison {
+  layers = change.comparison.before.layers
+  mended = Picture(arrange.set(layers, run_of(layers, @id), @setting))
+  (try_step(mended, change.step) else panic("it still does something")).comparison
+}
+
+test "whatever is blamed for a plain change has a part in it, and nothing else would help more" (
+  bundle: Bundle,
+) {
+  set_time_limit(120s)
+  folder = bundle.folder()
+  for change in changes_to([wash(1, orange), folder]) {
+    if change.verdict() != :changed { continue }
+    pixel = change.comparison.most_changed() else panic("some pixel has changed")
     advice = possible_advice(folder, change)
-    shifts_left = advice.map(it => {
-      mended = Picture(arrange.set(layers, run_of(layers, it.id), it.setting))
-      (try_step(mended, step) else panic("it still does")).comparison.shift(pixel)
-    })
-
+    shifts_left = advice.map(it => it.followed(change).shift(pixel))
     sentence = cause(change)
     blamed = advice.find_where(it => sentence.contains(it.words))
     shift = change.comparison.shift(pixel)
     expect blamed.map(at => shifts_left[at]) == shifts_left.filter(left => left != shift).min()
+  }
+}
+
+test "a faint change is put down to a setting if that alone would mend it, and else to rounding" (
+  bundle: Bundle,
+) {
+  set_time_limit(240s)
+  folder = bundle.folder()
+
+  // Under the veil, nearly every change is faint.
+  veil = wash(6, slate, opacity: 99)
+  for change in changes_to([wash(1, orange), folder])
+      + changes_to([wash(1, orange), folder, veil]) {
+    if change.verdict() != :faint { continue }
+    cures = possible_advice(folder, change).filter(it => it.followed(change).changed.is_empty())
+    sentence = cause(change)
+    if cures.is_empty() {
+      expect sentence.ends_with("usually comes from rounding, but it isn't a match.")
+    } else {
+      expect cures.any(it => sentence.contains(it.words))
+    }
   }
 }
 
