@@ -67,19 +67,26 @@ data Suspect { id: Int, remedy: Setting, sentence: Text }
 // A suspect may barely show at the pixel, or be covered. So the step is tried again with each
 // remedy, and of those that make any difference, the one that leaves the least change is named.
 fn blame(change: Change, suspects: [Suspect], pixel: Pixel) -> Text? {
+  // Nearly any setting alters how colors round, so only a whole cure explains a faint change.
+  if change.evidence().verdict() == :faint {
+    return suspects.first_where(
+      suspect => with_remedy(change, suspect).verdict() == :safe
+    )?.sentence
+  }
+
   suspects
-    .map(suspect => (suspect.sentence, shift_with_remedy(change, suspect, pixel)))
+    .map(suspect => (suspect.sentence, with_remedy(change, suspect).shift(pixel)))
     .filter(((_, left)) => left != change.evidence().shift(pixel))
     .min_by(((_, left)) => left)
     .map(((sentence, _)) => sentence)
 }
 
-fn shift_with_remedy(change: Change, suspect: Suspect, pixel: Pixel) -> Int {
+fn with_remedy(change: Change, suspect: Suspect) -> Comparison {
   layers = change.evidence().before.layers
   run = find(layers, suspect.id) else panic("a suspect is one of these layers")
   remedied = Picture(arrange.set(layers, run, suspect.remedy))
   retried = try_step(remedied, change.step) else panic("no remedy stops a step")
-  retried.comparison.shift(pixel)
+  retried.comparison
 }
 
 fn merge_cause(change: Change, members: [Layer], pixel: Pixel) -> Text? {
