@@ -18,7 +18,10 @@ fn copied_address(tab: BrowserTab) -> Text {
   tab.address()
 }
 
-fn passed_on(tab: BrowserTab) -> BrowserTab { open_tab(copied_address(tab), browser: "stranger") }
+// A test's tab only opens an address that starts with one slash, and the browser drops the "/.".
+fn open_at(address: Str, browser: Str = "tab") -> BrowserTab { open_tab("/.{address}", browser) }
+
+fn passed_on(tab: BrowserTab) -> BrowserTab { open_at(copied_address(tab), browser: "stranger") }
 
 const sea = Run { path: [], from: 1, to: 2 }
 
@@ -163,6 +166,19 @@ test "the plain address has no complaint, and a step puts an end to one" {
   expect tab.count(notice) == 1 and tab.address() == "/#work="
   tab.click("Hide Sea")
   expect tab.count(notice) == 0 and tab.address() == link_to([:set(sea, :visible(false))])
+}
+
+test "a backslash in the query, or a second slash in the path, doesn't lose the work" {
+  set_time_limit(240s)
+  first = open_at(each(`/?q=a\b`, "//"))
+  for button in ["Hide Sea", "Merge all"] { first.click(button) }
+  first.reload()
+  for tab in [first, passed_on(first)] {
+    expect step_rows(tab).size == 2 and progress(tab).starts_with("Since the start 22 → 16 layers")
+    tab.click("Show Sea")
+    tab.reload()
+    expect step_rows(tab).size == 3 and progress(tab) == "Since the start 22 → 16 layers Same"
+  }
 }
 
 test "steps add nothing to Back, and a link that's pasted over the work is opened" {
