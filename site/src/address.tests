@@ -181,6 +181,27 @@ test "a backslash in the query, or a second slash in the path, doesn't lose the 
   }
 }
 
+// It has every printable character of ASCII that doesn't end a path or a query.
+fn odd_text() -> Text {
+  List
+    .filled_by(95, index => "{Char(u8(32 + index))}")
+    .filter(it => it != "#" and it != "?")
+    .join("")
+}
+
+test "whatever the path and the query, the work goes after them and they stay as they are" {
+  set_time_limit(400s)
+  path = each("/", "///", "//other.test/", "/a//{odd_text()}é")
+  tab = open_at(path + each("", "?{odd_text()}?é%E0"))
+  place = tab.address()
+  for button in ["Blank", "Start from here"] { tab.click(button) }
+  expect copied_address(tab) == place + link_to([:start_here], scene: :blank)[1..]
+  tab.reload()
+  expect step_rows(tab) == ["1. Start from here"]
+  tab.click("Lighthouse")
+  expect tab.address() == place
+}
+
 test "steps add nothing to Back, and a link that's pasted over the work is opened" {
   set_time_limit(120s)
   tab = open_tab(link_to([:start_here]))
