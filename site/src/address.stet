@@ -38,7 +38,9 @@ task keep_address {
   restart on @fragment, @is_damaged
 
   if @is_damaged or router.url == address() { return }
-  router.replace(Href.on_this_site(address()) else panic("it's this page's own path"))
+
+  // The fragment goes by itself, since a path such as "//" would be read as another site's address.
+  router.replace(safe_href(@fragment) else panic("it's empty, or only base64 after a fixed start"))
 }
 
 fn address() -> Text { router.url.cut('#').0 + @fragment }
