@@ -1,5 +1,5 @@
-import test_tabs { css, open_tab, role }
-import ./driver { drag_row, drawn_color, row, row_names }
+import test_tabs { BoundingBox, BrowserTab, css, open_blank_tab, open_tab }
+import ./driver { drawn_color, row, selected, subject }
 
 with test_tabs
 
@@ -24,6 +24,59 @@ test "the page fits a phone and a tablet" {
     tab.resize(width, 800)
     expect not tab.overflows_horizontally(css("html"))
   }
+}
+
+fn open_on_touch_screen(address: Str, width: Int, height: Int) -> BrowserTab {
+  tab = open_blank_tab()
+  tab.add_touch_screen()
+  tab.resize(width, height)
+  tab.visit(address)
+  tab
+}
+
+// How many of the outline's rows are whole, in the window, and not covered.
+fn rows_in_view(tab: BrowserTab, height: Int) -> Int {
+  frames = tab.bounding_boxes(css(".layers-panel, .outline"))
+    + [BoundingBox { x: 0.0, y: 0.0, width: 0.0, height: F64(height) }]
+  covers = tab.bounding_boxes(css(".banner, .alert"))
+  tab.bounding_boxes(css("[role=treeitem]")).count(box => {
+    frames.all(frame => frame.y <= box.y and box.y + box.height <= frame.y + frame.height)
+      and not covers.any(cover => cover.overlaps(box))
+  })
+}
+
+fn expect_three_rows(tab: BrowserTab, height: Int) {
+  for _ in 0..30 {
+    if rows_in_view(tab, height) >= 3 { return }
+    tab.scroll_by(css(".legend"), 0.0, 20.0)
+  }
+
+  expect rows_in_view(tab, height) >= 3
+}
+
+fn expect_corners_picked(tab: BrowserTab) {
+  for (x, y) in [(0, 0), (95, 63)] {
+    tab.finger_down(css(".picture svg"), F64(x) + 0.5, F64(y) + 0.5)
+    tab.finger_up()
+    expect tab.has_text(css(".summary"), "Pixel ({x}, {y})")
+  }
+}
+
+test "on a large phone held sideways, the rows, the settings and the picture can all be reached" {
+  set_time_limit(240s)
+  (width, height) = each((892, 312), (932, 340))
+  tab = open_on_touch_screen("/", width, height)
+  expect_three_rows(tab, height)
+  for name in ["Vignette", "Dusk"] {
+    tab.tap(row(name))
+    expect selected(tab) == name
+  }
+
+  tab.tap("Hide Sea")
+  expect subject(tab) == "Last step: Hide Sea"
+  tab.tap("Opacity")
+  expect subject(tab) == "Last step: Set Dusk to 50% opacity"
+  expect_corners_picked(tab)
 }
 
 test "clicking and typing at random never breaks the page" {
