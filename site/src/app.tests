@@ -1,5 +1,8 @@
 import test_tabs { BoundingBox, BrowserTab, css, open_blank_tab, open_tab }
-import ./driver { drawn_color, row, selected, subject }
+import ./change { Step }
+import ./driver { choice, drawn_color, headline, link_to, row, selected, subject }
+import ./entry { Patch }
+import ./run { Run }
 
 with test_tabs
 
@@ -77,6 +80,58 @@ test "on a large phone held sideways, the rows, the settings and the picture can
   tab.tap("Opacity")
   expect subject(tab) == "Last step: Set Dusk to 50% opacity"
   expect_corners_picked(tab)
+}
+
+const long_name = "Wide Wall With Warm Waves Of Water"
+
+// The page at its most crowded, with a notice, a selection, and a verdict that names 20 long names.
+fn open_crowded() -> BrowserTab {
+  lowest = Run { path: [], from: 0, to: 1 }
+  dot = Step.build(Run { ..lowest, to: 0 }, :add(Patch {
+    color: 0x808080,
+    x: 0,
+    y: 0,
+    width: 1,
+    height: 1,
+  }))
+
+  var steps: List<Step> = [dot, :set(lowest, :blend(:multiply)), dot]
+  steps += [:build(lowest, :rename(long_name)), :set(lowest, :visible(false))]
+  steps += List.filled(19, Step.build(lowest, :duplicate))
+  steps = List.filled(200 - steps.size, Step.start_here) + steps
+  tab = open_on_touch_screen(link_to(steps, scene: :blank), 1280, 800)
+  for target in [
+    row("Layer 1"),
+    "Take in fewer layers",
+    choice("Group Layer 1 privately"),
+    "Apply anyway",
+  ] {
+    tab.click(target)
+  }
+
+  expect headline(tab).starts_with("Only while hidden") and tab.count(css(".alert")) == 1
+  tab
+}
+
+// These sizes are on either side of each place where the layout changes.
+test "any window from 320 by 300 can show three rows, and reach every row, setting and corner" {
+  set_time_limit(600s)
+  (tab, top, bottom) = if each(false, true) {
+    (open_crowded(), "Group 1", long_name)
+  } else {
+    (open_on_touch_screen("/#damaged", 1280, 800), "Vignette", "Dusk")
+  }
+
+  for width in [320, 559, 859, 860, 1179, 1180] {
+    for height in [300, 479, 480, 599, 600] {
+      tab.resize(width, height)
+      for name in [bottom, top] { tab.hover(row(name)) }
+      expect_three_rows(tab, height)
+      for setting in ["Private", "Mask", "Opacity"] { tab.hover(setting) }
+      expect_corners_picked(tab)
+      expect not tab.overflows_horizontally(css("html"))
+    }
+  }
 }
 
 test "clicking and typing at random never breaks the page" {
