@@ -124,6 +124,12 @@
   color: var(--muted-foreground);
 }
 
+@media (height < 600px) {
+  .layers-panel {
+    overflow-y: auto;
+  }
+}
+
 /* With less room, the advice goes under the picture, and the verdict stays in sight above both. */
 @media (width < 1180px) {
   .workspace {
@@ -177,5 +183,13 @@
     order: 1;
     border: 1px solid var(--border);
     border-radius: 8px;
+  }
+}
+
+/* Here the verdict scrolls away, so nothing has to keep clear of it. */
+@media (height < 480px) {
+  html,
+  .bench {
+    scroll-padding-top: 0;
   }
 }

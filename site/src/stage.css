@@ -124,3 +124,11 @@
     grid-template-columns: repeat(3, minmax(0, 1fr));
   }
 }
+
+/* A finger pans a zoomed picture, so one that filled the window would leave nothing to scroll by. */
+@media (height < 480px) {
+  .easel {
+    justify-self: center;
+    width: min(100%, (100dvh - 7rem) * 1.5);
+  }
+}

@@ -83,14 +83,20 @@
   color: var(--muted-foreground);
 }
 
-@media (width < 1180px) {
+/* The verdict stays in sight if there's room, but however many names it has, it can't cover all. */
+@media (width < 1180px) and (height >= 480px) {
   .banner {
     position: sticky;
     top: 0;
     z-index: 2;
+    flex: none;
+    max-height: calc(100dvh - 15rem);
+    overflow-y: auto;
     box-shadow: 0 -0.4rem 0 0.4rem var(--background);
   }
+}
 
+@media (width < 1180px) {
   .banner h2 {
     font-size: 1rem;
   }
