@@ -17,14 +17,22 @@ pub view Help() {
     </p>
     <dl class="terms">
       <dt class="safe">"Safe"</dt>
-      <dd>"Every pixel matches. A grouping, ungrouping or move has also passed a second look."</dd>
+      <dd>
+        "Every pixel matches. A merge, grouping, ungrouping or move also matches with its own layers "
+        "switched on, and then with those beneath them too."
+      </dd>
       <dt class="only-while-hidden">"Only while hidden"</dt>
       <dd>
-        "Today's picture matches, but a second look doesn't. That switches on the step's layers, "
-        "all they hold and the groups round them. Opacity, masks and other switches stay put."
+        "Today's picture matches, but a second look or a last look doesn't. The second switches on "
+        "the step's layers, all they hold and the groups round them. The last adds every layer that's "
+        "lower in the outline, before or after the step. They go on all together, and not in every "
+        "combination. Opacity, masks and other switches stay put."
       </dd>
       <dt class="faint">"Not quite"</dt>
-      <dd>"Some pixels are off by up to {faint_shift} levels in 255, usually from rounding."</dd>
+      <dd>
+        "Some pixels are off by up to {faint_shift} levels in 255, usually from rounding. A setting "
+        "is named only if putting it right would make the pictures match."
+      </dd>
       <dt class="changed">"Not safe"</dt>
       <dd>"Some pixels change by more. Click one to see why."</dd>
       <dt>"Private"</dt>
@@ -38,8 +46,8 @@ pub view Help() {
       </dd>
       <dt>"Suggestions"</dt>
       <dd>
-        "A merge is suggested only if it also matches without the layers above it. If they cover a "
-        "difference, it's still Safe, and its verdict says so."
+        "A merge is suggested only if it's Safe, and also matches without the layers above it. If "
+        "they cover a difference, it's still Safe, and its verdict says so."
       </dd>
       <dt>"Merge all"</dt>
       <dd>
@@ -69,7 +77,8 @@ pub view Help() {
       <dt>"Copy link"</dt>
       <dd>
         "A link holds the scene and up to {max_steps} steps, whose verdicts are worked out afresh "
-        "when it's opened. A damaged link opens none of its work."
+        "when it's opened. In an old link, Merge all makes the merges that it made then. A damaged "
+        "link opens none of its work."
       </dd>
     </dl>
     <h3>"Keys"</h3>
