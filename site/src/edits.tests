@@ -105,6 +105,50 @@ test "the edits work by keyboard" {
   expect subject(tab) == "Last step: Delete Layer 1 copy"
 }
 
+// This is the Lighthouse after one round of Merge all.
+const merged_link = "/#work=5rdyq4PhVQGdcOsBYcCcFcDyVQ"
+
+fn has_form(tab: BrowserTab) -> Bool { tab.count(role(:dialog)) > 0 }
+
+test "Back closes Rename, and no layer is renamed on either side of it" {
+  set_time_limit(120s)
+  tab = open_tab("/")
+  tab.visit(merged_link)
+  for target in [row("Sea"), "Rename"] { tab.click(target) }
+  tab.type("Name", "Ocean")
+  expect has_form(tab) and progress(tab) == "Since the start 22 → 17 layers Same"
+  tab.back()
+  expect not has_form(tab) and step_rows(tab).is_empty()
+  expect progress(tab) == "Since the start 22 → 22 layers Same"
+  expect row_names(tab).has("Light") and row_names(tab).has("Sea")
+  tab.forward()
+  expect not has_form(tab) and step_rows(tab).size == 1 and row_names(tab).has("Sea")
+}
+
+test "after Back, Rename stays closed until its button is pressed" {
+  set_time_limit(120s)
+  tab = open_tab("/")
+  tab.click("Hide Sea")
+  tab.visit(merged_link)
+  for target in [row("Sea"), "Rename"] { tab.click(target) }
+  tab.back()
+  tab.click(row("Rocks"))
+  expect not has_form(tab) and selected(tab) == "Rocks" and step_rows(tab) == ["1. Hide Sea 1,702"]
+  tab.click("Rename")
+  expect tab.value("Name") == "Rocks"
+}
+
+test "Back closes Add layer, which then works as usual" {
+  set_time_limit(120s)
+  tab = open_tab("/")
+  tab.visit(merged_link)
+  tab.click("Add layer")
+  tab.back()
+  expect not has_form(tab) and progress(tab) == "Since the start 22 → 22 layers Same"
+  add_layer(tab, "#3366cc")
+  expect row_names(tab)[..4] == ["Vignette", "Storm", "Layer 1", "Light"]
+}
+
 test "the longest name stays clear of its buttons, and widens nothing" {
   tab = open_tab("/")
   name = "W".repeat(40)
