@@ -149,6 +149,57 @@ test "Back closes Add layer, which then works as usual" {
   expect row_names(tab)[..4] == ["Vignette", "Storm", "Layer 1", "Light"]
 }
 
+// These open with a selection and without, in this scene and in others, and one has the very layers
+// that the form was opened on.
+fn other_work() -> List<Text> {
+  [
+    "/",
+    "/#work=",
+    link_to([:start_here, :start_here]),
+    link_to([], variation: 2),
+    link_to([:start_here], scene: :lemons),
+    link_to([], scene: :blank),
+  ]
+}
+
+type Way = back | forward | paste
+
+test "however the address brings other work, a form closes, makes no step and stays closed" {
+  set_time_limit(400s)
+  (button, way) = (each("Add layer", "Rename"), each(Way.back, Way.forward, Way.paste))
+  own = link_to([:start_here])
+  for other in other_work() {
+    tab = open_tab(other)
+    brought = (row_names(tab), step_rows(tab))
+    tab.visit(own)
+    if way == :forward {
+      tab.visit(other)
+      tab.back()
+    }
+
+    for target in [row("Sea"), button] { tab.click(target) }
+    expect has_form(tab)
+    match way {
+      :back => tab.back()
+      :forward => tab.forward()
+      :paste => tab.visit(other)
+    }
+
+    expect not has_form(tab) and (row_names(tab), step_rows(tab)) == brought
+    if row_names(tab).first() is some(name) {
+      tab.click(row(name))
+      expect not has_form(tab)
+      rename(tab, "Ocean")
+      expect subject(tab) == "Last step: Rename {name} to Ocean"
+    }
+
+    tab.visit(own)
+    tab.click(row("Sea"))
+    expect not has_form(tab) and step_rows(tab) == ["1. Start from here"]
+    tab.close()
+  }
+}
+
 test "the longest name stays clear of its buttons, and widens nothing" {
   tab = open_tab("/")
   name = "W".repeat(40)
