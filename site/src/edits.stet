@@ -8,27 +8,29 @@ import ./raster
 import ./run { Run }
 import ./studio
 
-type Form = add | rename
-
 const too_many = "That would make over {max_layers} layers, which is the limit."
 
 pub view EditButtons() {
-  var form: Form? = none
   live is_idle = studio.selection is none
 
   <div class="edits" role="group" aria-label="Edit the layers">
-    <button id="add-layer" class="small" on.click={@form = :add}>
+    <button id="add-layer" class="small" on.click={studio.open_form(:add)}>
       <Icon name={icons.plus}/>"Add layer"
     </button>
     <button class="small" disabled={@is_idle} on.click={duplicate()}>"Duplicate"</button>
-    <button class="small" disabled={@is_idle} on.click={@form = :rename}>"Rename"</button>
+    <button class="small" disabled={@is_idle} on.click={open_rename()}>"Rename"</button>
     <button class="small" disabled={@is_idle} on.click={delete()}>"Delete"</button>
   </div>
-  if @form == :add {
-    <AddForm on.close={@form = none}/>
-  } else if @form == :rename and studio.selection is some(run) {
-    <RenameForm run={run} on.close={@form = none}/>
+  if studio.form is some(form) {
+    match form {
+      :add => <AddForm on.close={studio.close_form()}/>
+      :rename(run) => <RenameForm run={run} on.close={studio.close_form()}/>
+    }
   }
+}
+
+fn open_rename() {
+  if studio.selection is some(run) { studio.open_form(:rename(run)) }
 }
 
 fn duplicate() {

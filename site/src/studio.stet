@@ -18,6 +18,9 @@ pub type Subject =
   | since_start
   | earlier(Size)
 
+// Rename keeps the layer that it was opened for, and doesn't follow the selection.
+pub type Form = add | rename(Run)
+
 pub fn untouched() -> Session { Session(:lighthouse, 1) }
 
 pub var session = untouched()
@@ -26,6 +29,7 @@ pub var session = untouched()
 pub var history = undo.History<Session>.new(max_steps: Size.max_items())
 pub var subject = Subject.last_step
 pub var selected_id: Int? = none
+pub var form: Form? = none
 
 // How many layers beneath the selected one are taken in when it's merged or grouped.
 pub var reach: Size = 1
@@ -81,6 +85,10 @@ pub fn select(id: Int) {
   @selected_id = id
   set_reach(1)
 }
+
+pub fn open_form(take form: Form) { @form = form }
+
+pub fn close_form() { @form = none }
 
 pub fn choose_scene(scene: Scene) {
   if scene != @session.scene { start(Session(scene, 1)) }
@@ -185,5 +193,8 @@ fn selected_layer() -> (Scene, Int, Int)? {
   @selection.map(run => (@session.scene, @session.variation, run.members(@layers)[0].id))
 }
 
-// Whatever changes the layers ends by calling this, so a preview never outlives its picture.
-fn look_at(take subject: Subject) { @subject = subject }
+// Whatever changes the work ends by calling this, so no preview or form outlives its picture.
+fn look_at(take subject: Subject) {
+  @subject = subject
+  close_form()
+}
