@@ -30,8 +30,12 @@ test "the page fits a phone and a tablet" {
 }
 
 fn open_on_touch_screen(address: Str, width: Int, height: Int) -> BrowserTab {
+  open_in_window(address, width, height, true)
+}
+
+fn open_in_window(address: Str, width: Int, height: Int, has_touch: Bool) -> BrowserTab {
   tab = open_blank_tab()
-  tab.add_touch_screen()
+  if has_touch { tab.add_touch_screen() }
   tab.resize(width, height)
   tab.visit(address)
   tab
@@ -149,6 +153,63 @@ test "any window from 320 by 300 can show three rows, and reach every row, setti
       for y in [0, 63] { scroll_to_pixel_row(tab, y, height) }
     }
   }
+}
+
+fn is_at_top(tab: BrowserTab) -> Bool { tab.bounding_box(css(".top-bar")).y == 0.0 }
+
+fn is_within(tab: BrowserTab, target: Str, width: Int, height: Int) -> Bool {
+  boxes = tab.bounding_boxes(target)
+  not boxes.is_empty()
+    and boxes.all(box => 0.0 <= box.x and box.x + box.width <= F64(width))
+    and boxes.all(box => 0.0 <= box.y and box.y + box.height <= F64(height))
+}
+
+const scene_buttons = css(".top-bar .segmented button")
+
+test "a narrow window opens on the title, the scenes, the verdict and the whole picture" {
+  set_time_limit(120s)
+  (width, height, has_touch) = each((390, 844, true), (768, 1024, true), (800, 900, false))
+  tab = open_in_window("/", width, height, has_touch)
+  expect is_at_top(tab) and tab.count(scene_buttons) == 4
+  expect headline(tab) == "Not safe: 919 of 6,144 pixels differ" and selected(tab) == "Light"
+  for part in [css("h1"), scene_buttons, css(".banner"), css("#picture")] {
+    expect is_within(tab, part, width, height)
+  }
+}
+
+test "a phone that's held sideways opens at the top too" {
+  expect is_at_top(open_on_touch_screen("/", 844, 390))
+}
+
+test "on a phone, another scene, Repaint, a reload and a damaged link all leave the top in view" {
+  set_time_limit(120s)
+  tab = open_on_touch_screen("/", 390, 844)
+  tab.tap("Lemons")
+  expect is_at_top(tab)
+  expect subject(tab) == "Preview: Merge Vase into Shadows" and selected(tab) == "Vase"
+  for button in ["Aquarium", "Repaint"] {
+    tab.tap(button)
+    expect is_at_top(tab)
+  }
+
+  tab.reload()
+  expect is_at_top(tab)
+  damaged = open_on_touch_screen("/#work=", 390, 844)
+  expect is_at_top(damaged) and is_within(damaged, css(".alert"), 390, 844)
+}
+
+fn is_selected_row_in_list(tab: BrowserTab) -> Bool {
+  frame = tab.bounding_box(css(".outline"))
+  box = tab.bounding_box(css("[role=treeitem][aria-selected=true]"))
+  frame.y <= box.y and (box.y + box.height).floor() <= frame.y + frame.height
+}
+
+test "a suggestion brings its row into view in the outline" {
+  tab = open_in_window("/", 1440, 600, false)
+  frame = tab.bounding_box(css(".outline"))
+  expect not tab.bounding_box(row("Stars")).overlaps(frame)
+  tab.click(css(".choice-title", text: "Merge Stars into Dusk"))
+  expect selected(tab) == "Stars" and is_selected_row_in_list(tab) and is_at_top(tab)
 }
 
 test "clicking and typing at random never breaks the page" {
