@@ -1,4 +1,4 @@
-import test_tabs { BoundingBox, BrowserTab, css, open_blank_tab, open_tab }
+import test_tabs { BoundingBox, BrowserTab, css, open_blank_tab, open_tab, wait }
 import ./change { Step }
 import ./driver { choice, drawn_color, headline, link_to, row, selected, subject }
 import ./entry { Patch }
@@ -210,6 +210,57 @@ test "a suggestion brings its row into view in the outline" {
   expect not tab.bounding_box(row("Stars")).overlaps(frame)
   tab.click(css(".choice-title", text: "Merge Stars into Dusk"))
   expect selected(tab) == "Stars" and is_selected_row_in_list(tab) and is_at_top(tab)
+}
+
+// It looks again later, in case something scrolls once the page has settled.
+fn expect_fresh_start(tab: BrowserTab) {
+  for pause in [0s, 1s] {
+    wait(pause)
+    expect is_at_top(tab) and (selected(tab) == "" or is_selected_row_in_list(tab))
+  }
+}
+
+fn scroll_to_end(tab: BrowserTab) { tab.hover(css(".steps h2")) }
+
+// There's a window here for each layout, tall and short.
+test "in any window, other work starts at the top, however it comes and wherever the page was" {
+  set_time_limit(600s)
+  (width, has_touch) = each((320, true), (859, false), (860, true), (1180, false))
+  tab = open_in_window("/", width, each(300, 900), has_touch)
+  expect_fresh_start(tab)
+  for button in ["Lemons", "Repaint", "Blank", "Aquarium"] {
+    tab.click(button)
+    expect_fresh_start(tab)
+  }
+
+  for address in [link_to([:start_here]), "/#work=", link_to([], scene: :lemons)] {
+    scroll_to_end(tab)
+    tab.visit(address)
+    expect_fresh_start(tab)
+    scroll_to_end(tab)
+    tab.reload()
+    expect_fresh_start(tab)
+  }
+
+  // A form that closes gives the focus back to its button, which is far down a narrow page.
+  tab.click("Add layer")
+  tab.back()
+  expect_fresh_start(tab)
+  scroll_to_end(tab)
+  tab.forward()
+  expect_fresh_start(tab)
+}
+
+test "on a phone, a step leaves the page where it is, and the page follows the keys in the outline" {
+  tab = open_on_touch_screen("/", 390, 844)
+  tab.hover("Hide Sea")
+  eye = tab.bounding_box("Hide Sea")
+  tab.tap("Hide Sea")
+  expect not is_at_top(tab) and tab.bounding_box("Show Sea").overlaps(eye)
+  for (key, name) in [("home", "Vignette"), ("end", "Dusk")] {
+    tab.press_in(css("[role=tree]"), key)
+    expect is_within(tab, row(name), 390, 844)
+  }
 }
 
 test "clicking and typing at random never breaks the page" {
