@@ -12,6 +12,7 @@ import ./steps { Steps }
 import ./suggestions { Progress, Suggestions }
 import ./tidy { TidyOptions }
 import ./toolbar { Toolbar }
+import ./top { StartAtTop }
 import ./verdict { Banner }
 import ./studio
 
@@ -26,6 +27,7 @@ view Page() {
       if @listener.press(event, commands.commands) is some(action) { commands.run(action) }
     }
   >
+    <StartAtTop key={studio.openings}/>
     <Toolbar/>
     <Notice/>
     <main class="workspace">

@@ -220,7 +220,11 @@ fn expect_fresh_start(tab: BrowserTab) {
   }
 }
 
-fn scroll_to_end(tab: BrowserTab) { tab.hover(css(".steps h2")) }
+fn scroll_to_end(tab: BrowserTab) {
+  tab.hover(css(".steps h2"))
+  tab.scroll_by(css(".steps h2"), 0.0, 1000.0)
+  wait(1s)
+}
 
 // There's a window here for each layout, tall and short.
 test "in any window, other work starts at the top, however it comes and wherever the page was" {
@@ -248,6 +252,23 @@ test "in any window, other work starts at the top, however it comes and wherever
   expect_fresh_start(tab)
   scroll_to_end(tab)
   tab.forward()
+  expect_fresh_start(tab)
+}
+
+test "a page that comes back shorter than it was left starts at the top too" {
+  set_time_limit(120s)
+  tab = open_on_touch_screen(link_to([:start_here]), 390, 844)
+
+  // No link holds the selection, whose settings and steps to try make the page longer.
+  tab.tap(row("Sea"))
+  scroll_to_end(tab)
+  if each(false, true) {
+    tab.reload()
+  } else {
+    tab.visit("/#work=")
+    tab.back()
+  }
+
   expect_fresh_start(tab)
 }
 

@@ -31,6 +31,9 @@ pub var subject = Subject.last_step
 pub var selected_id: Int? = none
 pub var form: Form? = none
 
+// How many times other work has been taken up, from an address, another scene or Repaint.
+pub var openings = 0
+
 // How many layers beneath the selected one are taken in when it's merged or grouped.
 pub var reach: Size = 1
 
@@ -104,6 +107,7 @@ pub fn repaint() {
 fn start(take fresh: Session) {
   @history.record(@session)
   @session = fresh
+  @openings += 1
   show_example()
 }
 
@@ -112,6 +116,7 @@ pub fn open(take opened: Session) {
   @history.clear()
   for count in 0..opened.changes.size { @history.record(opened.back_to(count)) }
   @session = opened
+  @openings += 1
   show_example()
 }
 
