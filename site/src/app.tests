@@ -284,6 +284,17 @@ test "on a phone, a step leaves the page where it is, and the page follows the k
   }
 }
 
+test "a small phone shows all four scene buttons whole, and a tap on Blank shifts nothing" {
+  set_time_limit(120s)
+  width = each(320, 344, 357)
+  tab = open_on_touch_screen("/", width, 700)
+  expect tab.count(scene_buttons) == 4 and is_within(tab, scene_buttons, width, 700)
+  expect not tab.overflows_horizontally(css("html"))
+  tab.tap("Blank")
+  expect is_at_top(tab) and is_within(tab, css(".top-bar"), width, 700)
+  expect tab.is_visible("There are no layers. Add one to begin.")
+}
+
 test "clicking and typing at random never breaks the page" {
   set_time_limit(240s)
   open_tab("/").run_random_steps(60)
