@@ -151,6 +151,7 @@ test "any window from 320 by 300 can show three rows, and reach every row, setti
       expect_three_rows(tab, height)
       for setting in ["Private", "Mask", "Opacity"] { tab.hover(setting) }
       for y in [0, 63] { scroll_to_pixel_row(tab, y, height) }
+      expect not tab.overflows_horizontally(css("html"))
     }
   }
 }
@@ -293,6 +294,19 @@ test "a small phone shows all four scene buttons whole, and a tap on Blank shift
   tab.tap("Blank")
   expect is_at_top(tab) and is_within(tab, css(".top-bar"), width, 700)
   expect tab.is_visible("There are no layers. Add one to begin.")
+}
+
+const bar_buttons = css(".top-bar button")
+
+// It tries every width of a small phone, and either side of each place where the layout changes.
+test "from 320 wide, every button of the top bar is whole, and nothing scrolls sideways" {
+  set_time_limit(600s)
+  tab = open_in_window(each("/", "/#work="), 320, 300, each(false, true))
+  for width in List.filled_by(61, index => 320 + index) + [559, 560, 859, 860, 1179, 1180] {
+    tab.resize(width, 300)
+    expect tab.count(bar_buttons) == 9 and is_within(tab, bar_buttons, width, 300)
+    for part in [css("html"), bar_buttons] { expect not tab.overflows_horizontally(part) }
+  }
 }
 
 test "clicking and typing at random never breaks the page" {
