@@ -58,3 +58,11 @@ h1 {
     flex: 1;
   }
 }
+
+/* The scenes' buttons give up their padding, and share whatever room their names leave. */
+@media (width < 360px) {
+  .segmented button {
+    flex: auto;
+    padding-inline: 0;
+  }
+}
