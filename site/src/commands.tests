@@ -1,5 +1,5 @@
 import test_tabs { css, open_tab, role }
-import ./driver { headline, row, row_names, set_opacity, subject }
+import ./driver { headline, progress, row, row_names, selected, set_opacity, step_rows, subject }
 
 with test_tabs
 
@@ -25,6 +25,32 @@ test "Escape cancels a preview, and the lowest layer has nothing to merge with" 
   tab.press("escape")
   tab.press("ctrl+e")
   expect subject(tab) == "Nothing has been done yet"
+}
+
+test "the key for a merge flattens a group that has nothing beneath it" {
+  tab = open_tab("/")
+  tab.click(row("Sky"))
+  tab.press("ctrl+e")
+  expect subject(tab) == "Preview: Flatten Sky" and headline(tab) == "Safe: all 6,144 pixels match"
+  tab.press("ctrl+enter")
+  expect progress(tab) == "Since the start 22 → 18 layers Same" and selected(tab) == "Sky"
+  expect tab.texts(css(".cause"))[0].ends_with("Layers above it cover a difference of 671 pixels.")
+}
+
+test "Escape leaves Since the start or a form, and Ctrl+Z in a form undoes no step" {
+  tab = open_tab("/")
+  for target in ["Hide Sea", css(".progress .choice")] { tab.click(target) }
+  expect subject(tab) == "Since the start"
+  tab.press("escape")
+  expect subject(tab) == "Last step: Hide Sea"
+
+  for target in [row("Rocks"), "Rename"] { tab.click(target) }
+  tab.type("Name", "Reef")
+  tab.press("ctrl+z")
+  expect tab.count(role(:dialog)) == 1 and step_rows(tab) == ["1. Hide Sea 1,702"]
+  tab.press("escape")
+  expect tab.count(role(:dialog)) == 0 and step_rows(tab) == ["1. Hide Sea 1,702"]
+  expect selected(tab) == "Rocks" and row_names(tab).has("Rocks")
 }
 
 test "the key for a merge that's refused says why, and previews nothing" {

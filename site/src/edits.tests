@@ -28,6 +28,17 @@ test "an added layer covers its rectangle, goes above the selection, and is then
   expect headline(tab) == "All 6,144 pixels match"
 }
 
+test "one pixel is counted in either corner, and a faint one counts since the start too" {
+  set_time_limit(120s)
+  tab = open_tab("/")
+  tab.click("Blank")
+  add_layer(tab, "#000000", [95, 63, 1, 1])
+  expect headline(tab) == "1 of 6,144 pixels differs"
+  add_layer(tab, "#fefefe", [0, 0, 1, 1])
+  expect headline(tab) == "1 of 6,144 pixels differs faintly"
+  expect progress(tab) == "Since the start 0 → 2 layers 2"
+}
+
 test "the last layer can be deleted, and Undo brings it back" {
   tab = open_tab("/")
   tab.click("Blank")

@@ -25,6 +25,16 @@ test "Blank has no layers, no preview and no Repaint" {
   expect drawn_color(tab, css("#picture"), 5, 5) == "#ffffff"
 }
 
+test "Repaint makes the next variation, with its own address, preview and merges" {
+  tab = open_tab("/")
+  tab.click("Repaint")
+  expect tab.address() == "/#work=C93QeoPhVQGdcOsCYMDyVQ"
+  expect subject(tab) == "Preview: Merge Light into Lighthouse"
+  expect headline(tab) == "Not safe: 917 of 6,144 pixels differ"
+  tab.click("Merge all")
+  expect tab.has_text(css(".cause"), "22 → 16 layers, in 2 rounds.")
+}
+
 test "Undo brings back the work that another scene or a repaint replaced" {
   tab = open_tab("/")
   tab.click("Merge all")
