@@ -6,10 +6,11 @@ import ./color { Blend, clear }
 import ./comparison { Comparison, Picture }
 import ./layer { Layer }
 import ./merge { merged_blend, outward_layers }
+import ./merge_all { left_out }
 import ./raster { Pixel }
 import ./render { composite }
 import ./run { find, layer_with_id }
-import ./suggest { Checks, left_out }
+import ./suggest { Checks }
 
 pub fn cause(change: Change) -> Text {
   if change.step is :merge_all_safe | :merge_all | :merge_suggested {

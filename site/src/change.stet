@@ -6,14 +6,13 @@ import ./comparison { Comparison, Picture, Verdict }
 import ./cover { compare_uncovered, matches_uncovered }
 import ./layer { Grouping, Layer, emptied, has_distinct_ids, inventory, row_count }
 import ./merge { can_merge, hidden_at, hidden_work, is_merge, is_on_show, merge }
+import ./merge_all { follows_rounds, is_round, merge_all, merge_suggested }
 import ./render { look_alike }
 import ./run { Run, find, has_place, is_place_of, layer_with_id, layers_in, level, level_at }
 import ./second_look {
   is_last_look, is_second_look, look_again, look_beneath, matches_beneath, switched_names,
 }
-import ./suggest {
-  Checks, Suggestion, follows_rounds, is_round, merge_all, merge_suggested, suggest,
-}
+import ./suggest { Checks, Suggestion, suggest }
 
 // The page's Merge all is `merge_all_safe`. The two after it are what Merge all once did:
 // `merge_all` gives no merge a last look, and `merge_suggested` is just its first round. Links from

@@ -51,3 +51,29 @@ pub fn rivals() -> List<Layer> {
 }
 
 pub fn run_of(layers: [Layer], id: Int) -> Run { find(layers, id) else panic("no layer {id}") }
+
+pub data Stroke { color: Color, from: u8, blend: Blend, opacity: Percent, is_hidden: Bool }
+
+// A gesture adds a layer, or puts the top few in a group.
+pub type Gesture = paint(Stroke) | gather(count: u8, grouping: Grouping)
+
+// A test that takes a sketch is given layers at random.
+pub type Sketch = List<Gesture> where it.size <= 8
+
+pub fn sketched(sketch: [Gesture]) -> List<Layer> {
+  var layers: List<Layer> = [wash(0, orange)]
+  for index, gesture in sketch {
+    match gesture {
+      :paint(it) => {
+        layer = wash(index + 1, it.color, it.from, Int(it.from) + 99, it.blend, it.opacity)
+        layers.push(Layer { ..layer, is_visible: not it.is_hidden })
+      }
+      :gather(count, grouping) => {
+        from = max(layers.size - count % 4, 0)
+        layers = layers[..from] + [group(index + 1, grouping, layers[from..].list())]
+      }
+    }
+  }
+
+  layers
+}

@@ -1,4 +1,4 @@
-part of suggest
+part of merge_all
 
 proof fn merge_spares_lower(made: Suggestion) {
   claim every lower: Run {
