@@ -4,6 +4,7 @@ import ./build { place_to_add }
 import ./change { Step }
 import ./entry { Patch }
 import ./layer { Layer, all_layers }
+import ./merge_all { Edition }
 import ./options { steps_for }
 import ./samples { run_of }
 import ./run
@@ -13,9 +14,7 @@ pub type Act =
   | tidy(layer: u8, reach: u8, choice: u8)
   | set(u8, Setting)
   | move(u8, into: u8?)
-  | merge_all
-  | merge_without_last_look
-  | merge_one_round
+  | merge_all(Edition)
   | add(above: u8?, shade: u8)
   | duplicate(u8)
   | rename(u8, namesake: u8)
@@ -34,9 +33,7 @@ pub fn step_for(layers: [Layer], act: Act) -> Step {
     }
     :set(layer, setting) => :set(place(layers, layer), setting)
     :move(layer, into) => :move(pick(layers, layer).id, into.map(it => pick(layers, it).id), none)
-    :merge_all => :merge_all_safe
-    :merge_without_last_look => :merge_all
-    :merge_one_round => :merge_suggested
+    :merge_all(edition) => :merge_all(edition)
     :add(above, shade) =>
       :build(place_to_add(layers, above.map(it => place(layers, it))), :add(patch(shade)))
     :duplicate(layer) => :build(place(layers, layer), :duplicate)

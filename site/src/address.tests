@@ -68,7 +68,7 @@ test "a link from when Merge all made one round gives back the layers and steps 
   // A press today finishes the job.
   tab.click("Merge all")
   expect tab.has_text(css(".cause"), "17 → 16 layers, in 1 round.")
-  expect tab.address() == link_to([:merge_suggested, :merge_all_safe])
+  expect tab.address() == link_to([:merge_all(:before_rounds), :merge_all(:current)])
 }
 
 test "a link from before the last look keeps the merges that its Merge all made, and stays Safe" {

@@ -6,17 +6,13 @@ import ./color { Blend, clear }
 import ./comparison { Comparison, Picture }
 import ./layer { Layer }
 import ./merge { merged_blend, outward_layers }
-import ./merge_all { left_out }
+import ./merge_all { Edition, left_out }
 import ./raster { Pixel }
 import ./render { composite }
 import ./run { find, layer_with_id }
-import ./suggest { Checks }
 
 pub fn cause(change: Change) -> Text {
-  if change.step is :merge_all_safe | :merge_all | :merge_suggested {
-    return omissions(change.comparison, change.step.checks())
-  }
-
+  if change.step is :merge_all(edition) { return omissions(change.comparison, edition) }
   if change.step is :start_here {
     return "Since the start compares with the layers as they are at this step."
   }
@@ -32,8 +28,7 @@ pub fn cause(change: Change) -> Text {
       blame(change, let_out(run.members(layers)[0], pixel), pixel)
     :ungroup(run) => ungroup_cause(change, run.members(layers)[0], pixel)
     :move(id, _, _) => move_cause(layer_with_id(layers, id), change.evidence())
-    :set(_, _) | :build(_, _) | :merge_all_safe | :merge_all | :merge_suggested | :start_here =>
-      none
+    :set(_, _) | :build(_, _) | :merge_all(_) | :start_here => none
   }
 
   found else measure(change.evidence())
@@ -51,8 +46,8 @@ pub fn measure(comparison: Comparison) -> Text {
 }
 
 // Merge all never changes the picture, but it may do less than its list promised.
-fn omissions(comparison: Comparison, checks: Checks) -> Text {
-  titles = left_out(comparison.before, comparison.after.layers, checks)
+fn omissions(comparison: Comparison, edition: Edition) -> Text {
+  titles = left_out(comparison.before, comparison.after.layers, edition)
     .map(suggestion => "“{Step.merge(suggestion.run).title(comparison.before.layers)}”")
   match titles {
     [] => measure(comparison)

@@ -188,7 +188,7 @@ test "a faint change is put down to a setting if that alone would mend it, and e
 }
 
 test "Merge all names a merge that another one made unsafe" {
-  step = each(Step.merge_all_safe, Step.merge_all, Step.merge_suggested)
+  step = Step.merge_all(each(Edition.all))
   expect cause(try_step(Picture(rivals()), step) else panic("both are listed"))
     == "“Flatten Group 1” was left out, since it wasn't safe after the others."
 }
@@ -200,9 +200,9 @@ test "an old link's Merge all names what it left out then, though neither merge 
   upper = group(2, :pass_through, [wash(20, ink, to: 0, blend: :add), wash(21, ink, to: 9)])
   shade = Layer { ..group(4, :private, [wash(3, dim), lower, upper]), blend: :lighten }
   picture = Picture([wash(5, gray), hidden(wash(6, rgb(0))), shade])
-  expect try_step(picture, :merge_all_safe) is none
-  change =
-    try_step(picture, each(Step.merge_all, Step.merge_suggested)) else panic("both were listed")
+  expect try_step(picture, :merge_all(:current)) is none
+  change = try_step(picture, Step.merge_all(each(Edition.before_last_look, Edition.before_rounds)))
+    else panic("both were listed")
   expect change.verdict() == :safe
   expect cause(change) == "“Flatten Group 1” was left out, since it wasn't safe after the others."
 }
@@ -214,9 +214,9 @@ test "after any drag, each merge that's listed for a round is either made or nam
     for moved in start.layers {
       for lower in start.layers {
         picture = try_step(start, :move(moved.id, none, lower.id))?.comparison.after else continue
-        change = try_step(picture, :merge_suggested) else continue
+        change = try_step(picture, :merge_all(:before_rounds)) else continue
         sentence = cause(change)
-        promised = suggest(picture, checks: :without_last_look)
+        promised = suggest(picture, edition: :before_rounds)
           .filter(it => not sentence.contains("“{Step.merge(it.run).title(picture.layers)}”"))
           .sum(it => it.saving())
         expect all_layers(change.comparison.after.layers).size

@@ -6,33 +6,23 @@ import ./comparison { Comparison, Picture, Verdict }
 import ./cover { compare_uncovered, matches_uncovered }
 import ./layer { Grouping, Layer, emptied, has_distinct_ids, inventory, row_count }
 import ./merge { can_merge, hidden_at, hidden_work, is_merge, is_on_show, merge }
-import ./merge_all { follows_rounds, is_round, merge_all, merge_suggested }
+import ./merge_all { Edition, is_merge_all, merge_all }
 import ./render { look_alike }
 import ./run { Run, find, has_place, is_place_of, layer_with_id, layers_in, level, level_at }
 import ./second_look {
   is_last_look, is_second_look, look_again, look_beneath, matches_beneath, switched_names,
 }
-import ./suggest { Checks, Suggestion, suggest }
+import ./suggest { Suggestion, suggest }
 
-// The page's Merge all is `merge_all_safe`. The two after it are what Merge all once did:
-// `merge_all` gives no merge a last look, and `merge_suggested` is just its first round. Links from
-// then have them, and their later steps count on the layers that they leave.
 pub type Step =
   | merge(Run)
-  | merge_all_safe
-  | merge_all
-  | merge_suggested
+  | merge_all(Edition)
   | group(Run, Grouping)
   | ungroup(Run)
   | move(id: Int, into: Int?, above: Int?)
   | set(Run, Setting)
   | build(Run, Edit)
   | start_here
-
-// How the merges that Merge all makes are checked.
-pub fn Step.checks(self) -> Checks {
-  if self is :merge_all | :merge_suggested { :without_last_look } else { :with_last_look }
-}
 
 // A step, what it does to today's picture, and what it would do if its layers were shown, and then
 // those beneath them too.
@@ -50,23 +40,15 @@ pub type Change {
       and is_on_show(@comparison.before.layers, run.path, run.from, run.to)
   }
   // The verdict is about this step, and no other.
-  claim is_outcome(@comparison.before, @step, @comparison.after.layers)
+  claim is_outcome(@comparison.before, @step, @comparison.after)
   claim loses_no_work(@comparison.before.layers, @step, @comparison.after.layers)
   claim if has_distinct_ids(@comparison.before.layers) {
     has_distinct_ids(@comparison.after.layers)
   }
   // Merge all took as many rounds as it says, and no other step has any.
   claim match @step {
-    :merge_all_safe =>
-      follows_rounds(@comparison.before, @comparison.after.layers, :with_last_look, @rounds)
-    :merge_all =>
-      follows_rounds(@comparison.before, @comparison.after.layers, :without_last_look, @rounds)
-    :merge_suggested => @rounds == 1
+    :merge_all(edition) => is_merge_all(@comparison.before, @comparison.after, edition, @rounds)
     else => @rounds == 0
-  }
-  // After Merge all, there's nothing left to suggest.
-  claim if @step is :merge_all_safe | :merge_all {
-    suggest(@comparison.after, @step.checks()).is_empty()
   }
   // Every grouping, ungrouping or move that leaves today's picture alone gets a second look.
   claim (@second_look is not none)
@@ -95,13 +77,7 @@ spec fn is_second_look_at(step: Step, today: Comparison, second: Comparison) -> 
           and is_second_look(today, taken, put, second)
       }
     }
-    :merge(_)
-      | :merge_all_safe
-      | :merge_all
-      | :merge_suggested
-      | :set(_, _)
-      | :build(_, _)
-      | :start_here => false
+    :merge(_) | :merge_all(_) | :set(_, _) | :build(_, _) | :start_here => false
   }
 }
 
@@ -117,8 +93,7 @@ spec fn is_last_look_at(step: Step, today: Comparison, last: Comparison) -> Bool
           and is_last_look(before, after, taken, put, was, now)
       }
     }
-    :merge_all_safe | :merge_all | :merge_suggested | :set(_, _) | :build(_, _) | :start_here =>
-      false
+    :merge_all(_) | :set(_, _) | :build(_, _) | :start_here => false
   }
 }
 
@@ -134,19 +109,16 @@ spec fn spoils_nothing_beneath(before: [Layer], step: Step, after: [Layer]) -> B
       }
     }
     // Merge all answers for each of its merges, and the rest aren't tidying.
-    :merge_all_safe | :merge_all | :merge_suggested | :set(_, _) | :build(_, _) | :start_here =>
-      true
+    :merge_all(_) | :set(_, _) | :build(_, _) | :start_here => true
   }
 }
 
 // What each step has to do.
-pub spec fn is_outcome(picture: Picture, step: Step, after: [Layer]) -> Bool {
-  before = picture.layers
+pub spec fn is_outcome(picture: Picture, step: Step, made: Picture) -> Bool {
+  (before, after) = (picture.layers, made.layers)
   match step {
     :merge(run) => can_merge(before, run) and after == merge(before, run)
-    :merge_all_safe | :merge_all => row_count(after) < row_count(before)
-      and any rounds: Int { follows_rounds(picture, after, step.checks(), rounds) }
-    :merge_suggested => is_round(picture, after, :without_last_look)
+    :merge_all(edition) => any rounds: Int { is_merge_all(picture, made, edition, rounds) }
     :group(run, grouping) => is_grouping(before, after, run, grouping)
     :ungroup(run) => is_ungrouping(before, after, run)
     :move(id, into, above) => is_move(before, after, id, into, above)
@@ -160,8 +132,7 @@ pub spec fn is_outcome(picture: Picture, step: Step, after: [Layer]) -> Bool {
 pub spec fn loses_no_work(before: [Layer], step: Step, after: [Layer]) -> Bool {
   match step {
     :merge(_) => hidden_work(after) == hidden_work(before)
-    :merge_all_safe | :merge_all | :merge_suggested =>
-      hidden_work(after) == hidden_work(before) and look_alike(before, after)
+    :merge_all(_) => hidden_work(after) == hidden_work(before) and look_alike(before, after)
     :group(run, grouping) => level(after, run.path).get(run.from) is some(folder)
       and is_permutation(inventory(after), inventory(before) + [emptied(folder)])
       and (grouping == :private or look_alike(before, after))
@@ -189,13 +160,13 @@ pub fn Step.fits(self, layers: [Layer]) -> Bool {
     :build(place, :add(_)) =>
       result == (place.size() == 0 and has_place(layers, place.path, place.to))
     :set(place, _) | :build(place, _) => result == (layers_in(layers, place).size == 1)
-    :move(_, _, _) | :merge_all_safe | :merge_all | :merge_suggested | :start_here => result
+    :move(_, _, _) | :merge_all(_) | :start_here => result
   }
 
   run = match self {
     :merge(it) | :group(it, _) | :ungroup(it) | :set(it, _) | :build(it, _) => it
     // A move looks up its own layers, and is refused if one is missing.
-    :move(_, _, _) | :merge_all_safe | :merge_all | :merge_suggested | :start_here => return true
+    :move(_, _, _) | :merge_all(_) | :start_here => return true
   }
 
   if not has_place(layers, run.path, run.to) { return false }
@@ -224,8 +195,7 @@ pub fn try_step(picture: Picture, take step: Step) -> Change? {
     :merge(run) => if row_count(layers_in(picture.layers, run)) > 1 {
       (result is not none) == can_merge(picture.layers, run)
     }
-    :merge_all_safe | :merge_all | :merge_suggested =>
-      suggest(picture, step.checks()).is_empty() or result is not none
+    :merge_all(edition) => suggest(picture, edition).is_empty() or result is not none
     :group(_, _) => result is not none
     :ungroup(run) => (result is not none) == layers_in(picture.layers, run)[0].is_visible
     :move(id, into, above) => (result is none)
@@ -264,8 +234,7 @@ fn further_looks(step: Step, today: Comparison) -> (Comparison?, Comparison?) {
       put = find(today.after.layers, id) else panic("a move loses no layer")
       both_looks(today, taken, put)
     }
-    :merge_all_safe | :merge_all | :merge_suggested | :set(_, _) | :build(_, _) | :start_here =>
-      (none, none)
+    :merge_all(_) | :set(_, _) | :build(_, _) | :start_here => (none, none)
   }
 }
 
@@ -305,7 +274,7 @@ pub fn Change.switched_on(self) -> List<Text> {
 
 // Trying a suggestion gives the very layers that were checked, and the verdict Safe.
 pub proof fn suggested_step_is_safe(suggestion: Suggestion) {
-  require suggestion.checks == :with_last_look
+  require suggestion.edition == :current
   claim if try_step(suggestion.before, :merge(suggestion.run)) returns tried {
     tried is some(change)
       and change.comparison.after.layers == suggestion.after.layers
@@ -318,8 +287,7 @@ fn outcome(picture: Picture, step: Step) -> (Picture, Int)? {
   layers = picture.layers
   after: Picture? = match step {
     :merge(run) => if can_merge(layers, run) { Picture(merge(layers, run)) } else { none }
-    :merge_all_safe | :merge_all => return merge_all(picture, step.checks())
-    :merge_suggested => return (merge_suggested(picture, step.checks()), 1)
+    :merge_all(edition) => return merge_all(picture, edition)
     :group(run, grouping) => Picture(arrange.group(layers, run, grouping))
     :ungroup(run) => if step.obstacle(layers) is none {
       Picture(arrange.ungroup(layers, run))
@@ -354,12 +322,7 @@ pub fn Change.made_id(self) -> Int? {
       level_at(@comparison.after.layers, run.path).get(run.from)?.id
     :build(run, :duplicate) => level_at(@comparison.after.layers, run.path)[run.to].id
     :move(id, _, _) => id
-    :merge_all_safe
-      | :merge_all
-      | :merge_suggested
-      | :set(_, _)
-      | :build(_, :rename(_) | :delete)
-      | :start_here => none
+    :merge_all(_) | :set(_, _) | :build(_, :rename(_) | :delete) | :start_here => none
   }
 }
 
@@ -384,7 +347,7 @@ pub fn Change.title(self) -> Text { @step.title(@comparison.before.layers) }
 pub fn Step.title(self, layers: [Layer]) -> Text {
   match self {
     :merge(run) => merge_title(run.members(layers))
-    :merge_all_safe | :merge_all | :merge_suggested => "Make all the suggested merges"
+    :merge_all(_) => "Make all the suggested merges"
     :group(run, :private) => "Group {names(run.members(layers))} privately"
     :group(run, :pass_through) => "Group {names(run.members(layers))} as pass-through"
     :ungroup(run) => "Ungroup {names(run.members(layers))}"

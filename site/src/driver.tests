@@ -2,7 +2,7 @@
 import test_tabs { BrowserTab, css }
 import ./change { Step }
 import ./color { Color }
-import ./link { Work }
+import ./link { work_with }
 import ./scene { Scene }
 
 pub fn row(name: Str) -> Text { css(".layer-name", text: name) }
@@ -93,6 +93,6 @@ pub const reported_rows: List<Text> = [
   "5. Merge Sun into Dusk 587",
 ]
 
-pub fn link_to(take steps: List<Step>, scene: Scene = :lighthouse, variation: Int = 1) -> Text {
-  "/#{link.write(Work { scene, variation, steps })}"
+pub fn link_to(steps: [Step], scene: Scene = :lighthouse, variation: Int = 1) -> Text {
+  "/#{link.write(work_with(steps, scene, variation))}"
 }

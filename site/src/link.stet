@@ -3,7 +3,7 @@
 import bytes { Bytes }
 import codec
 import crc
-import ./change { Step }
+import ./saved_step { SavedStep, restore, save }
 import ./scene { Scene }
 import ./session { Session }
 
@@ -11,7 +11,7 @@ pub const max_steps = 200
 
 const prefix = "work="
 
-pub data Work { scene: Scene, variation: Int, steps: List<Step> }
+pub data Work { scene: Scene, variation: Int, steps: List<SavedStep> }
 
 // People keep links, so a later version of the page has to read the same bytes.
 Work is Bytes { is_saved = true }
@@ -21,7 +21,7 @@ pub spec fn holds(work: Work, session: Session) -> Bool {
   work.scene == session.scene
     and work.variation == session.variation
     and work.steps.size == min(session.changes.size, 200)
-    and every i in 0..work.steps.size { work.steps[i] == session.changes[i].step }
+    and every i in 0..work.steps.size { restore(work.steps[i]) == session.changes[i].step }
 }
 
 pub fn work_of(session: Session) -> Work {
@@ -31,7 +31,7 @@ pub fn work_of(session: Session) -> Work {
   Work {
     scene: session.scene,
     variation: session.variation,
-    steps: held.map(change => change.step),
+    steps: held.map(change => save(change.step)),
   }
 }
 
@@ -65,18 +65,18 @@ fn replay(work: Work) -> Session? {
   if work.steps.size > max_steps or not work.scene.has_variation(work.variation) { return none }
 
   var session = Session(work.scene, work.variation)
-  for done, step in work.steps {
+  for done, saved in work.steps {
     invariant session.scene == work.scene
       and session.variation == work.variation
       and session.changes.size == done
-    invariant every i in 0..done { session.changes[i].step == work.steps[i] }
+    invariant every i in 0..done { session.changes[i].step == restore(work.steps[i]) }
     invariant every made: Session {
       if holds(work, made) {
         session.painted == made.painted and session.changes == made.changes[..done]
       }
     }
 
-    session = try session.after(step)
+    session = try session.after(restore(saved))
   }
 
   session

@@ -1,13 +1,16 @@
 import ./acts { Acts, step_for }
 import ./cause { cause }
+import ./change { Step }
 import ./entry { Patch }
 import ./run { Run }
 
 fn top_level(from: Size, to: Size) -> Run { Run { path: [], from, to } }
 
-fn lighthouse(take steps: List<Step>) -> Text {
-  write(Work { scene: :lighthouse, variation: 1, steps })
+pub fn work_with(steps: [Step], scene: Scene = :lighthouse, variation: Int = 1) -> Work {
+  Work { scene, variation, steps: steps.map(step => save(step)) }
 }
+
+fn lighthouse(steps: [Step]) -> Text { write(work_with(steps)) }
 
 fn switching_sea(count: Int) -> List<Step> {
   List.filled_by(count, index => Step.set(top_level(1, 2), :visible(index % 2 == 1)))
@@ -16,7 +19,7 @@ fn switching_sea(count: Int) -> List<Step> {
 // It has one step of each kind that the first version had.
 fn sample() -> List<Step> {
   [
-    :merge_suggested,
+    :merge_all(:before_rounds),
     :set(top_level(1, 2), :visible(false)),
     :set(top_level(2, 3), :opacity(35)),
     :set(top_level(2, 3), :blend(:overlay)),
@@ -56,21 +59,22 @@ test "a link that the first version wrote still has the same steps" {
     "CA8I4MYNhCrgVsckBAEDAeBHCODGDYQq4FbHJAgFAwSE2UzxiPjUwJSAmICMxPy_DqTwvYj7CODGDYQq4FbHJAQB",
     "AwIgjwPJV",
   ]
-  expect read(pieces.join("")) == Work { scene: :lighthouse, variation: 1, steps: sample() }
+  expect read(pieces.join("")) == work_with(sample())
 }
 
 test "a link that was written with Merge all's rounds still has that step" {
-  expect read("work=Vtcm0oPhVQGdcOsBYcDxWcDyVQ")
-    == Work { scene: :lighthouse, variation: 1, steps: [:merge_all] }
+  expect read("work=Vtcm0oPhVQGdcOsBYcDxWcDyVQ") == work_with([:merge_all(:before_last_look)])
 }
 
 test "a link that was written with Merge all's last look still has that step" {
-  expect read("work=hS4-vYPhVQGdcOsBYcA-WMDyVQ")
-    == Work { scene: :lighthouse, variation: 1, steps: [:merge_all_safe] }
+  expect read("work=hS4-vYPhVQGdcOsBYcA-WMDyVQ") == work_with([:merge_all(:current)])
 }
 
 test "a link that's cut short anywhere, or has any character changed or added, is damaged" {
-  text = lighthouse(sample() + [:merge_all, :build(top_level(0, 1), :duplicate), :merge_all_safe])
+  text = lighthouse(
+    sample()
+      + [:merge_all(:before_last_look), :build(top_level(0, 1), :duplicate), :merge_all(:current)]
+  )
   expect open(text)?.changes.size == 18
   for size in 0..text.size {
     expect open(text[..size]) is none
@@ -121,7 +125,7 @@ test "a link can't pass the limit on layers, or name a variation that there isn'
 
 // A link with some of its bytes replaced, and a checksum to match.
 fn forged(take step: Step, honest: [u8], swapped: [u8]) -> Text {
-  original = bytes.encode(Work { scene: :lighthouse, variation: 1, steps: [step] })
+  original = bytes.encode(work_with([step]))
   expect original.contains(honest)
   body = original.replace(honest, swapped)
   prefix + codec.base64_url(concat([crc.crc32(0, body).be_bytes(), body]))
@@ -148,6 +152,6 @@ test "a link holds the first 200 steps, in under 8,000 characters, and one with 
 
 test "whatever step a link has, it's refused or can be put into words" (scene: Scene, step: Step) {
   set_time_limit(120s)
-  session = open(write(Work { scene, variation: 1, steps: [step] })) else return
+  session = open(write(work_with([step], scene))) else return
   expect session.last_change() is some(change) and change.title() != "" and cause(change) != ""
 }

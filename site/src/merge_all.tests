@@ -9,10 +9,7 @@ test "merging all keeps a hidden group, and a hidden layer between two runs" {
   storm = hidden(group(5, :private, [wash(3, gray), hidden(wash(4, slate))]))
   inside = [wash(6, gray, to: 9), wash(7, slate, to: 5), hidden(wash(8, gray))]
   shown = group(11, :pass_through, inside + [wash(9, gray, to: 3), wash(10, slate, to: 1)])
-  tidied = merge_suggested(
-    Picture([wash(1, orange), wash(2, gray, to: 20), storm, shown]),
-    :with_last_look,
-  )
+  tidied = merge_round(Picture([wash(1, orange), wash(2, gray, to: 20), storm, shown]), :current)
   expect shape(tidied.layers) == "1 5[3 4] 11[6 8 9]"
   expect tidied.layers[1] == storm and tidied.layers[2].children()[1] == inside[2]
 }
@@ -20,16 +17,16 @@ test "merging all keeps a hidden group, and a hidden layer between two runs" {
 test "of two merges that are only safe apart, just one is made" {
   picture = Picture(rivals())
   expect suggest(picture).size == 2
-  tidied = merge_suggested(picture, :with_last_look)
+  tidied = merge_round(picture, :current)
   expect shape(tidied.layers) == "5 4[3 1[10 11] 2]" and tidied.colors == picture.colors
 }
 
 // The layers after Merge all, its rounds, and the layers of each merge that it left out.
 fn finished(take layers: List<Layer>) -> (Text, Int, List<Text>) {
   picture = Picture(layers)
-  (tidied, rounds) = merge_all(picture, :with_last_look)
-  omitted = left_out(picture, tidied.layers, :with_last_look)
-    .map(it => shape(it.run.members(picture.layers)))
+  (tidied, rounds) = merge_all(picture, :current)
+  omitted =
+    left_out(picture, tidied.layers, :current).map(it => shape(it.run.members(picture.layers)))
   (shape(tidied.layers), rounds, omitted)
 }
 
@@ -71,7 +68,7 @@ test "a merge that comes up in a later round, and is left out of it, isn't named
     group(id / 10, :pass_through, [tint, group(id + 2, :private, [ink])])
   })
 
-  expect suggested(merge_suggested(Picture(in_shade(deep)), :with_last_look).layers)
+  expect suggested(merge_round(Picture(in_shade(deep)), :current).layers)
     == ["2[20 22]", "1[10 12]"]
   expect finished(in_shade(deep)) == ("5 4[3 6 1[10 12] 2]", 2, [])
 }
@@ -83,7 +80,7 @@ fn finished_slowly(layers: [Layer]) -> (Text, Int, List<Text>) {
   while not suggest(picture).is_empty() {
     rounds += 1
     for suggestion in suggest(copy picture) {
-      made = try_merge(picture, suggestion.run, :with_last_look) else continue
+      made = try_merge(picture, suggestion.run, :current) else continue
       merged += all_layers(suggestion.run.members(picture.layers)).map(layer => layer.id)
       picture = made.after
     }

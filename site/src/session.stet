@@ -133,13 +133,7 @@ pub fn Session.first_to_go_wrong(self) -> Size? {
 }
 
 spec fn went_wrong(change: Change) -> Bool {
-  change.step is :merge(_)
-      | :merge_all_safe
-      | :merge_all
-      | :merge_suggested
-      | :group(_, _)
-      | :ungroup(_)
-      | :move(_, _, _)
+  change.step is :merge(_) | :merge_all(_) | :group(_, _) | :ungroup(_) | :move(_, _, _)
     and change.verdict() != :safe
 }
 

@@ -2,6 +2,7 @@ import ./acts { Acts, step_for }
 import ./cause { cause }
 import ./comparison { Comparison }
 import ./layer { Layer, all_layers }
+import ./merge_all { Edition }
 import ./run { Run }
 import ./samples { run_of }
 import ./suggest { suggest }
@@ -61,8 +62,7 @@ test "the first step to go wrong is tidying that isn't Safe, after the latest St
 
 test "after Merge all, hiding the sea gives just what it would have without the merges" {
   start = Session(:lighthouse, 1)
-  tidied = start.after(each(Step.merge_all_safe, Step.merge_all, Step.merge_suggested))
-    else panic("there are suggestions")
+  tidied = start.after(Step.merge_all(each(Edition.all))) else panic("there are suggestions")
   expect tidied.hiding("Sea").picture.colors == start.hiding("Sea").picture.colors
 }
 
@@ -90,7 +90,7 @@ test "after any drag, Merge all changes no pixel, and leaves nothing to suggest"
   for moved in start.picture.layers {
     for lower in start.picture.layers {
       dragged = start.after(:move(moved.id, none, lower.id)) else continue
-      tidied = dragged.taking(:merge_all_safe).picture
+      tidied = dragged.taking(:merge_all(:current)).picture
       expect tidied.colors == dragged.picture.colors and suggest(tidied).is_empty()
     }
   }

@@ -5,16 +5,13 @@ import ./comparison { Comparison, Picture }
 import ./cover { compare_uncovered, matches_uncovered }
 import ./layer { all_layers, row_count }
 import ./merge { can_merge, hidden_work, is_merge, is_on_show, merge }
+import ./merge_all { Edition }
 import ./render { look_alike }
 import ./run { Run, end_at, is_beneath, layers_in, level_at, start_at }
 import ./second_look { look_beneath, matches_beneath }
 
-// The page always gives a merge its last look. A link from before there was one has to make the
-// merges that it made then.
-pub type Checks = with_last_look | without_last_look
-
 pub type Suggestion {
-  pub readonly checks: Checks,
+  pub readonly edition: Edition,
   pub readonly run: Run,
   pub readonly before: Picture,
   pub readonly after: Picture,
@@ -23,7 +20,7 @@ pub type Suggestion {
   claim is_merge(@before.layers, @after.layers, @run)
   claim look_alike(@before.layers, @after.layers)
   claim matches_uncovered(@before.layers, @after.layers, @run)
-  claim if @checks == :with_last_look { matches_beneath(@before.layers, @after.layers, @run, @run) }
+  claim if @edition == :current { matches_beneath(@before.layers, @after.layers, @run, @run) }
   // Nothing that's hidden is lost to it.
   claim is_on_show(@before.layers, @run.path, @run.from, @run.to)
   claim hidden_work(@after.layers) == hidden_work(@before.layers)
@@ -39,35 +36,38 @@ pub fn Suggestion.saving(self) -> Int {
   all_layers(@run.members(@before.layers)).size - 1
 }
 
-pub fn try_merge(picture: Picture, run: Run, checks: Checks) -> Suggestion? {
+pub fn try_merge(picture: Picture, run: Run, edition: Edition) -> Suggestion? {
   proved require row_count(layers_in(picture.layers, run)) > 1
   claim if result is some(found) {
-    found.before == picture and found.run == run and found.checks == checks
+    found.before == picture and found.run == run and found.edition == edition
   }
 
   claim (result is not none)
     == (can_merge(picture.layers, run)
       and look_alike(picture.layers, merge(picture.layers, run))
       and matches_uncovered(picture.layers, merge(picture.layers, run), run)
-      and (checks == :without_last_look
+      and (edition != :current
         or matches_beneath(picture.layers, merge(picture.layers, run), run, run)))
 
   if not can_merge(picture.layers, run) { return none }
   trial = Comparison(copy picture, Picture(merge(picture.layers, run)))
   if trial.verdict() != :safe { return none }
   if compare_uncovered(picture.layers, trial.after.layers, run).verdict() != :safe { return none }
-  if checks == :with_last_look and look_beneath(trial, run, run).verdict() != :safe { return none }
-  Suggestion { checks, run, before: trial.before, after: trial.after }
+  if edition.gives_last_look and look_beneath(trial, run, run).verdict() != :safe { return none }
+  Suggestion { edition, run, before: trial.before, after: trial.after }
 }
 
 // The suggestions are in the outline's order, from the top down, and no two share a layer.
-pub fn suggest(picture: Picture, checks: Checks = :with_last_look) -> List<Suggestion> {
-  claim every suggestion in result { suggestion.before == picture and suggestion.checks == checks }
+pub fn suggest(picture: Picture, edition: Edition = :current) -> List<Suggestion> {
+  claim every suggestion in result {
+    suggestion.before == picture and suggestion.edition == edition
+  }
+
   claim every later in 0..result.size {
     every earlier in 0..later { is_beneath(result[later].run, result[earlier].run) }
   }
 
-  suggest_within(picture, [], checks).reversed()
+  suggest_within(picture, [], edition).reversed()
 }
 
 spec fn goes_upward(suggestions: [Suggestion]) -> Bool {
@@ -76,8 +76,11 @@ spec fn goes_upward(suggestions: [Suggestion]) -> Bool {
   }
 }
 
-fn suggest_within(picture: Picture, path: [Size], checks: Checks) -> List<Suggestion> {
-  claim every suggestion in result { suggestion.before == picture and suggestion.checks == checks }
+fn suggest_within(picture: Picture, path: [Size], edition: Edition) -> List<Suggestion> {
+  claim every suggestion in result {
+    suggestion.before == picture and suggestion.edition == edition
+  }
+
   claim every suggestion in result { path.is_prefix_of(suggestion.run.path) }
   claim goes_upward(result)
 
@@ -91,9 +94,9 @@ fn suggest_within(picture: Picture, path: [Size], checks: Checks) -> List<Sugges
     invariant goes_upward(found)
 
     if layers[position].is_group() {
-      found.append(suggest_for_group(picture, path, position, checks))
+      found.append(suggest_for_group(picture, path, position, edition))
       position += 1
-    } else if longest_run(picture, path, position, checks) is some(suggestion) {
+    } else if longest_run(picture, path, position, edition) is some(suggestion) {
       position = suggestion.run.to
       found.push(suggestion)
     } else {
@@ -110,9 +113,12 @@ fn suggest_for_group(
   picture: Picture,
   path: [Size],
   position: Size,
-  checks: Checks,
+  edition: Edition,
 ) -> List<Suggestion> {
-  claim every suggestion in result { suggestion.before == picture and suggestion.checks == checks }
+  claim every suggestion in result {
+    suggestion.before == picture and suggestion.edition == edition
+  }
+
   claim every suggestion in result {
     path.is_prefix_of(suggestion.run.path)
       and start_at(suggestion.run, path.size) == position
@@ -124,17 +130,17 @@ fn suggest_for_group(
   inside = level_at(picture.layers, path)[position].children()
   if not inside.is_empty() and not inside.any(layer => layer.is_group()) {
     whole = Run { path: path.list(), from: position, to: position + 1 }
-    if try_merge(picture, whole, checks) is some(suggestion) { return [suggestion] }
+    if try_merge(picture, whole, edition) is some(suggestion) { return [suggestion] }
   }
 
-  suggest_within(picture, path + [position], checks)
+  suggest_within(picture, path + [position], edition)
 }
 
 // Takes in layers of paint from `from` upward, for as long as the merge stays safe.
-fn longest_run(picture: Picture, path: [Size], from: Size, checks: Checks) -> Suggestion? {
+fn longest_run(picture: Picture, path: [Size], from: Size, edition: Edition) -> Suggestion? {
   claim if result is some(found) {
     found.before == picture
-      and found.checks == checks
+      and found.edition == edition
       and found.run.path == path
       and found.run.from == from
   }
@@ -143,7 +149,7 @@ fn longest_run(picture: Picture, path: [Size], from: Size, checks: Checks) -> Su
   var longest: Suggestion? = none
   for last in from + 1..layers.size {
     if layers[last].is_group() { break }
-    longest = try_merge(picture, Run { path: path.list(), from, to: last + 1 }, checks) else break
+    longest = try_merge(picture, Run { path: path.list(), from, to: last + 1 }, edition) else break
   }
 
   longest

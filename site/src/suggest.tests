@@ -1,6 +1,6 @@
 import ./arrange
 import ./layer { Grouping, Layer }
-import ./merge_all { merge_suggested }
+import ./merge_all { merge_round }
 import ./render { render }
 import ./samples {
   Sketch, Stroke, gray, group, hidden, nested, orange, run_of, shape, sketched, slate, wash,
@@ -57,7 +57,7 @@ test "suggestions shrink the stack by what they say, and never share a layer" (s
   }
 
   // Merging them all reaches no layer that wasn't listed.
-  left = all_layers(merge_suggested(picture, :with_last_look).layers).map(layer => layer.id)
+  left = all_layers(merge_round(picture, :current).layers).map(layer => layer.id)
   expect all_layers(picture.layers).all(layer => left.has(layer.id) or merged.has(layer.id))
 }
 

@@ -12,7 +12,7 @@ pub view Suggestions() {
     <header>
       <h2>"Safe merges"</h2>
       if not @found.is_empty() {
-        <button class="small" on.click={studio.apply(:merge_all_safe)}>"Merge all"</button>
+        <button class="small" on.click={studio.apply(:merge_all(:current))}>"Merge all"</button>
       }
     </header>
     if @found.is_empty() {
