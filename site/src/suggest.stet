@@ -10,6 +10,7 @@ import ./render { look_alike }
 import ./run { Run, end_at, is_beneath, layers_in, level_at, start_at }
 import ./second_look { look_beneath, matches_beneath }
 
+// Its edition is the current one, unless it was found for Merge all in an old link.
 pub type Suggestion {
   pub readonly edition: Edition,
   pub readonly run: Run,
@@ -67,7 +68,14 @@ pub fn suggest(picture: Picture, edition: Edition = :current) -> List<Suggestion
     every earlier in 0..later { is_beneath(result[later].run, result[earlier].run) }
   }
 
-  suggest_within(picture, [], edition).reversed()
+  Search { picture, edition }.within([]).reversed()
+}
+
+// What stays the same all through one search.
+data Search { picture: read Picture, edition: Edition }
+
+spec fn Search.is_source_of(self, suggestion: Suggestion) -> Bool {
+  suggestion.before == @picture and suggestion.edition == @edition
 }
 
 spec fn goes_upward(suggestions: [Suggestion]) -> Bool {
@@ -76,15 +84,12 @@ spec fn goes_upward(suggestions: [Suggestion]) -> Bool {
   }
 }
 
-fn suggest_within(picture: Picture, path: [Size], edition: Edition) -> List<Suggestion> {
-  claim every suggestion in result {
-    suggestion.before == picture and suggestion.edition == edition
-  }
-
+fn Search.within(self, path: [Size]) -> List<Suggestion> {
+  claim every suggestion in result { @is_source_of(suggestion) }
   claim every suggestion in result { path.is_prefix_of(suggestion.run.path) }
   claim goes_upward(result)
 
-  layers = level_at(picture.layers, path)
+  layers = level_at(@picture.layers, path)
   var found = List<Suggestion>(), position: Size = 0
   while position < layers.size {
     invariant every done in found {
@@ -94,9 +99,9 @@ fn suggest_within(picture: Picture, path: [Size], edition: Edition) -> List<Sugg
     invariant goes_upward(found)
 
     if layers[position].is_group() {
-      found.append(suggest_for_group(picture, path, position, edition))
+      found.append(@for_group(path, position))
       position += 1
-    } else if longest_run(picture, path, position, edition) is some(suggestion) {
+    } else if @longest_run(path, position) is some(suggestion) {
       position = suggestion.run.to
       found.push(suggestion)
     } else {
@@ -109,16 +114,8 @@ fn suggest_within(picture: Picture, path: [Size], edition: Edition) -> List<Sugg
 
 // Only an innermost group is offered whole. Flattening everything is nearly always safe, but it's
 // no help to someone who wants to keep working.
-fn suggest_for_group(
-  picture: Picture,
-  path: [Size],
-  position: Size,
-  edition: Edition,
-) -> List<Suggestion> {
-  claim every suggestion in result {
-    suggestion.before == picture and suggestion.edition == edition
-  }
-
+fn Search.for_group(self, path: [Size], position: Size) -> List<Suggestion> {
+  claim every suggestion in result { @is_source_of(suggestion) }
   claim every suggestion in result {
     path.is_prefix_of(suggestion.run.path)
       and start_at(suggestion.run, path.size) == position
@@ -127,29 +124,27 @@ fn suggest_for_group(
 
   claim goes_upward(result)
 
-  inside = level_at(picture.layers, path)[position].children()
+  inside = level_at(@picture.layers, path)[position].children()
   if not inside.is_empty() and not inside.any(layer => layer.is_group()) {
     whole = Run { path: path.list(), from: position, to: position + 1 }
-    if try_merge(picture, whole, edition) is some(suggestion) { return [suggestion] }
+    if try_merge(@picture, whole, @edition) is some(suggestion) { return [suggestion] }
   }
 
-  suggest_within(picture, path + [position], edition)
+  @within(path + [position])
 }
 
 // Takes in layers of paint from `from` upward, for as long as the merge stays safe.
-fn longest_run(picture: Picture, path: [Size], from: Size, edition: Edition) -> Suggestion? {
+fn Search.longest_run(self, path: [Size], from: Size) -> Suggestion? {
   claim if result is some(found) {
-    found.before == picture
-      and found.edition == edition
-      and found.run.path == path
-      and found.run.from == from
+    @is_source_of(found) and found.run.path == path and found.run.from == from
   }
 
-  layers = level_at(picture.layers, path)
+  layers = level_at(@picture.layers, path)
   var longest: Suggestion? = none
   for last in from + 1..layers.size {
     if layers[last].is_group() { break }
-    longest = try_merge(picture, Run { path: path.list(), from, to: last + 1 }, edition) else break
+    longest =
+      try_merge(@picture, Run { path: path.list(), from, to: last + 1 }, @edition) else break
   }
 
   longest
