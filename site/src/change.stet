@@ -3,15 +3,15 @@
 import ./arrange { Setting, free_name, is_grouping, is_move, is_ungrouping }
 import ./build { Edit, build, is_edit, makes_too_many }
 import ./comparison { Comparison, Picture, Verdict }
-import ./cover { compare_uncovered, matches_uncovered }
+import ./cover_check { cover_check, passes_cover_check }
 import ./layer { Grouping, Layer, emptied, has_distinct_ids, inventory, row_count }
+import ./looks {
+  is_last_look, is_second_look, last_look, passes_last_look, second_look, switched_names,
+}
 import ./merge { can_merge, hidden_at, hidden_work, is_merge, is_on_show, merge }
 import ./merge_all { Edition, is_merge_all, merge_all }
 import ./render { look_alike }
 import ./run { Run, find, has_place, is_place_of, layer_with_id, layers_in, level, level_at }
-import ./second_look {
-  is_last_look, is_second_look, look_again, look_beneath, matches_beneath, switched_names,
-}
 import ./suggest { Suggestion, suggest }
 
 pub type Step =
@@ -24,8 +24,7 @@ pub type Step =
   | build(Run, Edit)
   | start_here
 
-// A step, what it does to today's picture, and what it would do if its layers were shown, and then
-// those beneath them too.
+// A step, what it does to today's picture, and what it does in each look that it gets.
 pub type Change {
   pub readonly step: Step,
   pub readonly comparison: Comparison,
@@ -100,12 +99,12 @@ spec fn is_last_look_at(step: Step, today: Comparison, last: Comparison) -> Bool
 // Whether showing the layers that lie beneath a step would bring the artist no surprise.
 spec fn spoils_nothing_beneath(before: [Layer], step: Step, after: [Layer]) -> Bool {
   match step {
-    :merge(run) | :group(run, _) | :ungroup(run) => matches_beneath(before, after, run, run)
+    :merge(run) | :group(run, _) | :ungroup(run) => passes_last_look(before, after, run, run)
     :move(id, _, _) => any taken: Run {
       any put: Run {
         is_place_of(id, before, taken)
           and is_place_of(id, after, put)
-          and matches_beneath(before, after, taken, put)
+          and passes_last_look(before, after, taken, put)
       }
     }
     // Merge all answers for each of its merges, and the rest aren't tidying.
@@ -217,8 +216,8 @@ pub fn try_step(picture: Picture, take step: Step) -> Change? {
   (after, rounds) = try outcome(picture, step)
   if after.layers == picture.layers and step != :start_here { return none }
   comparison = Comparison(copy picture, after)
-  (second_look, last_look) = further_looks(step, comparison)
-  Change { step, comparison, second_look, last_look, rounds }
+  (second, last) = further_looks(step, comparison)
+  Change { step, comparison, second_look: second, last_look: last, rounds }
 }
 
 // The second look and the last. Each is only taken if all has matched so far.
@@ -227,7 +226,7 @@ fn further_looks(step: Step, today: Comparison) -> (Comparison?, Comparison?) {
 
   match step {
     // A merge takes in nothing that's switched off, so a second look would show nothing new.
-    :merge(run) => (none, look_beneath(today, run, run))
+    :merge(run) => (none, last_look(today, run, run))
     :group(run, _) | :ungroup(run) => both_looks(today, run, run)
     :move(id, _, _) => {
       taken = find(today.before.layers, id) else panic("it was there to be moved")
@@ -239,9 +238,9 @@ fn further_looks(step: Step, today: Comparison) -> (Comparison?, Comparison?) {
 }
 
 fn both_looks(today: Comparison, taken: Run, put: Run) -> (Comparison?, Comparison?) {
-  second = look_again(today, taken, put)
+  second = second_look(today, taken, put)
   if second.verdict() != :safe { return (second, none) }
-  (second, look_beneath(today, taken, put))
+  (second, last_look(today, taken, put))
 }
 
 pub fn Change.verdict(self) -> Verdict {
@@ -331,11 +330,11 @@ pub fn Change.covered_count(self) -> Int {
   claim (result > 0)
     == (@step is :merge(merged)
       and @verdict() == :safe
-      and not matches_uncovered(@comparison.before.layers, @comparison.after.layers, merged))
+      and not passes_cover_check(@comparison.before.layers, @comparison.after.layers, merged))
 
   :merge(run) = @step else return 0
   if @verdict() != :safe { return 0 }
-  compare_uncovered(@comparison.before.layers, @comparison.after.layers, run).changed.size
+  cover_check(@comparison.before.layers, @comparison.after.layers, run).changed.size
 }
 
 // Only tidying is called safe or unsafe, since a setting or an edit is meant to change the picture.

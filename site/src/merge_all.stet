@@ -1,11 +1,11 @@
 // Merge all makes the suggested merges, in rounds, until there's nothing more to suggest.
 import ./comparison { Picture }
-import ./cover { matches_uncovered }
+import ./cover_check { passes_cover_check }
 import ./layer { Layer, all_layers, has_distinct_ids, row_count }
+import ./looks { passes_last_look }
 import ./merge { hidden_work, is_merge, is_on_show }
 import ./render { look_alike }
 import ./run { Run, find, is_beneath, layers_in, level, level_at, swap_spares_lower }
-import ./second_look { matches_beneath }
 import ./suggest { Suggestion, suggest, try_merge }
 
 part proofs/merge_all
@@ -44,8 +44,8 @@ spec fn makes(suggestion: Suggestion, before: [Layer], after: [Layer]) -> Bool {
   run = suggestion.run
   is_merge(before, after, run)
     and is_on_show(before, run.path, run.from, run.to)
-    and matches_uncovered(before, after, run)
-    and (suggestion.edition != :current or matches_beneath(before, after, run, run))
+    and passes_cover_check(before, after, run)
+    and (suggestion.edition != :current or passes_last_look(before, after, run, run))
     and layers_in(before, run) == layers_in(suggestion.before.layers, run)
 }
 

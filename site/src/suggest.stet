@@ -1,14 +1,14 @@
-// Looks for merges that shrink the stack and leave the picture alone. The search only proposes a
-// run. It becomes a Suggestion by being merged, rendered and compared: as the layers are, without
-// those above it, and with those beneath it switched on.
+// Finds merges that shrink the stack and leave the picture alone. The search only proposes a run.
+// It becomes a Suggestion by being merged, rendered and compared: as the layers are today, in the
+// cover check, and in its last look.
 import ./comparison { Comparison, Picture }
-import ./cover { compare_uncovered, matches_uncovered }
+import ./cover_check { cover_check, passes_cover_check }
 import ./layer { all_layers, row_count }
+import ./looks { last_look, passes_last_look }
 import ./merge { can_merge, hidden_work, is_merge, is_on_show, merge }
 import ./merge_all { Edition }
 import ./render { look_alike }
 import ./run { Run, end_at, is_beneath, layers_in, level_at, start_at }
-import ./second_look { look_beneath, matches_beneath }
 
 // Its edition is the current one, unless it was found for Merge all in an old link.
 pub type Suggestion {
@@ -20,8 +20,8 @@ pub type Suggestion {
   // It merges neighbors in one group, and touches no other layer.
   claim is_merge(@before.layers, @after.layers, @run)
   claim look_alike(@before.layers, @after.layers)
-  claim matches_uncovered(@before.layers, @after.layers, @run)
-  claim if @edition == :current { matches_beneath(@before.layers, @after.layers, @run, @run) }
+  claim passes_cover_check(@before.layers, @after.layers, @run)
+  claim if @edition == :current { passes_last_look(@before.layers, @after.layers, @run, @run) }
   // Nothing that's hidden is lost to it.
   claim is_on_show(@before.layers, @run.path, @run.from, @run.to)
   claim hidden_work(@after.layers) == hidden_work(@before.layers)
@@ -46,15 +46,15 @@ pub fn try_merge(picture: Picture, run: Run, edition: Edition) -> Suggestion? {
   claim (result is not none)
     == (can_merge(picture.layers, run)
       and look_alike(picture.layers, merge(picture.layers, run))
-      and matches_uncovered(picture.layers, merge(picture.layers, run), run)
+      and passes_cover_check(picture.layers, merge(picture.layers, run), run)
       and (edition != :current
-        or matches_beneath(picture.layers, merge(picture.layers, run), run, run)))
+        or passes_last_look(picture.layers, merge(picture.layers, run), run, run)))
 
   if not can_merge(picture.layers, run) { return none }
   trial = Comparison(copy picture, Picture(merge(picture.layers, run)))
   if trial.verdict() != :safe { return none }
-  if compare_uncovered(picture.layers, trial.after.layers, run).verdict() != :safe { return none }
-  if edition.gives_last_look and look_beneath(trial, run, run).verdict() != :safe { return none }
+  if cover_check(picture.layers, trial.after.layers, run).verdict() != :safe { return none }
+  if edition.gives_last_look and last_look(trial, run, run).verdict() != :safe { return none }
   Suggestion { edition, run, before: trial.before, after: trial.after }
 }
 

@@ -1,11 +1,13 @@
-// A step can match only because what it rearranges is switched off, or what lies beneath that is. A
-// second look compares it with the former shown, and a last look with both.
+// A step can match today only because some layers are switched off. So it's compared again with
+// them switched on, in two looks:
+// - The second look switches on the step's own layers, all they hold and the groups round them.
+// - The last look switches on those, and every layer that's lower in the outline too.
 import ./comparison { Comparison, Picture }
 import ./layer { Layer, all_layers, emptied, rows_with_id }
 import ./render { look_alike }
 import ./run { Run, layers_in, level }
 
-part proofs/second_look
+part proofs/looks
 
 // Whether a path goes through the group that has this id.
 spec fn goes_through(id: Int, layers: [Layer], path: [Size]) -> Bool {
@@ -70,7 +72,7 @@ pub spec fn is_second_look(today: Comparison, taken: Run, put: Run, second: Comp
   }
 }
 
-pub fn look_again(today: Comparison, taken: Run, put: Run) -> Comparison {
+pub fn second_look(today: Comparison, taken: Run, put: Run) -> Comparison {
   claim is_second_look(today, taken, put, result)
 
   as_if_shown(today, involved_ids(today, taken, put))
@@ -130,7 +132,7 @@ pub spec fn is_last_look(
 }
 
 // Whether a step leaves the picture alone, with its layers and those beneath them switched on.
-pub spec fn matches_beneath(before: [Layer], after: [Layer], taken: Run, put: Run) -> Bool {
+pub spec fn passes_last_look(before: [Layer], after: [Layer], taken: Run, put: Run) -> Bool {
   any was: List<Layer> {
     any now: List<Layer> {
       is_last_look(before, after, taken, put, was, now) and look_alike(was, now)
@@ -138,12 +140,12 @@ pub spec fn matches_beneath(before: [Layer], after: [Layer], taken: Run, put: Ru
   }
 }
 
-pub fn look_beneath(today: Comparison, taken: Run, put: Run) -> Comparison {
+pub fn last_look(today: Comparison, taken: Run, put: Run) -> Comparison {
   claim is_last_look(
     today.before.layers, today.after.layers, taken, put, result.before.layers, result.after.layers,
   )
   claim (result.verdict() == :safe)
-    == matches_beneath(today.before.layers, today.after.layers, taken, put)
+    == passes_last_look(today.before.layers, today.after.layers, taken, put)
 
   lower = lower_ids(today.before.layers, taken.path, taken.from)
     + lower_ids(today.after.layers, put.path, put.from)

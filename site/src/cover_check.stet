@@ -1,4 +1,5 @@
-// A merge can match only because other layers cover what it spoils. This looks beneath them.
+// A merge can match only because other layers cover what it spoils. The cover check compares it
+// with the layers above it taken away. Unlike a look, it switches nothing on.
 import ./comparison { Comparison, Picture }
 import ./layer { Layer }
 import ./render { look_alike }
@@ -34,7 +35,7 @@ fn uncovered(layers: [Layer], path: [Size], to: Int) -> List<Layer> {
 }
 
 // Whether merging a run leaves the picture alone, with the layers above it taken away.
-pub spec fn matches_uncovered(before: [Layer], after: [Layer], run: Run) -> Bool {
+pub spec fn passes_cover_check(before: [Layer], after: [Layer], run: Run) -> Bool {
   any was: List<Layer> {
     any now: List<Layer> {
       is_uncovering(before, was, run.path, run.to)
@@ -45,10 +46,10 @@ pub spec fn matches_uncovered(before: [Layer], after: [Layer], run: Run) -> Bool
 }
 
 // Compares the layers before and after a run is merged, with those above it taken away.
-pub fn compare_uncovered(before: [Layer], after: [Layer], run: Run) -> Comparison {
+pub fn cover_check(before: [Layer], after: [Layer], run: Run) -> Comparison {
   claim is_uncovering(before, result.before.layers, run.path, run.to)
   claim is_uncovering(after, result.after.layers, run.path, run.from + 1)
-  claim result.changed.is_empty() == matches_uncovered(before, after, run)
+  claim result.changed.is_empty() == passes_cover_check(before, after, run)
 
   Comparison(
     Picture(uncovered(before, run.path, run.to)),

@@ -1,4 +1,4 @@
-part of second_look
+part of looks
 
 // A step has only one last look, so whether it matches there can be told from any.
 pub proof fn last_look_decides(today: Comparison, taken: Run, put: Run, last: Comparison) {
@@ -7,7 +7,7 @@ pub proof fn last_look_decides(today: Comparison, taken: Run, put: Run, last: Co
 
   require is_last_look(before, after, taken, put, last.before.layers, last.after.layers)
 
-  claim matches_beneath(before, after, taken, put)
+  claim passes_last_look(before, after, taken, put)
     == look_alike(last.before.layers, last.after.layers)
 
   switching_gives_one_result(before)

@@ -1,13 +1,13 @@
 import ./merge { can_merge, merge }
 import ./samples { gray, group, nested, orange, run_of, shape, slate, wash }
 
-fn beneath(id: Int) -> Text {
+fn without_covers(id: Int) -> Text {
   run = run_of(nested(), id)
   shape(uncovered(nested(), run.path, run.to))
 }
 
 test "what's above a layer goes, in its own group and above each group round it" {
-  expect [1, 2, 3, 5, 7].map(id => beneath(id))
+  expect [1, 2, 3, 5, 7].map(id => without_covers(id))
     == ["1", "1 6[2]", "1 6[2 5[3]]", "1 6[2 5[3 4]]", "1 6[2 5[3 4]] 7"]
 }
 
@@ -19,5 +19,5 @@ test "a difference shows without the covers that are inside and outside its grou
   if not can_merge(layers, run) { panic("nothing is hidden") }
   merged = merge(layers, run)
   expect Picture(layers).colors == Picture(merged).colors
-  expect compare_uncovered(layers, merged, run).changed == [10, 11, 12, 13, 14]
+  expect cover_check(layers, merged, run).changed == [10, 11, 12, 13, 14]
 }
