@@ -1,13 +1,13 @@
 // Things that a person might do, for tests that draw them at random.
 import ./arrange { Setting }
 import ./build { place_to_add }
-import ./change { Step }
 import ./entry { Patch }
 import ./layer { Layer, all_layers }
 import ./merge_all { Edition }
 import ./options { steps_for }
 import ./samples { run_of }
 import ./run
+import ./step { Step }
 
 // Each number picks one of the layers or steps that there are at the time.
 pub type Act =

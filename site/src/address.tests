@@ -1,10 +1,10 @@
 import test_tabs { BrowserTab, css, open_tab }
-import ./change { Step }
 import ./driver {
   add_layer, headline, link_to, merge_down, progress, rename, reported_rows, row, row_names,
   selected, step_row, step_rows, subject, take_reported_steps,
 }
 import ./run { Run }
+import ./step { Step }
 
 with test_tabs
 

@@ -1,8 +1,8 @@
 import test_tabs { BoundingBox, BrowserTab, css, open_blank_tab, open_tab, wait }
-import ./change { Step }
 import ./driver { choice, drawn_color, headline, link_to, row, selected, subject }
 import ./entry { Patch }
 import ./run { Run }
+import ./step { Step }
 
 with test_tabs
 

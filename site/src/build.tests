@@ -1,6 +1,7 @@
-import ./change { Step, try_step }
+import ./change { try_step }
 import ./comparison { Picture }
 import ./samples { gray, group, hidden, nested, run_of, shape, wash }
+import ./step { Step }
 
 const dot = Patch { color: 0x3366cc, x: 1, y: 0, width: 1, height: 1 }
 

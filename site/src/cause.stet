@@ -1,7 +1,7 @@
 // Says in a sentence why a step changes the picture. It goes by the pixel that changed most, so
 // other pixels may have other reasons too.
 import ./arrange { Setting }
-import ./change { Change, Step, try_step }
+import ./change { Change, try_step }
 import ./color { Blend, clear }
 import ./comparison { Comparison, Picture }
 import ./layer { Layer }
@@ -10,6 +10,7 @@ import ./merge_all { Edition, left_out }
 import ./raster { Pixel }
 import ./render { composite }
 import ./run { find, layer_with_id }
+import ./step { Step }
 
 pub fn cause(change: Change) -> Text {
   if change.step is :merge_all(edition) { return omissions(change.comparison, edition) }

@@ -1,5 +1,5 @@
 import ./arrange { Setting }
-import ./change { Step, try_step }
+import ./change { try_step }
 import ./color { Color, rgb }
 import ./comparison { Picture }
 import ./layer { Grouping, Percent, all_layers }
@@ -7,6 +7,7 @@ import ./mask { Mask }
 import ./run { Run }
 import ./samples { gray, group, hidden, orange, rivals, run_of, slate, wash }
 import ./scene { Scene }
+import ./step { Step }
 import ./suggest { suggest }
 
 const first = Run { path: [], from: 1, to: 2 }

@@ -1,28 +1,19 @@
-// Everything that a person can do to the layers, as a value. The same value is tried out for a
-// badge, shown as a preview and then applied, so those three can't disagree.
-import ./arrange { Setting, free_name, is_grouping, is_move, is_ungrouping }
-import ./build { Edit, build, is_edit, makes_too_many }
+// A step that has been tried on a picture, and the verdict on it.
+import ./arrange
+import ./build { build, makes_too_many }
 import ./comparison { Comparison, Picture, Verdict }
 import ./cover_check { cover_check, passes_cover_check }
-import ./layer { Grouping, Layer, emptied, has_distinct_ids, inventory, row_count }
+import ./layer { Layer, has_distinct_ids, row_count }
 import ./looks {
   is_last_look, is_second_look, last_look, passes_last_look, second_look, switched_names,
 }
-import ./merge { can_merge, hidden_at, hidden_work, is_merge, is_on_show, merge }
-import ./merge_all { Edition, is_merge_all, merge_all }
+import ./merge { can_merge, is_merge, is_on_show }
+import ./merge_all { is_merge_all }
+import ./outcome { is_outcome, loses_no_work, outcome }
 import ./render { look_alike }
-import ./run { Run, find, has_place, is_place_of, layer_with_id, layers_in, level, level_at }
+import ./run { Run, find, is_place_of, layers_in, level_at }
+import ./step { Step }
 import ./suggest { Suggestion, suggest }
-
-pub type Step =
-  | merge(Run)
-  | merge_all(Edition)
-  | group(Run, Grouping)
-  | ungroup(Run)
-  | move(id: Int, into: Int?, above: Int?)
-  | set(Run, Setting)
-  | build(Run, Edit)
-  | start_here
 
 // A step, what it does to today's picture, and what it does in each look that it gets.
 pub type Change {
@@ -109,74 +100,6 @@ spec fn spoils_nothing_beneath(before: [Layer], step: Step, after: [Layer]) -> B
     }
     // Merge all answers for each of its merges, and the rest aren't tidying.
     :merge_all(_) | :set(_, _) | :build(_, _) | :start_here => true
-  }
-}
-
-// What each step has to do.
-pub spec fn is_outcome(picture: Picture, step: Step, made: Picture) -> Bool {
-  (before, after) = (picture.layers, made.layers)
-  match step {
-    :merge(run) => can_merge(before, run) and after == merge(before, run)
-    :merge_all(edition) => any rounds: Int { is_merge_all(picture, made, edition, rounds) }
-    :group(run, grouping) => is_grouping(before, after, run, grouping)
-    :ungroup(run) => is_ungrouping(before, after, run)
-    :move(id, into, above) => is_move(before, after, id, into, above)
-    :set(run, setting) => run.size() == 1 and after == arrange.set(before, run, setting)
-    :build(run, wanted) => is_edit(before, after, run, wanted)
-    :start_here => after == before
-  }
-}
-
-// What tidying must never cost the artist, however the step is defined.
-pub spec fn loses_no_work(before: [Layer], step: Step, after: [Layer]) -> Bool {
-  match step {
-    :merge(_) => hidden_work(after) == hidden_work(before)
-    :merge_all(_) => hidden_work(after) == hidden_work(before) and look_alike(before, after)
-    :group(run, grouping) => level(after, run.path).get(run.from) is some(folder)
-      and is_permutation(inventory(after), inventory(before) + [emptied(folder)])
-      and (grouping == :private or look_alike(before, after))
-    // Ungrouping a group that's switched off would make its layers appear.
-    :ungroup(run) => layers_in(before, run) is [folder]
-      and folder.is_visible
-      and is_permutation(inventory(after) + [emptied(folder)], inventory(before))
-    :move(_, _, _) => is_permutation(inventory(after), inventory(before))
-    // These aren't tidying. `with_setting` and `is_edit` say what they leave alone.
-    :set(_, _) | :build(_, _) => true
-    :start_here => after == before
-  }
-}
-
-// Whether the page has a way to ask for this step, on these layers. One from a link may name layers
-// that aren't there, or are of the wrong kind.
-pub fn Step.fits(self, layers: [Layer]) -> Bool {
-  // It turns away nothing that the page offers for layers that are there.
-  claim match self {
-    :merge(place) => result or row_count(layers_in(layers, place)) <= 1
-    :group(place, _) => result == (layers_in(layers, place).size > 0)
-    :ungroup(place) => result == (layers_in(layers, place) is [folder] and folder.is_group())
-    :set(place, :blend(_)) =>
-      result == (layers_in(layers, place) is [layer] and not layer.passes_through())
-    :build(place, :add(_)) =>
-      result == (place.size() == 0 and has_place(layers, place.path, place.to))
-    :set(place, _) | :build(place, _) => result == (layers_in(layers, place).size == 1)
-    :move(_, _, _) | :merge_all(_) | :start_here => result
-  }
-
-  run = match self {
-    :merge(it) | :group(it, _) | :ungroup(it) | :set(it, _) | :build(it, _) => it
-    // A move looks up its own layers, and is refused if one is missing.
-    :move(_, _, _) | :merge_all(_) | :start_here => return true
-  }
-
-  if not has_place(layers, run.path, run.to) { return false }
-  named = run.members(layers)
-  match self {
-    :merge(_) => named.size > 1 or (named is [only] and only.is_group())
-    :group(_, _) => not named.is_empty()
-    :ungroup(_) => named is [only] and only.is_group()
-    :set(_, :blend(_)) => named is [only] and not only.passes_through()
-    :build(_, :add(_)) => named.is_empty()
-    else => named.size == 1
   }
 }
 
@@ -281,39 +204,6 @@ pub proof fn suggested_step_is_safe(suggestion: Suggestion) {
   }
 }
 
-// The picture after a step, and how many rounds of suggested merges that took.
-fn outcome(picture: Picture, step: Step) -> (Picture, Int)? {
-  layers = picture.layers
-  after: Picture? = match step {
-    :merge(run) => if can_merge(layers, run) { Picture(merge(layers, run)) } else { none }
-    :merge_all(edition) => return merge_all(picture, edition)
-    :group(run, grouping) => Picture(arrange.group(layers, run, grouping))
-    :ungroup(run) => if step.obstacle(layers) is none {
-      Picture(arrange.ungroup(layers, run))
-    } else {
-      none
-    }
-    :move(id, into, above) => Picture(try arrange.move(layers, id, into, above))
-    :set(run, setting) => Picture(arrange.set(layers, run, setting))
-    :build(run, wanted) if makes_too_many(layers, run, wanted) => none
-    :build(run, wanted) => Picture(build(layers, run, wanted))
-    :start_here => copy picture
-  }
-
-  (try after, 0)
-}
-
-// The hidden layer that a merge or an ungrouping is refused for.
-pub fn Step.obstacle(self, layers: [Layer]) -> Layer? {
-  claim if result is some(layer) { not layer.is_visible or layer.opacity == 0 }
-
-  match self {
-    :merge(run) => hidden_at(layers, run.path, run.from, run.to)
-    :ungroup(run) if not run.members(layers)[0].is_visible => run.members(layers)[0]
-    else => none
-  }
-}
-
 // The id of the layer that the step made or moved, which is the one to select next.
 pub fn Change.made_id(self) -> Int? {
   match @step {
@@ -341,59 +231,3 @@ pub fn Change.covered_count(self) -> Int {
 pub fn Change.is_tidying(self) -> Bool { @step is not :set(_, _) | :build(_, _) | :start_here }
 
 pub fn Change.title(self) -> Text { @step.title(@comparison.before.layers) }
-
-// Says what the step does to these layers, as in "Merge Boat into Rocks".
-pub fn Step.title(self, layers: [Layer]) -> Text {
-  match self {
-    :merge(run) => merge_title(run.members(layers))
-    :merge_all(_) => "Make all the suggested merges"
-    :group(run, :private) => "Group {names(run.members(layers))} privately"
-    :group(run, :pass_through) => "Group {names(run.members(layers))} as pass-through"
-    :ungroup(run) => "Ungroup {names(run.members(layers))}"
-    :move(id, into, above) => move_title(layers, id, into, above)
-    :set(run, setting) => setting_title(names(run.members(layers)), setting)
-    :build(_, :add(_)) => "Add {free_name(layers, "Layer")}"
-    :build(run, :duplicate) => "Duplicate {names(run.members(layers))}"
-    :build(run, :rename(name)) => "Rename {names(run.members(layers))} to {name}"
-    :build(run, :delete) => "Delete {names(run.members(layers))}"
-    :start_here => "Start from here"
-  }
-}
-
-fn merge_title(members: [Layer]) -> Text {
-  if members.size == 1 { return "Flatten {members[0].name}" }
-  "Merge {names(members[1..])} into {members[0].name}"
-}
-
-fn move_title(layers: [Layer], id: Int, into: Int?, above: Int?) -> Text {
-  name = layer_with_id(layers, id).name
-  if above is some(lower) {
-    return "Move {name} above {layer_with_id(layers, lower).name}"
-  }
-
-  folder = into else return "Move {name} to the bottom"
-  "Move {name} to the bottom of {layer_with_id(layers, folder).name}"
-}
-
-fn setting_title(name: Str, setting: Setting) -> Text {
-  match setting {
-    :visible(true) => "Show {name}"
-    :visible(false) => "Hide {name}"
-    :opacity(percent) => "Set {name} to {percent}% opacity"
-    :blend(blend) => "Set {name} to {blend.label}"
-    :mask(:unmasked) => "Take the mask off {name}"
-    :mask(mask) => "Give {name} the {mask.label} mask"
-    :grouping(:private) => "Make {name} private"
-    :grouping(:pass_through) => "Let {name} pass through"
-  }
-}
-
-// Names some layers from the top down, as the outline lists them.
-fn names(layers: [Layer]) -> Text {
-  match layers {
-    [only] => only.name
-    [lower, upper] => "{upper.name} and {lower.name}"
-    [lower, middle, upper] => "{upper.name}, {middle.name} and {lower.name}"
-    else => "{layers[layers.size - 1].name} and {layers.size - 1} more"
-  }
-}

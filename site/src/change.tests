@@ -1,4 +1,5 @@
-import ./samples { gray, group, hidden, nested, run_of, shape, wash }
+import ./merge_all { Edition }
+import ./samples { gray, hidden, nested, run_of, shape, wash }
 
 fn top_level(from: Size, to: Size) -> Run { Run { path: [], from, to } }
 
@@ -21,31 +22,9 @@ test "each step does what its title says" {
   expect told(:move(7, none, none)) == "Move Layer 7 to the bottom: 7 1 6[2 5[3 4]]"
 }
 
-test "a long run is named by its top layer" {
-  expect names([1, 2, 3, 4].map(id => wash(id, gray))) == "Layer 4 and 3 more"
-}
-
 test "a step that does nothing, or can't be taken, isn't a change" {
   expect told(:set(top_level(0, 1), :opacity(100))) == "refused"
   expect told(:move(7, none, 6)) == "refused" and told(:move(6, 5, none)) == "refused"
   expect try_step(Picture([wash(1, gray), hidden(wash(2, gray))]), :merge(top_level(0, 2))) is none
   expect try_step(Picture([wash(1, gray)]), Step.merge_all(each(Edition.all))) is none
-}
-
-test "a refusal names the first hidden layer that's round the step or in it, and no other" {
-  faded = Layer { ..wash(3, gray), opacity: 0 }
-  inner = group(5, :private, [wash(2, gray), faded, hidden(wash(4, gray))])
-  layers = [
-    hidden(wash(1, gray)),
-    inner,
-    hidden(group(8, :private, [group(7, :private, [hidden(wash(6, gray))])])),
-  ]
-  expect [5, 7, 2].map(id => Step.merge(run_of(layers, id)).obstacle(layers)?.id)
-    == [some(4), some(8), none]
-  expect Step.merge(Run { path: [1], from: 0, to: 2 }).obstacle(layers) == faded
-
-  // Only its own switch stops a group from being ungrouped.
-  expect [5, 7, 8].map(id => Step.ungroup(run_of(layers, id)).obstacle(layers)?.id)
-    == [none, none, some(8)]
-  expect try_step(Picture(layers), :ungroup(run_of(layers, 8))) is none
 }

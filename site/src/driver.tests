@@ -1,9 +1,9 @@
 // Steps and questions that the page tests share.
 import test_tabs { BrowserTab, css }
-import ./change { Step }
 import ./color { Color }
 import ./link { work_with }
 import ./scene { Scene }
+import ./step { Step }
 
 pub fn row(name: Str) -> Text { css(".layer-name", text: name) }
 

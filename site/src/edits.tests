@@ -1,10 +1,10 @@
 import test_tabs { BrowserTab, css, open_tab, role }
-import ./change { Step }
 import ./entry { Patch }
 import ./driver {
   add_layer, drawn_color, headline, link_to, progress, rename, row, row_names, selected, step_rows,
   subject,
 }
+import ./step { Step }
 
 with test_tabs
 

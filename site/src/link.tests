@@ -1,8 +1,8 @@
 import ./acts { Acts, step_for }
 import ./cause { cause }
-import ./change { Step }
 import ./entry { Patch }
 import ./run { Run }
+import ./step { Step }
 
 fn top_level(from: Size, to: Size) -> Run { Run { path: [], from, to } }
 

@@ -1,10 +1,11 @@
 import ./arrange
-import ./change { Change, Step, try_step }
+import ./change { Change, try_step }
 import ./color { Blend, white }
 import ./layer { Grouping }
 import ./options { steps_for }
 import ./render { render }
 import ./samples { gray, group, hidden, orange, run_of, slate, wash }
+import ./step { Step }
 
 // The layers go on an orange background.
 fn tried(layers: [Layer], take step: Step) -> Change {

@@ -1,9 +1,10 @@
 // The ways to tidy a layer that the page offers to try.
-import ./change { Change, Step, try_step }
+import ./change { Change, try_step }
 import ./comparison { Picture }
 import ./layer { Layer, all_layers, has_distinct_ids }
 import ./merge { is_on_show }
 import ./run { Run, find, id_has_one_place, is_place_of, layers_in, place_has_a_row }
+import ./step { Step }
 
 // Takes in up to `count` more of the layers that are beneath a run, in the same group.
 pub fn reach_down(run: Run, count: Size) -> Run { Run { ..run, from: max(run.from - count, 0) } }

@@ -1,9 +1,9 @@
 // A step as a link holds it.
 import ./arrange { Setting }
 import ./build { Edit }
-import ./change { Step }
 import ./layer { Grouping }
 import ./run { Run }
+import ./step { Step }
 
 // A link's bytes are made from these names, so none of them can change. That's why each edition of
 // Merge all still has the name that it was first given. Nothing else should use them.

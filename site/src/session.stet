@@ -1,5 +1,5 @@
 // A scene and what has been done to it. Undo keeps earlier copies of this.
-import ./change { Change, Step, try_step }
+import ./change { Change, try_step }
 import ./comparison { Picture }
 import ./layer { Layer, has_distinct_ids }
 import ./render { look_alike }
@@ -7,6 +7,7 @@ import ./run {
   Run, hidden_layers_add_nothing, is_swap, layers_in, swap_again, swap_for_itself, swap_puts_layer,
 }
 import ./scene { Scene }
+import ./step { Step }
 
 // The changes are frozen, so that Undo's copies share them.
 pub type Session {

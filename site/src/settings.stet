@@ -1,7 +1,6 @@
 // The selected layer's blend, mask and opacity, and how a group treats what's beneath it.
-import ./change { Step }
 import ./color { Blend }
-import ./layer { Grouping, Layer, Percent }
+import ./layer { Grouping, Percent }
 import ./mask { Mask }
 import ./run { Run }
 import ./studio

@@ -1,9 +1,9 @@
 import test_tabs { BrowserTab, css, open_tab }
-import ./change { Step }
 import ./driver {
   add_layer, drawn_color, headline, link_to, merge_down, progress, reported_rows, row, row_names,
   step_row, step_rows, subject, take_reported_steps,
 }
+import ./step { Step }
 
 with test_tabs
 

@@ -1,13 +1,14 @@
 // The page's state. The views read it, and change it only through the functions here.
 import extra/undo
 import ./arrange { Setting }
-import ./change { Change, Step, try_step }
+import ./change { Change, try_step }
 import ./comparison { Comparison }
 import ./layer { Layer, all_layers }
 import ./options
 import ./run { Run, find }
 import ./scene { Scene }
 import ./session { Session }
+import ./step { Step }
 
 // What the stage compares. A preview is of a step that hasn't been taken, and a refusal is of one
 // that can't be. An earlier step is given by its position in the session.

@@ -1,6 +1,6 @@
 // The merges that are safe to make now, and how the stack has shrunk since the start.
-import ./change { Step }
 import ./layer { all_layers }
+import ./step { Step }
 import ./studio
 import ./suggest { Suggestion, suggest }
 import ./verdict { Badge }

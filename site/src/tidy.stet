@@ -1,8 +1,9 @@
 // The ways to merge and group the selected layer, each with what it would do to the picture.
 import icons { Icon }
-import ./change { Step, try_step }
+import ./change { try_step }
 import ./options { reach_down, steps_for }
 import ./run { Run }
+import ./step { Step }
 import ./studio
 import ./verdict { Badge, how_hidden, how_to_show }
 
