@@ -3,15 +3,13 @@ import ./arrange
 import ./build { build, makes_too_many }
 import ./comparison { Comparison, Picture, Verdict }
 import ./cover_check { cover_check, passes_cover_check }
-import ./layer { Layer, has_distinct_ids, row_count }
-import ./looks {
-  is_last_look, is_second_look, last_look, passes_last_look, second_look, switched_names,
-}
+import ./layer { has_distinct_ids, row_count }
+import ./looks { is_last_look_at, is_second_look_at, looks_at, passes_last_look_at, switched_names }
 import ./merge { can_merge, is_merge, is_on_show }
 import ./merge_all { is_merge_all }
 import ./outcome { is_outcome, loses_no_work, outcome }
 import ./render { look_alike }
-import ./run { Run, find, is_place_of, layers_in, level_at }
+import ./run { layers_in, level_at }
 import ./step { Step }
 import ./suggest { Suggestion, suggest }
 
@@ -56,53 +54,6 @@ spec fn differs(look: Comparison?) -> Bool {
   look is some(taken) and not look_alike(taken.before.layers, taken.after.layers)
 }
 
-// A grouping or an ungrouping leaves its layers in the groups that were round them already.
-spec fn is_second_look_at(step: Step, today: Comparison, second: Comparison) -> Bool {
-  match step {
-    :group(run, _) | :ungroup(run) => is_second_look(today, run, run, second)
-    :move(id, _, _) => any taken: Run {
-      any put: Run {
-        is_place_of(id, today.before.layers, taken)
-          and is_place_of(id, today.after.layers, put)
-          and is_second_look(today, taken, put, second)
-      }
-    }
-    :merge(_) | :merge_all(_) | :set(_, _) | :build(_, _) | :start_here => false
-  }
-}
-
-spec fn is_last_look_at(step: Step, today: Comparison, last: Comparison) -> Bool {
-  (before, after) = (today.before.layers, today.after.layers)
-  (was, now) = (last.before.layers, last.after.layers)
-  match step {
-    :merge(run) | :group(run, _) | :ungroup(run) => is_last_look(before, after, run, run, was, now)
-    :move(id, _, _) => any taken: Run {
-      any put: Run {
-        is_place_of(id, before, taken)
-          and is_place_of(id, after, put)
-          and is_last_look(before, after, taken, put, was, now)
-      }
-    }
-    :merge_all(_) | :set(_, _) | :build(_, _) | :start_here => false
-  }
-}
-
-// Whether showing the layers that lie beneath a step would bring the artist no surprise.
-spec fn spoils_nothing_beneath(before: [Layer], step: Step, after: [Layer]) -> Bool {
-  match step {
-    :merge(run) | :group(run, _) | :ungroup(run) => passes_last_look(before, after, run, run)
-    :move(id, _, _) => any taken: Run {
-      any put: Run {
-        is_place_of(id, before, taken)
-          and is_place_of(id, after, put)
-          and passes_last_look(before, after, taken, put)
-      }
-    }
-    // Merge all answers for each of its merges, and the rest aren't tidying.
-    :merge_all(_) | :set(_, _) | :build(_, _) | :start_here => true
-  }
-}
-
 // This is none if the step isn't allowed, or is meant to change the layers and wouldn't.
 pub fn try_step(picture: Picture, take step: Step) -> Change? {
   claim if result is some(change) { change.step == step and change.comparison.before == picture }
@@ -139,31 +90,8 @@ pub fn try_step(picture: Picture, take step: Step) -> Change? {
   (after, rounds) = try outcome(picture, step)
   if after.layers == picture.layers and step != :start_here { return none }
   comparison = Comparison(copy picture, after)
-  (second, last) = further_looks(step, comparison)
-  Change { step, comparison, second_look: second, last_look: last, rounds }
-}
-
-// The second look and the last. Each is only taken if all has matched so far.
-fn further_looks(step: Step, today: Comparison) -> (Comparison?, Comparison?) {
-  if today.verdict() != :safe { return (none, none) }
-
-  match step {
-    // A merge takes in nothing that's switched off, so a second look would show nothing new.
-    :merge(run) => (none, last_look(today, run, run))
-    :group(run, _) | :ungroup(run) => both_looks(today, run, run)
-    :move(id, _, _) => {
-      taken = find(today.before.layers, id) else panic("it was there to be moved")
-      put = find(today.after.layers, id) else panic("a move loses no layer")
-      both_looks(today, taken, put)
-    }
-    :merge_all(_) | :set(_, _) | :build(_, _) | :start_here => (none, none)
-  }
-}
-
-fn both_looks(today: Comparison, taken: Run, put: Run) -> (Comparison?, Comparison?) {
-  second = second_look(today, taken, put)
-  if second.verdict() != :safe { return (second, none) }
-  (second, last_look(today, taken, put))
+  (second_look, last_look) = looks_at(step, comparison)
+  Change { step, comparison, second_look, last_look, rounds }
 }
 
 pub fn Change.verdict(self) -> Verdict {
@@ -171,13 +99,14 @@ pub fn Change.verdict(self) -> Verdict {
   claim (result == :safe)
     == (look_alike(@comparison.before.layers, @comparison.after.layers) and not is_exposed)
   claim result == if is_exposed { :only_while_hidden } else { @comparison.verdict() }
-  claim if result == :safe {
-    spoils_nothing_beneath(@comparison.before.layers, @step, @comparison.after.layers)
+
+  // Showing the layers that lie beneath a Safe step brings the artist no surprise. Merge all
+  // answers for each of its merges, and the other steps aren't tidying.
+  claim if result == :safe and @step is :merge(_) | :group(_, _) | :ungroup(_) | :move(_, _, _) {
+    passes_last_look_at(@step, @comparison)
   }
 
-  if @second_look is some(second) and second.verdict() != :safe { return :only_while_hidden }
-  if @last_look is some(last) and last.verdict() != :safe { return :only_while_hidden }
-  @comparison.verdict()
+  if @failed_look() is none { @comparison.verdict() } else { :only_while_hidden }
 }
 
 // The comparison that the verdict rests on.
@@ -185,8 +114,13 @@ pub fn Change.evidence(self) -> read Comparison {
   claim result
     == if @verdict() == :only_while_hidden { @last_look else @second_look } else { @comparison }
 
-  if @second_look is some(second) and second.verdict() != :safe { return second }
-  if @last_look is some(last) and last.verdict() != :safe { last } else { @comparison }
+  @failed_look() else @comparison
+}
+
+// A look is only taken if all has matched so far, so only the latest can have failed.
+fn Change.failed_look(self) -> read Comparison? {
+  latest = @last_look else try @second_look
+  if latest.verdict() == :safe { none } else { latest }
 }
 
 // The layers that are switched on in the evidence, but not really.

@@ -5,9 +5,68 @@
 import ./comparison { Comparison, Picture }
 import ./layer { Layer, all_layers, emptied, rows_with_id }
 import ./render { look_alike }
-import ./run { Run, layers_in, level }
+import ./run { Run, find, is_place_of, layers_in, level }
+import ./step { Step }
 
 part proofs/looks
+
+// The step's second look and its last. Each is only taken if all has matched so far.
+pub fn looks_at(step: Step, today: Comparison) -> (Comparison?, Comparison?) {
+  if today.verdict() != :safe { return (none, none) }
+  (taken, put) = places(step, today) else return (none, none)
+
+  // A merge takes in nothing that's switched off, so a second look would show nothing new.
+  if step is :merge(_) { return (none, last_look(today, taken, put)) }
+
+  second = second_look(today, taken, put)
+  if second.verdict() != :safe { return (second, none) }
+  (second, last_look(today, taken, put))
+}
+
+// Where a step takes its layers from, and where it puts them. It's none if the step gets no look.
+fn places(step: Step, today: Comparison) -> (Run, Run)? {
+  claim if result is some((taken, put)) { takes_and_puts(step, today, taken, put) }
+
+  match step {
+    :merge(run) | :group(run, _) | :ungroup(run) => (run, run)
+    :move(id, _, _) => (
+      find(today.before.layers, id) else panic("it was there to be moved"),
+      find(today.after.layers, id) else panic("a move loses no layer"),
+    )
+    :merge_all(_) | :set(_, _) | :build(_, _) | :start_here => none
+  }
+}
+
+// Only a move puts its layers anywhere but the place that it took them from.
+spec fn takes_and_puts(step: Step, today: Comparison, taken: Run, put: Run) -> Bool {
+  match step {
+    :merge(run) | :group(run, _) | :ungroup(run) => taken == run and put == run
+    :move(id, _, _) =>
+      is_place_of(id, today.before.layers, taken) and is_place_of(id, today.after.layers, put)
+    :merge_all(_) | :set(_, _) | :build(_, _) | :start_here => false
+  }
+}
+
+pub spec fn is_second_look_at(step: Step, today: Comparison, second: Comparison) -> Bool {
+  any taken: Run, put: Run {
+    takes_and_puts(step, today, taken, put) and is_second_look(today, taken, put, second)
+  }
+}
+
+pub spec fn is_last_look_at(step: Step, today: Comparison, last: Comparison) -> Bool {
+  (before, after) = (today.before.layers, today.after.layers)
+  any taken: Run, put: Run {
+    takes_and_puts(step, today, taken, put)
+      and is_last_look(before, after, taken, put, last.before.layers, last.after.layers)
+  }
+}
+
+pub spec fn passes_last_look_at(step: Step, today: Comparison) -> Bool {
+  any taken: Run, put: Run {
+    takes_and_puts(step, today, taken, put)
+      and passes_last_look(today.before.layers, today.after.layers, taken, put)
+  }
+}
 
 // Whether a path goes through the group that has this id.
 spec fn goes_through(id: Int, layers: [Layer], path: [Size]) -> Bool {
@@ -62,7 +121,7 @@ fn switched_on(layers: [Layer], ids: [Int]) -> List<Layer> {
 
 // Whether `second` is the second look at a step that takes the run `taken`, and leaves those layers
 // in the group that holds `put`. The same layers are switched on in both of its pictures.
-pub spec fn is_second_look(today: Comparison, taken: Run, put: Run, second: Comparison) -> Bool {
+spec fn is_second_look(today: Comparison, taken: Run, put: Run, second: Comparison) -> Bool {
   any ids: List<Int> {
     is_switched_on(today.before.layers, second.before.layers, ids)
       and is_switched_on(today.after.layers, second.after.layers, ids)
@@ -72,7 +131,7 @@ pub spec fn is_second_look(today: Comparison, taken: Run, put: Run, second: Comp
   }
 }
 
-pub fn second_look(today: Comparison, taken: Run, put: Run) -> Comparison {
+fn second_look(today: Comparison, taken: Run, put: Run) -> Comparison {
   claim is_second_look(today, taken, put, result)
 
   as_if_shown(today, involved_ids(today, taken, put))
@@ -113,7 +172,7 @@ fn lower_ids(layers: [Layer], path: [Size], from: Size) -> List<Int> {
 
 // Whether `was` and `now` are the two sides of the last look at a step. That switches on what a
 // second look does, and every layer that's lower than the step's layers on either side.
-pub spec fn is_last_look(
+spec fn is_last_look(
   before: [Layer],
   after: [Layer],
   taken: Run,

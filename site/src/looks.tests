@@ -5,7 +5,6 @@ import ./layer { Grouping }
 import ./options { steps_for }
 import ./render { render }
 import ./samples { gray, group, hidden, orange, run_of, slate, wash }
-import ./step { Step }
 
 // The layers go on an orange background.
 fn tried(layers: [Layer], take step: Step) -> Change {
