@@ -4,6 +4,7 @@ import ./driver {
   selected, step_row, step_rows, subject, take_reported_steps,
 }
 import ./run { Run }
+import ./samples { top_level }
 import ./step { Step }
 
 with test_tabs
@@ -23,7 +24,7 @@ fn open_at(address: Str, browser: Str = "tab") -> BrowserTab { open_tab("/.{addr
 
 fn passed_on(tab: BrowserTab) -> BrowserTab { open_at(copied_address(tab), browser: "stranger") }
 
-const sea = Run { path: [], from: 1, to: 2 }
+const sea = top_level(1, 2)
 
 fn expect_untouched(tab: BrowserTab) {
   expect progress(tab) == "Since the start 22 → 22 layers Same" and step_rows(tab).is_empty()
@@ -146,7 +147,7 @@ test "a damaged link says so, and opens none of its work" {
     whole[..40],
     whole[..whole.size - 1],
     "/#work=%E0%",
-    link_to([:set(sea, :visible(false)), :merge(Run { path: [], from: 8, to: 10 })]),
+    link_to([:set(sea, :visible(false)), :merge(top_level(8, 10))]),
     link_to([:set(Run { path: [1 << 55], from: 0, to: 1 }, :visible(false))]),
     link_to([:move(Int.max_value(), none, none)]),
   ] {

@@ -2,6 +2,7 @@ import test_tabs { BoundingBox, BrowserTab, css, open_blank_tab, open_tab, wait 
 import ./driver { choice, drawn_color, headline, link_to, row, selected, subject }
 import ./entry { Patch }
 import ./run { Run }
+import ./samples { top_level }
 import ./step { Step }
 
 with test_tabs
@@ -108,7 +109,7 @@ const long_name = "Wide Wall With Warm Waves Of Water"
 
 // The page at its most crowded, with a notice, a selection, and a verdict that names 20 long names.
 fn open_crowded() -> BrowserTab {
-  lowest = Run { path: [], from: 0, to: 1 }
+  lowest = top_level(0, 1)
   dot = Step.build(Run { ..lowest, to: 0 }, :add(Patch {
     color: 0x808080,
     x: 0,

@@ -1,5 +1,5 @@
 import ./render { render }
-import ./samples { nested, run_of, shape }
+import ./samples { nested, run_of, shape, top_level }
 
 fn shown(layers: [Layer], id: Int, is_visible: Bool) -> List<Layer> {
   set(layers, run_of(layers, id), :visible(is_visible))
@@ -25,7 +25,7 @@ test "ungrouping takes back a grouping" (grouping: Grouping) {
 }
 
 test "new groups get names of their own" {
-  bottom = Run { path: [], from: 0, to: 1 }
+  bottom = top_level(0, 1)
   twice = group(group(nested(), bottom, :private), bottom, :private)
   expect [twice[0].name, twice[0].children()[0].name] == ["Group 2", "Group 1"]
 }

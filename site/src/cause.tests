@@ -4,21 +4,17 @@ import ./color { Color, rgb }
 import ./comparison { Picture }
 import ./layer { Grouping, Percent, all_layers }
 import ./mask { Mask }
-import ./run { Run }
-import ./samples { gray, group, hidden, orange, rivals, run_of, slate, wash }
+import ./samples {
+  first, gray, group, hidden, orange, rivals, run_of, shadow, slate, top_level, tried_on_orange,
+  wash,
+}
 import ./scene { Scene }
 import ./step { Step }
 import ./suggest { suggest }
 
-const first = Run { path: [], from: 1, to: 2 }
-const pair = Run { path: [], from: 1, to: 3 }
+const pair = top_level(1, 3)
 
-// The layers go on an orange background.
-fn why(layers: [Layer], take step: Step) -> Text {
-  cause(try_step(Picture([wash(1, orange)] + layers), step) else panic("the step does something"))
-}
-
-fn shadow(id: Int) -> Layer { wash(id, gray, blend: :multiply) }
+fn why(layers: [Layer], take step: Step) -> Text { cause(tried_on_orange(layers, step)) }
 
 test "a merge blames the layer whose blend is lost, and not one with no paint there" {
   glint = wash(4, gray, to: 0, blend: :screen)
@@ -72,8 +68,7 @@ test "a move names the layer that moved" {
 
 test "the beam is blamed for its lost light, and not the trace of vignette over it" {
   picture = Picture(Scene.lighthouse.layers(1))
-  change =
-    try_step(picture, :group(Run { path: [], from: 8, to: 11 }, :private)) else panic("it's new")
+  change = try_step(picture, :group(top_level(8, 11), :private)) else panic("it's new")
   expect change.title() == "Group Vignette, Storm and Light privately"
   expect cause(change).starts_with("“Beam” is set to Add")
 }

@@ -1,8 +1,5 @@
 import ./merge_all { Edition }
-import ./run { Run }
-import ./samples { gray, hidden, nested, run_of, shape, wash }
-
-fn top_level(from: Size, to: Size) -> Run { Run { path: [], from, to } }
+import ./samples { gray, hidden, nested, run_of, shape, top_level, wash }
 
 fn told(take step: Step) -> Text {
   change = try_step(Picture(nested()), step) else return "refused"

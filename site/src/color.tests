@@ -1,5 +1,4 @@
-const orange = rgb(0xc86400)
-const slate = rgb(0x3264c8)
+import ./samples { orange, slate }
 
 test "each blend gives the color that was worked out by hand" {
   expect Blend.all.map(blend => slate.over(orange, blend).hex()) == [

@@ -4,6 +4,7 @@ import ./driver {
   add_layer, drawn_color, headline, link_to, progress, rename, row, row_names, selected, step_rows,
   subject,
 }
+import ./samples { top_level }
 import ./step { Step }
 
 with test_tabs
@@ -227,7 +228,7 @@ test "the longest name stays clear of its buttons, and widens nothing" {
 
 test "an Add or a Duplicate that would make over 100 layers is refused, with the limit" {
   set_time_limit(400s)
-  tab = open_tab(link_to(List.filled(15, Step.build(Run { path: [], from: 0, to: 1 }, :duplicate))))
+  tab = open_tab(link_to(List.filled(15, Step.build(top_level(0, 1), :duplicate))))
   expect progress(tab).contains("22 → 97 layers")
   for key in ["end", "left", "enter"] { tab.press_in(css("[role=tree]"), key) }
   expect selected(tab) == "Sky"
@@ -236,10 +237,10 @@ test "an Add or a Duplicate that would make over 100 layers is refused, with the
     and step_rows(tab).size == 15
 
   dot = Patch { color: 0, x: 0, y: 0, width: 1, height: 1 }
-  out_of_sight = Run { path: [], from: 0, to: 1 }
+  out_of_sight = top_level(0, 1)
   full = open_tab(
     link_to(
-      [Step.build(Run { path: [], from: 0, to: 0 }, :add(dot)), :set(out_of_sight, :visible(false))]
+      [Step.build(top_level(0, 0), :add(dot)), :set(out_of_sight, :visible(false))]
         + List.filled(99, Step.build(out_of_sight, :duplicate)),
       scene: :blank,
     )

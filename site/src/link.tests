@@ -2,9 +2,8 @@ import ./acts { Acts, step_for }
 import ./cause { cause }
 import ./entry { Patch }
 import ./run { Run }
+import ./samples { top_level }
 import ./step { Step }
-
-fn top_level(from: Size, to: Size) -> Run { Run { path: [], from, to } }
 
 pub fn work_with(steps: [Step], scene: Scene = :lighthouse, variation: Int = 1) -> Work {
   Work { scene, variation, steps: steps.map(step => save(step)) }

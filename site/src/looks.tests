@@ -1,29 +1,23 @@
 import ./arrange
-import ./change { Change, try_step }
+import ./change { try_step }
 import ./color { Blend, white }
 import ./layer { Grouping }
 import ./options { steps_for }
 import ./render { render }
-import ./samples { gray, group, hidden, orange, run_of, slate, wash }
-
-// The layers go on an orange background.
-fn tried(layers: [Layer], take step: Step) -> Change {
-  try_step(Picture([wash(1, orange)] + layers), step) else panic("the step does something")
+import ./samples {
+  first, gray, group, hidden, orange, run_of, shadow, slate, top_level, tried_on_orange, wash,
 }
 
 fn told(layers: [Layer], take step: Step) -> Text {
-  change = tried(layers, step)
+  change = tried_on_orange(layers, step)
   "{change.verdict().name} {change.evidence().changed.size} [{change.switched_on().join(", ")}]"
 }
 
-const first = Run { path: [], from: 1, to: 2 }
-
-fn shadow(id: Int) -> Layer { wash(id, gray, to: 10, blend: :multiply) }
-
 test "a hidden shadow is shut in by a private group, and let out by ungrouping" {
-  expect told([hidden(shadow(2))], :group(first, :private)) == "only_while_hidden 10 [Layer 2]"
-  expect told([hidden(shadow(2))], :group(first, :pass_through)) == "safe 0 []"
-  expect told([group(3, :private, [hidden(shadow(2))])], :ungroup(first))
+  expect told([hidden(shadow(2, to: 10))], :group(first, :private))
+    == "only_while_hidden 10 [Layer 2]"
+  expect told([hidden(shadow(2, to: 10))], :group(first, :pass_through)) == "safe 0 []"
+  expect told([group(3, :private, [hidden(shadow(2, to: 10))])], :ungroup(first))
     == "only_while_hidden 10 [Layer 2]"
 }
 
@@ -39,25 +33,26 @@ test "a group that's round a moved layer on one side is switched on for both" {
 
 test "a difference that's only rounding still isn't safe" {
   halves = [wash(2, slate, opacity: 50), hidden(wash(3, gray, opacity: 50))]
-  change = tried(halves, :group(Run { ..first, to: 3 }, :private))
+  change = tried_on_orange(halves, :group(Run { ..first, to: 3 }, :private))
   expect change.verdict() == :only_while_hidden and change.evidence().verdict() == :faint
 }
 
 test "a step that changes today's picture keeps its verdict" {
-  layers = [shadow(2), hidden(wash(3, gray, blend: :multiply))]
+  layers = [shadow(2, to: 10), hidden(wash(3, gray, blend: :multiply))]
   expect told(layers, :group(Run { ..first, to: 3 }, :private)) == "changed 10 []"
 }
 
 test "a setting gets no second look" {
-  folder = hidden(group(3, :pass_through, [shadow(2)]))
+  folder = hidden(group(3, :pass_through, [shadow(2, to: 10)]))
   expect told([folder], :set(first, :grouping(:private))) == "safe 0 []"
 }
 
 test "opacity, masks and the switches of higher layers stay as they are" {
-  expect told([hidden(Layer { ..shadow(2), opacity: 0 })], :group(first, :private)) == "safe 0 []"
+  expect told([hidden(Layer { ..shadow(2, to: 10), opacity: 0 })], :group(first, :private))
+    == "safe 0 []"
 
   // The top layer would cover the difference.
-  expect told([hidden(shadow(2)), wash(3, slate), hidden(wash(4, gray))], :move(3, none, 1))
+  expect told([hidden(shadow(2, to: 10)), wash(3, slate), hidden(wash(4, gray))], :move(3, none, 1))
     == "only_while_hidden 10 [Layer 2]"
 
   // The stripes shut out the second row of pixels.
@@ -68,19 +63,18 @@ test "opacity, masks and the switches of higher layers stay as they are" {
 test "a last look switches on every lower layer, at any depth, and all at once" {
   // The shadow has nothing to fall on in its group, until the gray is shown.
   floor = [hidden(group(3, :private, [hidden(wash(2, slate))])), wash(4, white, from: 10)]
-  shaded = group(7, :private, [hidden(wash(5, gray, to: 4)), shadow(6)])
+  shaded = group(7, :private, [hidden(wash(5, gray, to: 4)), shadow(6, to: 10)])
   grouping = Step.group(Run { path: [3], from: 1, to: 2 }, :private)
   expect told(floor + [shaded], grouping) == "only_while_hidden 4 [Layer 5, Group 3, Layer 2]"
 
   // With only the slate shown, this would change 10 pixels, but the white covers it.
-  blanket = [wash(2, white), hidden(wash(3, slate)), hidden(wash(4, white)), shadow(5)]
-  expect told(blanket, :group(Run { path: [], from: 4, to: 5 }, :private)) == "safe 0 []"
+  blanket = [wash(2, white), hidden(wash(3, slate)), hidden(wash(4, white)), shadow(5, to: 10)]
+  expect told(blanket, :group(top_level(4, 5), :private)) == "safe 0 []"
 }
 
 test "a step that fails its second look keeps that look's names and count" {
-  layers = [hidden(wash(2, white, to: 4)), hidden(shadow(3))]
-  expect told(layers, :group(Run { path: [], from: 2, to: 3 }, :private))
-    == "only_while_hidden 10 [Layer 3]"
+  layers = [hidden(wash(2, white, to: 4)), hidden(shadow(3, to: 10))]
+  expect told(layers, :group(top_level(2, 3), :private)) == "only_while_hidden 10 [Layer 3]"
 }
 
 test "a merge that fails its last look has no count of covered pixels" {
@@ -89,12 +83,12 @@ test "a merge that fails its last look has no count of covered pixels" {
     wash(2, white, from: 5),
     hidden(wash(3, slate, from: 5)),
     wash(4, slate, to: 0),
-    shadow(5),
+    shadow(5, to: 10),
     wash(6, slate, to: 5),
   ]
-  merging = Step.merge(Run { path: [], from: 3, to: 5 })
+  merging = Step.merge(top_level(3, 5))
   expect told(layers, merging) == "only_while_hidden 5 [Layer 3]"
-  expect tried(layers, merging).covered_count() == 0
+  expect tried_on_orange(layers, merging).covered_count() == 0
 }
 
 type Start = Int where 0 <= it <= 9

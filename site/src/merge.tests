@@ -2,10 +2,10 @@ import ./color { Color }
 import ./comparison { Comparison, Picture }
 import ./layer { Percent }
 import ./mask { Mask }
-import ./samples { gray, group, nested, orange, run_of, shape, slate, wash }
+import ./samples { gray, group, nested, orange, run_of, shape, slate, top_level, wash }
 
 fn merging(layers: [Layer], from: Size, to: Size) -> Comparison {
-  run = Run { path: [], from, to }
+  run = top_level(from, to)
   if not can_merge(layers, run) { panic("these can be merged") }
   Comparison(Picture(layers.list()), Picture(merge(layers, run)))
 }

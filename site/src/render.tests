@@ -1,4 +1,3 @@
-import ./color { rgb }
 import ./layer { Grouping }
 import ./mask { Mask }
 import ./raster { pixel_at }

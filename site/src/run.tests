@@ -1,5 +1,5 @@
 import ./layer { all_layers }
-import ./samples { gray, nested, shape, wash }
+import ./samples { gray, nested, shape, top_level, wash }
 
 test "every layer is found by its id, at any depth" {
   layers = nested()
@@ -22,5 +22,5 @@ test "a run can be replaced, removed, or empty to insert" {
   new = [wash(8, gray)]
   expect shape(Run { path: [1, 1], from: 0, to: 2 }.replace(layers, new)) == "1 6[2 5[8]] 7"
   expect shape(Run { path: [1], from: 1, to: 2 }.replace(layers, [])) == "1 6[2] 7"
-  expect shape(Run { path: [], from: 0, to: 0 }.replace(layers, new)) == "8 1 6[2 5[3 4]] 7"
+  expect shape(top_level(0, 0).replace(layers, new)) == "8 1 6[2 5[3 4]] 7"
 }

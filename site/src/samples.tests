@@ -1,8 +1,11 @@
 // Small layers for tests, whose colors can be worked out by hand.
+import ./change { Change, try_step }
 import ./color { Blend, Color, clear, rgb }
+import ./comparison { Picture }
 import ./layer { Grouping, Layer, Percent }
 import ./raster { pixel_count }
 import ./run { Run, find }
+import ./step { Step }
 
 pub const orange = rgb(0xc86400)
 pub const slate = rgb(0x3264c8)
@@ -20,6 +23,8 @@ pub fn wash(
   colors = List.filled_by(pixel_count, pixel => if from <= pixel < to { color } else { clear })
   Layer { id, name: "Layer {id}", content: :paint(Frozen.of(colors)), blend, opacity }
 }
+
+pub fn shadow(id: Int, to: Int = pixel_count) -> Layer { wash(id, gray, to: to, blend: :multiply) }
 
 pub fn group(id: Int, grouping: Grouping, take children: List<Layer>) -> Layer {
   Layer { id, name: "Group {id}", content: :group(grouping, children) }
@@ -51,6 +56,16 @@ pub fn rivals() -> List<Layer> {
 }
 
 pub fn run_of(layers: [Layer], id: Int) -> Run { find(layers, id) else panic("no layer {id}") }
+
+pub fn top_level(from: Size, to: Size) -> Run { Run { path: [], from, to } }
+
+// Puts some layers on an orange background, and tries a step on the whole.
+pub fn tried_on_orange(layers: [Layer], take step: Step) -> Change {
+  try_step(Picture([wash(1, orange)] + layers), step) else panic("the step does something")
+}
+
+// The place of the first layer on that background.
+pub const first = top_level(1, 2)
 
 pub data Stroke { color: Color, from: u8, blend: Blend, opacity: Percent, is_hidden: Bool }
 

@@ -1,15 +1,14 @@
 import ./acts { Acts, step_for }
 import ./cause { cause }
 import ./comparison { Comparison }
-import ./layer { Layer, all_layers }
+import ./layer { all_layers }
 import ./merge_all { Edition }
-import ./run { Run }
-import ./samples { run_of }
+import ./samples { run_of, top_level }
 import ./suggest { suggest }
 
 test "a session remembers its original, and the picture before its last step" {
   start = Session(:lighthouse, 1)
-  bottom = Run { path: [], from: 0, to: 1 }
+  bottom = top_level(0, 1)
   hidden = start.after(:set(bottom, :visible(false))) else panic("it was visible")
   shown = hidden.after(:set(bottom, :visible(true))) else panic("it was hidden")
   expect hidden.original() == start.picture and hidden.picture != start.picture
@@ -45,7 +44,7 @@ test "the original is the picture at the latest Start from here" {
 fn Session.taking(self, take step: Step) -> Session { @after(step) else panic("it was refused") }
 
 test "the first step to go wrong is tidying that isn't Safe, after the latest Start from here" {
-  light = Run { path: [], from: 8, to: 9 }
+  light = top_level(8, 9)
   fine = Session(:lighthouse, 1)
     .hiding("Sea")
     .taking(:set(light, :grouping(:private)))
