@@ -1,15 +1,13 @@
 import test_tabs { BrowserTab, css, open_tab }
 import ./driver {
-  add_layer, headline, link_to, merge_down, progress, rename, reported_rows, row, row_names,
-  selected, step_row, step_rows, subject, take_reported_steps,
+  add_layer, cause_line, headline, link_to, merge_down, notice, progress, rename, reported_rows,
+  row, row_names, selected, step_row, step_rows, subject, take_reported_steps,
 }
 import ./run { Run }
 import ./samples { top_level }
 import ./step { Step }
 
 with test_tabs
-
-const notice = css(".alert")
 
 fn copied_address(tab: BrowserTab) -> Text {
   tab.click("Copy link")
@@ -64,11 +62,11 @@ test "a link from when Merge all made one round gives back the layers and steps 
   for _ in 0..4 { tab.click("Undo") }
   tab.reload()
   expect progress(tab) == "Since the start 22 → 17 layers Same"
-  expect tab.has_text(css(".cause"), "22 → 17 layers, in 1 round.")
+  expect tab.has_text(cause_line, "22 → 17 layers, in 1 round.")
 
   // A press today finishes the job.
   tab.click("Merge all")
-  expect tab.has_text(css(".cause"), "17 → 16 layers, in 1 round.")
+  expect tab.has_text(cause_line, "17 → 16 layers, in 1 round.")
   expect tab.address() == link_to([:merge_all(:before_rounds), :merge_all(:current)])
 }
 
@@ -82,7 +80,7 @@ test "a link from before the last look keeps the merges that its Merge all made,
   expect row_names(tab).last_items(9)
     == ["Beam", "Boat", "Shadows", "Glitter", "Sea", "Sky", "Clouds", "Sun", "Dusk"]
   tab.click(step_row(2))
-  expect tab.texts(css(".cause")) == [
+  expect tab.texts(cause_line) == [
     "22 → 16 layers, in 2 rounds. Both pictures were drawn in full, and every pixel was compared.",
   ]
 }

@@ -1,5 +1,8 @@
-import test_tabs { BoundingBox, BrowserTab, css, open_blank_tab, open_tab, wait }
-import ./driver { choice, drawn_color, headline, link_to, row, selected, subject }
+import test_tabs { BoundingBox, BrowserTab, css, open_tab, wait }
+import ./driver {
+  choice, drawn_color, headline, link_to, notice, open_in_window, picture, picture_overlay, row,
+  selected, subject,
+}
 import ./entry { Patch }
 import ./run { Run }
 import ./samples { top_level }
@@ -12,7 +15,6 @@ const stripe_red = "#d8404a"
 
 test "hiding a layer takes it out of the picture, and Undo and Redo follow" {
   tab = open_tab("/")
-  picture = css("#picture")
   expect tab.is_disabled("Undo") and drawn_color(tab, picture, 72, 26) == stripe_red
   tab.click("Hide Lighthouse")
   expect drawn_color(tab, picture, 72, 26) != stripe_red
@@ -28,18 +30,6 @@ test "the page fits a phone and a tablet" {
     tab.resize(width, 800)
     expect not tab.overflows_horizontally(css("html"))
   }
-}
-
-fn open_on_touch_screen(address: Str, width: Int, height: Int) -> BrowserTab {
-  open_in_window(address, width, height, true)
-}
-
-fn open_in_window(address: Str, width: Int, height: Int, has_touch: Bool) -> BrowserTab {
-  tab = open_blank_tab()
-  if has_touch { tab.add_touch_screen() }
-  tab.resize(width, height)
-  tab.visit(address)
-  tab
 }
 
 fn is_in_view(tab: BrowserTab, box: BoundingBox, height: Int) -> Bool {
@@ -64,10 +54,8 @@ fn expect_three_rows(tab: BrowserTab, height: Int) {
   expect rows_in_view(tab, height) >= 3
 }
 
-const picture_area = css(".picture svg")
-
 fn pixel_row(tab: BrowserTab, y: Int) -> BoundingBox {
-  whole = tab.bounding_box(picture_area)
+  whole = tab.bounding_box(picture_overlay)
   BoundingBox { ..whole, y: whole.y + F64(y) * whole.height / 64.0, height: whole.height / 64.0 }
 }
 
@@ -86,7 +74,7 @@ fn scroll_to_pixel_row(tab: BrowserTab, y: Int, height: Int) {
 test "on a large phone held sideways, the rows, the settings and the picture can all be reached" {
   set_time_limit(240s)
   (width, height) = each((892, 312), (932, 340))
-  tab = open_on_touch_screen("/", width, height)
+  tab = open_in_window("/", width, height, has_touch: true)
   expect_three_rows(tab, height)
   for name in ["Vignette", "Dusk"] {
     tab.tap(row(name))
@@ -99,7 +87,7 @@ test "on a large phone held sideways, the rows, the settings and the picture can
   expect subject(tab) == "Last step: Set Dusk to 50% opacity"
   for (x, y) in [(0, 0), (95, 63)] {
     scroll_to_pixel_row(tab, y, height)
-    tab.finger_down(picture_area, F64(x) + 0.5, F64(y) + 0.5)
+    tab.finger_down(picture_overlay, F64(x) + 0.5, F64(y) + 0.5)
     tab.finger_up()
     expect tab.has_text(css(".summary"), "Pixel ({x}, {y})")
   }
@@ -122,7 +110,7 @@ fn open_crowded() -> BrowserTab {
   steps += [:build(lowest, :rename(long_name)), :set(lowest, :visible(false))]
   steps += List.filled(19, Step.build(lowest, :duplicate))
   steps = List.filled(200 - steps.size, Step.start_here) + steps
-  tab = open_on_touch_screen(link_to(steps, scene: :blank), 1280, 800)
+  tab = open_in_window(link_to(steps, scene: :blank), has_touch: true)
   for target in [
     row("Layer 1"),
     "Take in fewer layers",
@@ -132,7 +120,7 @@ fn open_crowded() -> BrowserTab {
     tab.click(target)
   }
 
-  expect headline(tab).starts_with("Only while hidden") and tab.count(css(".alert")) == 1
+  expect headline(tab).starts_with("Only while hidden") and tab.count(notice) == 1
   tab
 }
 
@@ -142,7 +130,7 @@ test "any window from 320 by 300 can show three rows, and reach every row, setti
   (tab, top, bottom) = if each(false, true) {
     (open_crowded(), "Group 1", long_name)
   } else {
-    (open_on_touch_screen("/#damaged", 1280, 800), "Vignette", "Dusk")
+    (open_in_window("/#damaged", has_touch: true), "Vignette", "Dusk")
   }
 
   for width in [320, 559, 859, 860, 1179, 1180] {
@@ -174,18 +162,18 @@ test "a narrow window opens on the title, the scenes, the verdict and the whole 
   tab = open_in_window("/", width, height, has_touch)
   expect is_at_top(tab) and tab.count(scene_buttons) == 4
   expect headline(tab) == "Not safe: 919 of 6,144 pixels differ" and selected(tab) == "Light"
-  for part in [css("h1"), scene_buttons, css(".banner"), css("#picture")] {
+  for part in [css("h1"), scene_buttons, css(".banner"), picture] {
     expect is_within(tab, part, width, height)
   }
 }
 
 test "a phone that's held sideways opens at the top too" {
-  expect is_at_top(open_on_touch_screen("/", 844, 390))
+  expect is_at_top(open_in_window("/", 844, 390, has_touch: true))
 }
 
 test "on a phone, another scene, Repaint, a reload and a damaged link all leave the top in view" {
   set_time_limit(120s)
-  tab = open_on_touch_screen("/", 390, 844)
+  tab = open_in_window("/", 390, 844, has_touch: true)
   tab.tap("Lemons")
   expect is_at_top(tab)
   expect subject(tab) == "Preview: Merge Vase into Shadows" and selected(tab) == "Vase"
@@ -196,8 +184,8 @@ test "on a phone, another scene, Repaint, a reload and a damaged link all leave 
 
   tab.reload()
   expect is_at_top(tab)
-  damaged = open_on_touch_screen("/#work=", 390, 844)
-  expect is_at_top(damaged) and is_within(damaged, css(".alert"), 390, 844)
+  damaged = open_in_window("/#work=", 390, 844, has_touch: true)
+  expect is_at_top(damaged) and is_within(damaged, notice, 390, 844)
 }
 
 fn is_selected_row_in_list(tab: BrowserTab) -> Bool {
@@ -207,7 +195,7 @@ fn is_selected_row_in_list(tab: BrowserTab) -> Bool {
 }
 
 test "a suggestion brings its row into view in the outline" {
-  tab = open_in_window("/", 1440, 600, false)
+  tab = open_in_window("/", 1440, 600)
   frame = tab.bounding_box(css(".outline"))
   expect not tab.bounding_box(row("Stars")).overlaps(frame)
   tab.click(css(".choice-title", text: "Merge Stars into Dusk"))
@@ -259,7 +247,7 @@ test "in any window, other work starts at the top, however it comes and wherever
 
 test "a page that comes back shorter than it was left starts at the top too" {
   set_time_limit(120s)
-  tab = open_on_touch_screen(link_to([:start_here]), 390, 844)
+  tab = open_in_window(link_to([:start_here]), 390, 844, has_touch: true)
 
   // No link holds the selection, whose settings and steps to try make the page longer.
   tab.tap(row("Sea"))
@@ -275,7 +263,7 @@ test "a page that comes back shorter than it was left starts at the top too" {
 }
 
 test "on a phone, a step leaves the page where it is, and the page follows the keys in the outline" {
-  tab = open_on_touch_screen("/", 390, 844)
+  tab = open_in_window("/", 390, 844, has_touch: true)
   tab.hover("Hide Sea")
   eye = tab.bounding_box("Hide Sea")
   tab.tap("Hide Sea")
@@ -289,7 +277,7 @@ test "on a phone, a step leaves the page where it is, and the page follows the k
 test "a small phone shows all four scene buttons whole, and a tap on Blank shifts nothing" {
   set_time_limit(120s)
   width = each(320, 344, 357)
-  tab = open_on_touch_screen("/", width, 700)
+  tab = open_in_window("/", width, 700, has_touch: true)
   expect tab.count(scene_buttons) == 4 and is_within(tab, scene_buttons, width, 700)
   expect not tab.overflows_horizontally(css("html"))
   tab.tap("Blank")
@@ -302,7 +290,7 @@ const bar_buttons = css(".top-bar button")
 // It tries every width of a small phone, and either side of each place where the layout changes.
 test "from 320 wide, every button of the top bar is whole, and nothing scrolls sideways" {
   set_time_limit(600s)
-  tab = open_in_window(each("/", "/#work="), 320, 300, each(false, true))
+  tab = open_in_window(each("/", "/#work="), 320, 300, has_touch: each(false, true))
   for width in List.filled_by(61, index => 320 + index) + [559, 560, 859, 860, 1179, 1180] {
     tab.resize(width, 300)
     expect tab.count(bar_buttons) == 9 and is_within(tab, bar_buttons, width, 300)

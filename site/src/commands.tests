@@ -1,5 +1,8 @@
 import test_tabs { css, open_tab, role }
-import ./driver { headline, progress, row, row_names, selected, set_opacity, step_rows, subject }
+import ./driver {
+  cause_line, headline, progress, progress_button, row, row_names, selected, set_opacity, step_rows,
+  subject,
+}
 
 with test_tabs
 
@@ -34,12 +37,12 @@ test "the key for a merge flattens a group that has nothing beneath it" {
   expect subject(tab) == "Preview: Flatten Sky" and headline(tab) == "Safe: all 6,144 pixels match"
   tab.press("ctrl+enter")
   expect progress(tab) == "Since the start 22 → 18 layers Same" and selected(tab) == "Sky"
-  expect tab.texts(css(".cause"))[0].ends_with("Layers above it cover a difference of 671 pixels.")
+  expect tab.texts(cause_line)[0].ends_with("Layers above it cover a difference of 671 pixels.")
 }
 
 test "Escape leaves Since the start or a form, and Ctrl+Z in a form undoes no step" {
   tab = open_tab("/")
-  for target in ["Hide Sea", css(".progress .choice")] { tab.click(target) }
+  for target in ["Hide Sea", progress_button] { tab.click(target) }
   expect subject(tab) == "Since the start"
   tab.press("escape")
   expect subject(tab) == "Last step: Hide Sea"
@@ -60,7 +63,7 @@ test "the key for a merge that's refused says why, and previews nothing" {
   tab.press("ctrl+e")
   expect subject(tab) == "Refused: Merge Gulls into Boat"
   expect headline(tab) == "Can't merge: Boat is at 0% opacity"
-  expect tab.texts(css(".cause")) == ["Hidden paint is never merged. Raise its opacity first."]
+  expect tab.texts(cause_line) == ["Hidden paint is never merged. Raise its opacity first."]
   expect tab.count(css(".banner button")) == 0 and tab.is_visible("No pixel differs.")
   tab.press("ctrl+enter")
   expect row_names(tab).has("Gulls")

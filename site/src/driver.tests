@@ -1,9 +1,32 @@
 // Steps and questions that the page tests share.
-import test_tabs { BrowserTab, css }
+import test_tabs { BrowserTab, css, open_blank_tab }
 import ./color { Color }
 import ./link { work_with }
 import ./scene { Scene }
 import ./step { Step }
+
+pub const picture = css("#picture")
+
+// It lies over the picture, and takes the clicks.
+pub const picture_overlay = css(".picture svg")
+
+pub const cause_line = css(".cause")
+pub const notice = css(".alert")
+pub const progress_button = css(".progress .choice")
+
+// The default size is the one that `open_tab` gives.
+pub fn open_in_window(
+  address: Str,
+  width: Int = 1280,
+  height: Int = 800,
+  has_touch: Bool = false,
+) -> BrowserTab {
+  tab = open_blank_tab()
+  if has_touch { tab.add_touch_screen() }
+  tab.resize(width, height)
+  tab.visit(address)
+  tab
+}
 
 pub fn row(name: Str) -> Text { css(".layer-name", text: name) }
 
@@ -70,7 +93,7 @@ pub fn rename(tab: BrowserTab, name: Str) {
 
 pub fn selected(tab: BrowserTab) -> Text { tab.texts(css(".settings h2")).join("") }
 
-pub fn progress(tab: BrowserTab) -> Text { tab.texts(css(".progress .choice")).join("") }
+pub fn progress(tab: BrowserTab) -> Text { tab.texts(progress_button).join("") }
 
 pub fn step_rows(tab: BrowserTab) -> List<Text> { tab.texts(css(".steps .choice")) }
 

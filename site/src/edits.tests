@@ -1,15 +1,13 @@
 import test_tabs { BrowserTab, css, open_tab, role }
 import ./entry { Patch }
 import ./driver {
-  add_layer, drawn_color, headline, link_to, progress, rename, row, row_names, selected, step_rows,
-  subject,
+  add_layer, drawn_color, headline, link_to, merge_down, picture, progress, rename, row, row_names,
+  selected, step_rows, subject,
 }
 import ./samples { top_level }
 import ./step { Step }
 
 with test_tabs
-
-const picture = css("#picture")
 
 test "an added layer covers its rectangle, goes above the selection, and is then selected" {
   set_time_limit(120s)
@@ -219,7 +217,7 @@ test "the longest name stays clear of its buttons, and widens nothing" {
   rename(tab, name)
   for width in [390, 1440] {
     tab.resize(width, 900)
-    expect not tab.bounding_box(row(name)).overlaps(tab.bounding_box(driver.merge_down(name)))
+    expect not tab.bounding_box(row(name)).overlaps(tab.bounding_box(merge_down(name)))
     for part in ["html", ".settings", ".banner", ".options", ".inspector"] {
       expect not tab.overflows_horizontally(css(part))
     }

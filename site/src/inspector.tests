@@ -1,12 +1,12 @@
 import test_tabs { BrowserTab, css, open_tab }
-import ./driver { choice, row }
+import ./driver { choice, picture_overlay, row }
 
 with test_tabs
 
 fn told(tab: BrowserTab) -> Text { tab.texts(css(".summary")).join("") }
 
 fn click_pixel(tab: BrowserTab, x: F64, y: F64) {
-  tab.point_at(css(".picture svg"), x + 0.5, y + 0.5)
+  tab.point_at(picture_overlay, x + 0.5, y + 0.5)
   tab.pointer_down()
   tab.pointer_up()
 }
@@ -65,9 +65,9 @@ test "a click finds its pixel when the picture is zoomed in, and a drag only pan
   tab.click("Zoom in")
   click_pixel(tab, 40.0, 30.0)
   expect told(tab).starts_with("Pixel (40, 30)")
-  tab.point_at(css(".picture svg"), 50.0, 30.0)
+  tab.point_at(picture_overlay, 50.0, 30.0)
   tab.pointer_down()
-  tab.point_at(css(".picture svg"), 60.0, 35.0)
+  tab.point_at(picture_overlay, 60.0, 35.0)
   tab.pointer_up()
   expect told(tab).starts_with("Pixel (40, 30)")
 }

@@ -1,5 +1,6 @@
 // How the page is laid out in windows of each size.
 import test_tabs { BoundingBox, BrowserTab, css, open_tab }
+import ./driver { picture }
 
 with test_tabs
 
@@ -20,7 +21,7 @@ fn main_parts(tab: BrowserTab, width: Int) -> (BoundingBox, BoundingBox, Boundin
   tab.resize(width, 900)
   (
     tab.bounding_box(css(".outline")),
-    tab.bounding_box(css("#picture")),
+    tab.bounding_box(picture),
     tab.bounding_box(css(".suggestions")),
   )
 }

@@ -1,6 +1,6 @@
 // Links that earlier versions of the page wrote. People keep them, so each has to open as it did.
-import test_tabs { css, open_tab }
-import ./driver { progress, step_row, step_rows }
+import test_tabs { open_tab }
+import ./driver { cause_line, progress, step_row, step_rows }
 
 with test_tabs
 
@@ -15,14 +15,14 @@ test "today's Merge all goes on from an old one, and the new link keeps each as 
   set_time_limit(120s)
   tab = open_tab(one_round_link)
   tab.click("Merge all")
-  expect tab.has_text(css(".cause"), "17 → 16 layers, in 1 round.")
+  expect tab.has_text(cause_line, "17 → 16 layers, in 1 round.")
   expect step_rows(tab)
     == ["1. Make all the suggested merges Safe", "2. Make all the suggested merges Safe"]
   expect tab.address() == "/#work=-_yALoPhVQGdcOsBYsCcFcA-WMDyVQ"
 
   tab.reload()
   tab.click(step_row(1))
-  expect tab.has_text(css(".cause"), "22 → 17 layers, in 1 round.")
+  expect tab.has_text(cause_line, "22 → 17 layers, in 1 round.")
   expect progress(tab) == "Since the start 22 → 16 layers Same"
 }
 

@@ -1,6 +1,7 @@
-import test_tabs { BrowserTab, TestColor, css, open_blank_tab, open_tab }
+import test_tabs { BrowserTab, TestColor, css, open_tab }
 import ./driver {
-  add_layer, banner_as_badge, drag_row, headline, merge_down, row, row_names, subject,
+  add_layer, banner_as_badge, drag_row, headline, merge_down, open_in_window, row, row_names,
+  selected, subject,
 }
 import ./merge { can_merge, merge }
 import ./scene { Scene }
@@ -138,7 +139,7 @@ test "a name that's 20 groups deep is clear of its buttons, and a click on it on
     expect not name.overlaps(tab.bounding_box(merge_down("Gulls")))
     expect not name.overlaps(tab.bounding_box("Hide Gulls"))
     tab.click(row("Gulls"))
-    expect tab.texts(css(".settings h2")) == ["Gulls"]
+    expect selected(tab) == "Gulls"
     expect subject(tab) == "Last step: Group Group 19 privately"
   }
 }
@@ -160,9 +161,7 @@ fn expect_room_for_names(tab: BrowserTab) {
 
 test "every name has room, in every scene and at each depth, for a mouse or a finger" {
   set_time_limit(400s)
-  tab = open_blank_tab()
-  if each(false, true) { tab.add_touch_screen() }
-  tab.visit("/")
+  tab = open_in_window("/", has_touch: each(false, true))
   for scene in Scene.all.reversed() {
     tab.click(css(".top-bar button", text: scene.label))
     if scene == :blank {

@@ -1,9 +1,7 @@
-import test_tabs { BrowserTab, css, open_blank_tab, open_tab }
-import ./driver { drawn_color, headline, row, subject }
+import test_tabs { BrowserTab, css, open_tab }
+import ./driver { drawn_color, headline, open_in_window, picture, row, subject }
 
 with test_tabs
-
-const picture = css("#picture")
 
 test "a blend and a mask change the selected layer, and the fields follow Undo" {
   tab = open_tab("/")
@@ -62,9 +60,7 @@ test "a group that's made private stops lighting the sky, and gets a blend of it
 
 // Puts a finger on the selected group's opacity, and slides it from 100% to 50%.
 fn start_sliding() -> BrowserTab {
-  tab = open_blank_tab()
-  tab.add_touch_screen()
-  tab.visit("/")
+  tab = open_in_window("/", has_touch: true)
   width = tab.bounding_box("Opacity").width
   tab.finger_down("Opacity", width - 5.0, 8.0)
   tab.finger_move("Opacity", width / 2.0, 8.0)

@@ -1,7 +1,7 @@
 import test_tabs { BrowserTab, css, open_tab }
 import ./driver {
-  add_layer, drawn_color, headline, link_to, merge_down, progress, reported_rows, row, row_names,
-  step_row, step_rows, subject, take_reported_steps,
+  add_layer, cause_line, drawn_color, headline, link_to, merge_down, progress, reported_rows, row,
+  row_names, step_row, step_rows, subject, take_reported_steps,
 }
 import ./step { Step }
 
@@ -46,7 +46,8 @@ test "a report is rebuilt from nothing, and its merge is marked" {
 
 // The verdict and its cause, the pixel's explanation, and the three pictures in the sun's glow.
 fn evidence(tab: BrowserTab) -> List<Text> {
-  tab.texts(css(".banner h2, .cause, .supposing, .summary, .recipe li"))
+  tab.texts(cause_line)
+    + tab.texts(css(".banner h2, .supposing, .summary, .recipe li"))
     + ["before", "after", "difference"].map(it => drawn_color(tab, css(".side-{it}"), 20, 30))
 }
 

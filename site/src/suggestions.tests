@@ -1,13 +1,12 @@
 import test_tabs { BrowserTab, css, open_tab }
 import ./driver {
-  add_layer, choice, drag_row, step_rows, headline, merge_down, row, row_names, set_opacity,
-  step_row, subject,
+  add_layer, cause_line, choice, drag_row, headline, merge_down, progress, progress_button, row,
+  row_names, set_opacity, step_row, step_rows, subject,
 }
 
 with test_tabs
 
 const listed = css(".suggestions .choice")
-const progress = css(".progress .choice")
 const compared = "Both pictures were drawn in full, and every pixel was compared."
 
 test "a suggestion selects its layers, and merges just those" {
@@ -22,7 +21,7 @@ test "a suggestion selects its layers, and merges just those" {
   expect headline(tab) == "Safe: all 6,144 pixels match"
   tab.click("Apply")
   expect row_names(tab)[7..10] == ["Tower", "Rocks", "Shadows"]
-  expect tab.texts(progress) == ["Since the start 22 → 20 layers Same"]
+  expect progress(tab) == "Since the start 22 → 20 layers Same"
 }
 
 fn top_level_names(tab: BrowserTab) -> List<Text> {
@@ -32,7 +31,7 @@ fn top_level_names(tab: BrowserTab) -> List<Text> {
 fn expect_finished(tab: BrowserTab, tally: Str) {
   expect subject(tab) == "Last step: Make all the suggested merges"
   expect headline(tab) == "Safe: all 6,144 pixels match"
-  expect tab.texts(css(".cause")) == ["{tally} {compared}"]
+  expect tab.texts(cause_line) == ["{tally} {compared}"]
   expect tab.count(listed) == 0 and not tab.is_visible("Merge all")
 }
 
@@ -43,13 +42,13 @@ test "merging all is one step, which keeps the picture and the hidden storm" {
   expect_finished(tab, "22 → 16 layers, in 2 rounds.")
   expect top_level_names(tab)
     == ["Vignette", "Storm", "Light", "Rocks", "Shadows", "Glitter", "Sea", "Sky"]
-  expect tab.texts(progress) == ["Since the start 22 → 16 layers Same"]
+  expect progress(tab) == "Since the start 22 → 16 layers Same"
   expect tab.is_visible("Show Storm")
     and step_rows(tab) == ["1. Make all the suggested merges Safe"]
   tab.click("Undo")
-  expect tab.texts(progress) == ["Since the start 22 → 22 layers Same"] and tab.count(listed) == 3
+  expect progress(tab) == "Since the start 22 → 22 layers Same" and tab.count(listed) == 3
   tab.click("Redo")
-  expect tab.texts(progress) == ["Since the start 22 → 16 layers Same"]
+  expect progress(tab) == "Since the start 22 → 16 layers Same"
   expect_finished(tab, "22 → 16 layers, in 2 rounds.")
 }
 
@@ -60,7 +59,7 @@ test "one press finishes the lemons, and the aquarium" {
     tab.click(scene)
     tab.click("Merge all")
     expect_finished(tab, "{counts}, in 2 rounds.")
-    expect tab.texts(progress) == ["Since the start {counts} Same"]
+    expect progress(tab) == "Since the start {counts} Same"
   }
 
   expect top_level_names(tab) == ["Night", "Surface", "Water"]
@@ -87,7 +86,7 @@ test "Merge all over the hidden sea leaves the picture alone for when that's sho
   tab.click("Merge all")
   expect_finished(tab, "22 → 16 layers, in 2 rounds.")
   tab.click("Show Sea")
-  expect tab.texts(progress) == ["Since the start 22 → 16 layers Same"]
+  expect progress(tab) == "Since the start 22 → 16 layers Same"
 }
 
 test "Merge all over the hidden linen leaves the warp and the weft apart" {
@@ -97,7 +96,7 @@ test "Merge all over the hidden linen leaves the warp and the weft apart" {
   expect_finished(tab, "16 → 12 layers, in 1 round.")
   expect row_names(tab).has("Warp") and row_names(tab).has("Weft")
   tab.click("Show Linen")
-  expect tab.texts(progress) == ["Since the start 16 → 12 layers Same"]
+  expect progress(tab) == "Since the start 16 → 12 layers Same"
 }
 
 test "Merge all is offered for one suggestion, and goes further than that suggestion does" {
@@ -121,9 +120,9 @@ test "Merge all is offered for one suggestion, and goes further than that sugges
   tab.press("ctrl+z")
   expect tab.is_visible(choice("Ungroup Group 5"))
   tab.click(listed)
-  expect subject(tab) == "Preview: Flatten Group 1" and tab.texts(css(".cause")) == [compared]
+  expect subject(tab) == "Preview: Flatten Group 1" and tab.texts(cause_line) == [compared]
   tab.click("Apply")
-  expect tab.texts(progress) == ["Since the start 0 → 5 layers 6,144"]
+  expect progress(tab) == "Since the start 0 → 5 layers 6,144"
 }
 
 test "following every suggestion comes to an end, with the picture unchanged" {
@@ -137,7 +136,7 @@ test "following every suggestion comes to an end, with the picture unchanged" {
   expect tab.has_text(css(".suggestions"), "There's nothing more to suggest.")
 
   // The first three leave 17, and the flattened lighthouse then goes into the rocks.
-  expect tab.texts(progress) == ["Since the start 22 → 16 layers Same"]
+  expect progress(tab) == "Since the start 22 → 16 layers Same"
 }
 
 test "a safe step doesn't hide an earlier change from the comparison with the start" {
@@ -146,10 +145,10 @@ test "a safe step doesn't hide an earlier change from the comparison with the st
   tab.click(merge_down("Boat"))
   tab.click("Apply")
   expect headline(tab) == "Safe: all 6,144 pixels match"
-  expect tab.texts(progress) == ["Since the start 22 → 21 layers 78"]
-  tab.click(progress)
+  expect progress(tab) == "Since the start 22 → 21 layers 78"
+  tab.click(progress_button)
   expect subject(tab) == "Since the start" and headline(tab) == "78 of 6,144 pixels differ"
-  tab.click(progress)
+  tab.click(progress_button)
   expect subject(tab) == "Last step: Merge Boat into Rocks"
 }
 
@@ -170,13 +169,13 @@ test "a merge that's only covered up is safe, and its verdict counts what's cove
   covered = "{compared} Layers above it cover a difference of 671 pixels."
   tab.click(row("Lighthouse"))
   tab.click(choice("Flatten Lighthouse"))
-  expect tab.texts(css(".cause")) == [compared]
+  expect tab.texts(cause_line) == [compared]
 
   tab.click(row("Sky"))
   tab.click(choice("Flatten Sky"))
-  expect headline(tab) == "Safe: all 6,144 pixels match" and tab.texts(css(".cause")) == [covered]
+  expect headline(tab) == "Safe: all 6,144 pixels match" and tab.texts(cause_line) == [covered]
   tab.click("Apply")
-  expect subject(tab) == "Last step: Flatten Sky" and tab.texts(css(".cause")) == [covered]
+  expect subject(tab) == "Last step: Flatten Sky" and tab.texts(cause_line) == [covered]
 }
 
 test "a group at 0% is in no merge, so it's all there when it's turned up again" {
@@ -189,7 +188,7 @@ test "a group at 0% is in no merge, so it's all there when it's turned up again"
     == ["Merge Gulls and Boat into Rocks −2 layers", "Merge Stars into Dusk −1 layer"]
   tab.click("Merge all")
   set_opacity(tab, "Lighthouse", 100)
-  expect tab.texts(progress) == ["Since the start 22 → 19 layers Same"]
+  expect progress(tab) == "Since the start 22 → 19 layers Same"
 }
 
 test "a layer is left out of the suggestions at 0%, and not at 5%" {
@@ -206,12 +205,12 @@ test "Start from here is a step, after which only later changes count" {
   tab.click("Delete")
   tab.click("Start from here")
   expect subject(tab) == "Last step: Start from here" and headline(tab) == "All 6,144 pixels match"
-  expect tab.texts(progress) == ["Since the start 21 → 21 layers Same"]
+  expect progress(tab) == "Since the start 21 → 21 layers Same"
   tab.click("Hide Tower shade")
-  expect tab.texts(progress) == ["Since the start 21 → 21 layers 78"]
+  expect progress(tab) == "Since the start 21 → 21 layers 78"
   tab.click("Undo")
   tab.click("Undo")
-  expect tab.texts(progress) == ["Since the start 22 → 21 layers 15"]
+  expect progress(tab) == "Since the start 22 → 21 layers 15"
 }
 
 test "Merge all names the merge that it left out, and so does its row in Steps, even from a link" {
@@ -247,13 +246,13 @@ test "Merge all names the merge that it left out, and so does its row in Steps, 
   told: List<Text> = [
     "9 → 7 layers, in 1 round. “Flatten Group 1” was left out, since it wasn't safe after the others.",
   ]
-  expect headline(first) == "Safe: all 6,144 pixels match" and first.texts(css(".cause")) == told
+  expect headline(first) == "Safe: all 6,144 pixels match" and first.texts(cause_line) == told
   expect row_names(first).size == 7 and first.count(listed) == 0
 
   first.click("Hide Layer 1")
   for tab in [first, open_tab(first.address(), browser: "stranger")] {
-    expect tab.texts(css(".cause")) != told
+    expect tab.texts(cause_line) != told
     tab.click(step_row(13))
-    expect headline(tab) == "Safe: all 6,144 pixels match" and tab.texts(css(".cause")) == told
+    expect headline(tab) == "Safe: all 6,144 pixels match" and tab.texts(cause_line) == told
   }
 }

@@ -1,7 +1,7 @@
 import test_tabs { css, open_tab }
 import ./driver {
-  add_layer, banner_as_badge, choice, drawn_color, headline, merge_down, row, row_names,
-  set_opacity, subject,
+  add_layer, banner_as_badge, cause_line, choice, headline, merge_down, row, row_names, set_opacity,
+  subject,
 }
 
 with test_tabs
@@ -32,7 +32,7 @@ test "the shade's 78 pixels are counted alike on its badge, its preview and its 
     == ["Group Tower shade privately 78", "Group Tower shade as pass-through Safe"]
   tab.click(choice("Group Tower shade privately"))
   expect headline(tab) == "Not safe: 78 of 6,144 pixels differ"
-  expect tab.texts(css(".cause")) == [
+  expect tab.texts(cause_line) == [
     "“Tower shade” is set to Multiply, which can't reach out of a private group to what's beneath.",
   ]
   tab.click("Apply anyway")
@@ -127,7 +127,7 @@ test "a merge that's off only by rounding isn't called safe" {
   tab.click(merge_down("Warp"))
   count = tab.texts(merge_down("Warp")).join("")
   expect headline(tab) == "Not quite: {count} of 6,144 pixels differ"
-  expect tab.has_text(css(".cause"), "No channel moves by more than 1 of")
+  expect tab.has_text(cause_line, "No channel moves by more than 1 of")
   expect tab.is_visible("Apply anyway") and not tab.has_text(css(".suggestions"), "Warp")
 }
 
@@ -141,7 +141,7 @@ test "rounding isn't blamed on a blend, but a faint change that one setting make
   tab.type("Blend", "Multiply")
   tab.click(choice("Ungroup Group 1"))
   expect headline(tab) == "Not quite: 332 of 6,144 pixels differ"
-  expect tab.texts(css(".cause")) == [
+  expect tab.texts(cause_line) == [
     "No channel moves by more than 1 of its 255 levels. That's too little to see, and usually comes from rounding, but it isn't a match.",
   ]
 
@@ -151,7 +151,7 @@ test "rounding isn't blamed on a blend, but a faint change that one setting make
   set_opacity(tab, "Group 1", 95)
   tab.click(choice("Ungroup Group 1"))
   expect headline(tab) == "Not quite: 6,144 of 6,144 pixels differ"
-  expect tab.texts(css(".cause")) == ["Group 1's 95% opacity is lost with the group."]
+  expect tab.texts(cause_line) == ["Group 1's 95% opacity is lost with the group."]
 }
 
 test "a layer that's taken out of the selection isn't merged by an earlier preview" {

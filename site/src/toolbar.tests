@@ -1,5 +1,7 @@
-import test_tabs { BrowserTab, css, open_tab, role }
-import ./driver { drag_row, drawn_color, headline, row, row_names, subject }
+import test_tabs { BrowserTab, css, open_tab }
+import ./driver {
+  cause_line, drag_row, drawn_color, headline, picture, row, row_names, selected, subject,
+}
 
 with test_tabs
 
@@ -22,7 +24,7 @@ test "Blank has no layers, no preview and no Repaint" {
   tab.click("Blank")
   expect row_names(tab).is_empty() and tab.is_visible("There are no layers. Add one to begin.")
   expect subject(tab) == "Nothing has been done yet" and not tab.is_visible("Repaint")
-  expect drawn_color(tab, css("#picture"), 5, 5) == "#ffffff"
+  expect drawn_color(tab, picture, 5, 5) == "#ffffff"
 }
 
 test "Repaint makes the next variation, with its own address, preview and merges" {
@@ -32,7 +34,7 @@ test "Repaint makes the next variation, with its own address, preview and merges
   expect subject(tab) == "Preview: Merge Light into Lighthouse"
   expect headline(tab) == "Not safe: 917 of 6,144 pixels differ"
   tab.click("Merge all")
-  expect tab.has_text(css(".cause"), "22 → 16 layers, in 2 rounds.")
+  expect tab.has_text(cause_line, "22 → 16 layers, in 2 rounds.")
 }
 
 test "Undo brings back the work that another scene or a repaint replaced" {
@@ -57,9 +59,9 @@ test "choosing the scene that's open keeps its work" {
 test "Undo doesn't select whichever layer of the earlier scene has the same id" {
   tab = open_tab("/")
   tab.click("Lemons")
-  expect tab.texts(css(".settings h2")) == ["Vase"]
+  expect selected(tab) == "Vase"
   tab.click("Undo")
-  expect tab.texts(css(".settings h2")) == []
+  expect selected(tab) == ""
 }
 
 test "no Undo or Redo moves the selection to another layer" {
@@ -79,9 +81,9 @@ test "no Undo or Redo moves the selection to another layer" {
 }
 
 fn go_as_far_as_possible(tab: BrowserTab, button: Str) {
-  chosen = tab.texts(css(".settings h2"))
+  chosen = selected(tab)
   while tab.is_enabled(button) {
     tab.click(button)
-    expect tab.texts(css(".settings h2")).all(name => chosen.has(name))
+    expect selected(tab) == chosen or selected(tab) == ""
   }
 }

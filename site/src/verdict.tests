@@ -1,9 +1,10 @@
 import test_tabs { BrowserTab, css, open_tab }
-import ./driver { add_layer, choice, drag_row, drawn_color, merge_down, row, step_rows }
+import ./driver {
+  add_layer, cause_line, choice, drag_row, drawn_color, merge_down, picture, progress_button, row,
+  step_rows,
+}
 
 with test_tabs
-
-const cause_line = css(".cause")
 
 fn open_storm() -> BrowserTab {
   tab = open_tab("/")
@@ -31,7 +32,7 @@ test "a grouping that would spoil a hidden layer isn't safe, but can be applied"
     and driver.headline(tab) == verdict
   expect tab.is_visible("Show Storm") and tab.is_visible("Show Lightning")
   expect tab.texts(css(".progress .chip")) == ["Same"]
-  tab.click(css(".progress .choice"))
+  tab.click(progress_button)
   expect driver.headline(tab) == "All 6,144 pixels match" and tab.count(css(".supposing")) == 0
 }
 
@@ -48,7 +49,7 @@ test "a second look shows what the same step does with the storm really shown, a
   supposed = shown_at_sea(tab)
   expect tab.texts(css(".stage .supposing"))
     == ["All three pictures are drawn with Storm switched on. No real switch has changed."]
-  expect tab.name_of(css("#picture")) == "After, with Storm switched on"
+  expect tab.name_of(picture) == "After, with Storm switched on"
   expect tab.has_text(
     css(".inspector .summary"),
     "Second look, with Storm switched on: Pixel (63, 48) goes",
@@ -93,7 +94,7 @@ test "a merge that would show once the sea beneath it does isn't safe, but can b
   expect tab.texts(cause_line) == [
     "Today's picture matches, but not with Sea switched on. “Rocks” is set to Normal, but a merged layer has only one blend, and this one's is Multiply.",
   ]
-  expect tab.name_of(css("#picture")) == "After, with Sea switched on"
+  expect tab.name_of(picture) == "After, with Sea switched on"
 
   tab.click("Apply anyway")
   expect step_rows(tab)[1] == "2. Merge Rocks into Shadows 343 Only while hidden First to go wrong"
