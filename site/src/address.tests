@@ -1,7 +1,7 @@
 import test_tabs { BrowserTab, css, open_tab }
 import ./driver {
-  add_layer, cause_line, headline, link_to, merge_down, notice, progress, rename, reported_rows,
-  row, row_names, selected, step_row, step_rows, subject, take_reported_steps,
+  add_layer, headline, link_to, merge_down, notice, progress, rename, reported_rows, row, row_names,
+  selected, step_row, step_rows, subject, take_reported_steps,
 }
 import ./run { Run }
 import ./samples { top_level }
@@ -47,53 +47,6 @@ test "a link opens the same layers and steps in another browser, and Undo goes b
   for _ in 0..3 { tab.click("Undo") }
   expect progress(tab) == "Since the start 22 → 22 layers Same" and step_rows(tab).is_empty()
   expect tab.is_disabled("Undo") and tab.address() == "/"
-}
-
-test "a link from when Merge all made one round gives back the layers and steps that it had" {
-  set_time_limit(120s)
-  address = "/#work=WefIZoPhVQGdcOsBZcCcFcIkwYNhCrgVsckCAUDBW80AwjVBg2EKuBWxyQEAQQfAx2_BUf-DYQq4FbH"
-    + "JAgBBBsFR_4NhCrgVsckCAEEAwPJV"
-  tab = open_tab(address)
-  expect step_rows(tab) == reported_rows and tab.address() == address
-  expect progress(tab) == "Since the start 22 → 16 layers 1,726"
-  expect row_names(tab).last_items(9)
-    == ["Beam", "Lighthouse", "Rocks", "Shadows", "Glitter", "Sea", "Sky", "Clouds", "Dusk"]
-
-  for _ in 0..4 { tab.click("Undo") }
-  tab.reload()
-  expect progress(tab) == "Since the start 22 → 17 layers Same"
-  expect tab.has_text(cause_line, "22 → 17 layers, in 1 round.")
-
-  // A press today finishes the job.
-  tab.click("Merge all")
-  expect tab.has_text(cause_line, "17 → 16 layers, in 1 round.")
-  expect tab.address() == link_to([:merge_all(:before_rounds), :merge_all(:current)])
-}
-
-test "a link from before the last look keeps the merges that its Merge all made, and stays Safe" {
-  set_time_limit(120s)
-  address = "/#work=6eJ3JoPhVQGdcOsBY8IkwYNhCrgVsckCAUDBW80AwPFZwiTBg2EKuBWxyQIBQMFbzQHA8lU"
-  tab = open_tab(address)
-  expect step_rows(tab)
-    == ["1. Hide Sea 1,702", "2. Make all the suggested merges Safe", "3. Show Sea 2,045"]
-  expect progress(tab) == "Since the start 22 → 16 layers 343" and tab.address() == address
-  expect row_names(tab).last_items(9)
-    == ["Beam", "Boat", "Shadows", "Glitter", "Sea", "Sky", "Clouds", "Sun", "Dusk"]
-  tab.click(step_row(2))
-  expect tab.texts(cause_line) == [
-    "22 → 16 layers, in 2 rounds. Both pictures were drawn in full, and every pixel was compared.",
-  ]
-}
-
-test "the other steps of a link from before the last look are given one" {
-  set_time_limit(120s)
-  tab = open_tab(
-    "/#work=pSLzF4PhVQGdcOsBY8IkwYNhCrgVsckCAUDBW80Aw18YB-ABwiTBg2EKuBWxyQMCQMFbzQHA8lU"
-  )
-  expect progress(tab) == "Since the start 22 → 22 layers 207"
-  expect step_rows(tab)[..2]
-    == ["1. Hide Sea 1,702", "2. Move Glitter above Sky 207 Only while hidden First to go wrong"]
-  expect step_rows(tab) is [_, _, last] and last.starts_with("3. Show Sea ")
 }
 
 test "a link keeps the variation, but not the scenes before it" {

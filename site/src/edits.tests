@@ -4,6 +4,7 @@ import ./driver {
   add_layer, drawn_color, headline, link_to, merge_down, picture, progress, rename, row, row_names,
   selected, step_rows, subject,
 }
+import ./old_links { one_round_link }
 import ./samples { top_level }
 import ./step { Step }
 
@@ -115,15 +116,12 @@ test "the edits work by keyboard" {
   expect subject(tab) == "Last step: Delete Layer 1 copy"
 }
 
-// This is the Lighthouse after one round of Merge all.
-const merged_link = "/#work=5rdyq4PhVQGdcOsBYcCcFcDyVQ"
-
 fn has_form(tab: BrowserTab) -> Bool { tab.count(role(:dialog)) > 0 }
 
 test "Back closes Rename, and no layer is renamed on either side of it" {
   set_time_limit(120s)
   tab = open_tab("/")
-  tab.visit(merged_link)
+  tab.visit(one_round_link)
   for target in [row("Sea"), "Rename"] { tab.click(target) }
   tab.type("Name", "Ocean")
   expect has_form(tab) and progress(tab) == "Since the start 22 → 17 layers Same"
@@ -139,7 +137,7 @@ test "after Back, Rename stays closed until its button is pressed" {
   set_time_limit(120s)
   tab = open_tab("/")
   tab.click("Hide Sea")
-  tab.visit(merged_link)
+  tab.visit(one_round_link)
   for target in [row("Sea"), "Rename"] { tab.click(target) }
   tab.back()
   tab.click(row("Rocks"))
@@ -151,7 +149,7 @@ test "after Back, Rename stays closed until its button is pressed" {
 test "Back closes Add layer, which then works as usual" {
   set_time_limit(120s)
   tab = open_tab("/")
-  tab.visit(merged_link)
+  tab.visit(one_round_link)
   tab.click("Add layer")
   tab.back()
   expect not has_form(tab) and progress(tab) == "Since the start 22 → 22 layers Same"

@@ -1,6 +1,7 @@
 import ./acts { Acts, step_for }
 import ./cause { cause }
 import ./entry { Patch }
+import ./old_links { first_version_steps }
 import ./run { Run }
 import ./samples { top_level }
 import ./step { Step }
@@ -13,27 +14,6 @@ fn lighthouse(steps: [Step]) -> Text { write(work_with(steps)) }
 
 fn switching_sea(count: Int) -> List<Step> {
   List.filled_by(count, index => Step.set(top_level(1, 2), :visible(index % 2 == 1)))
-}
-
-// It has one step of each kind that the first version had.
-fn sample() -> List<Step> {
-  [
-    :merge_all(:before_rounds),
-    :set(top_level(1, 2), :visible(false)),
-    :set(top_level(2, 3), :opacity(35)),
-    :set(top_level(2, 3), :blend(:overlay)),
-    :set(top_level(2, 3), :mask(:fade_right)),
-    :set(top_level(0, 1), :grouping(:private)),
-    :group(Run { path: [7], from: 0, to: 1 }, :private),
-    :merge(Run { path: [6], from: 0, to: 2 }),
-    :ungroup(top_level(6, 7)),
-    :move(6, 1, 2),
-    :start_here,
-    :build(top_level(0, 0), :add(Patch { color: 0x3366cc, x: 1, y: 2, width: 3, height: 4 })),
-    :build(top_level(0, 1), :duplicate),
-    :build(top_level(1, 2), :rename("<b>50% & #1?/é</b>")),
-    :build(top_level(0, 1), :delete),
-  ]
 }
 
 test "a link gives back the very session that it was made from" (
@@ -50,28 +30,9 @@ test "a link gives back the very session that it was made from" (
   expect open(write(work_of(session))) == session
 }
 
-test "a link that the first version wrote still has the same steps" {
-  pieces = [
-    "work=adAhtoPhVQGdcOsBb8CcFcIkwYNhCrgVsckCAUDBW80AwiTBg2EKuBWxyQMCQMGkGxgjwiTBg2EKuBWxyQM",
-    "CQMFkS8Bm9cIkwYNhCrgVsckDAkDBHqLAqHTCJMGDYQq4FbHJAQBAwa9dwMdvwjVBg2EKuBWxyQEAQQfAx2_BUf-",
-    "DYQq4FbHJAgBBBsEtnYNhCrgVsckHBkDDXxgGAQLA1ArCODGDYQq4FbHJAABAwU0phSZf_26LrfiymPsazGYzBAE",
-    "CA8I4MYNhCrgVsckBAEDAeBHCODGDYQq4FbHJAgFAwSE2UzxiPjUwJSAmICMxPy_DqTwvYj7CODGDYQq4FbHJAQB",
-    "AwIgjwPJV",
-  ]
-  expect read(pieces.join("")) == work_with(sample())
-}
-
-test "a link that was written with Merge all's rounds still has that step" {
-  expect read("work=Vtcm0oPhVQGdcOsBYcDxWcDyVQ") == work_with([:merge_all(:before_last_look)])
-}
-
-test "a link that was written with Merge all's last look still has that step" {
-  expect read("work=hS4-vYPhVQGdcOsBYcA-WMDyVQ") == work_with([:merge_all(:current)])
-}
-
 test "a link that's cut short anywhere, or has any character changed or added, is damaged" {
   text = lighthouse(
-    sample()
+    first_version_steps()
       + [:merge_all(:before_last_look), :build(top_level(0, 1), :duplicate), :merge_all(:current)]
   )
   expect open(text)?.changes.size == 18
