@@ -27,7 +27,7 @@ view Page() {
       if @listener.press(event, commands.commands) is some(action) { commands.run(action) }
     }
   >
-    <StartAtTop key={studio.openings}/>
+    <StartAtTop/>
     <Toolbar/>
     <Notice/>
     <main class="workspace">

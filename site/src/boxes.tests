@@ -35,4 +35,3 @@ pub fn is_over(box: BoundingBox, other: BoundingBox) -> Bool {
 pub fn is_beside(left: BoundingBox, right: BoundingBox) -> Bool {
   is_left_of(left, right) and not is_above(left, right) and not is_above(right, left)
 }
-

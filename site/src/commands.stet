@@ -22,12 +22,12 @@ pub fn close_help() { @is_help_open = false }
 
 pub fn run(action: Action) {
   match action {
-    :undo => studio.go_back()
-    :redo => studio.go_forward()
+    :undo => studio.undo()
+    :redo => studio.redo()
     :merge => preview_merge()
     :group => if studio.reached is some(run) { studio.preview(:group(run, :private)) }
     :apply => studio.apply_preview()
-    :cancel => studio.end_preview()
+    :cancel => studio.show_last_step()
     :help => @is_help_open = true
   }
 }

@@ -73,7 +73,7 @@ view OpacitySlider(run: Run, saved: Percent) {
       value={@shown}
       on.input={studio.preview(:set(run, :opacity(value)))}
       on.change={studio.apply(:set(run, :opacity(value)))}
-      on.pointercancel={if @shown != saved { studio.end_preview() }}
+      on.pointercancel={if @shown != saved { studio.show_last_step() }}
     />
     <output>"{@shown}%"</output>
   </label>

@@ -25,7 +25,7 @@ view StepRow(index: Size, change: Frozen<Change>, is_first_wrong: Bool) {
   <button
     class="plain choice"
     aria-pressed={studio.subject == :earlier(index)}
-    on.click={studio.look_back(index)}
+    on.click={studio.show_earlier_step(index)}
   >
     <span class="choice-title"><span class="muted">"{index + 1}. "</span>{change.title()}</span>
     if not change.is_tidying() and @verdict != :safe {

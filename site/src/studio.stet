@@ -1,5 +1,5 @@
 // The page's state. The views read it, and change it only through the functions here.
-import extra/undo
+import extra/undo { History }
 import ./arrange { Setting }
 import ./change { Change, try_step }
 import ./comparison { Comparison }
@@ -27,13 +27,14 @@ pub fn untouched() -> Session { Session(:lighthouse, 1) }
 pub var session = untouched()
 
 // Undo reaches every step that Steps lists.
-pub var history = undo.History<Session>.new(max_steps: Size.max_items())
+pub var history = History<Session>.new(max_steps: Size.max_items())
 pub var subject = Subject.last_step
 pub var selected_id: Int? = none
 pub var form: Form? = none
 
-// How many times other work has been taken up, from an address, another scene or Repaint.
-pub var openings = 0
+// How many times other work has been taken up. StartAtTop puts the page at its top whenever this
+// changes. It can't go by the session, since a step changes that too.
+pub var times_opened = 0
 
 // How many layers beneath the selected one are taken in when it's merged or grouped.
 pub var reach: Size = 1
@@ -94,39 +95,46 @@ pub fn open_form(take form: Form) { @form = form }
 
 pub fn close_form() { @form = none }
 
+// This is the only way to change the subject, and a form lasts no longer than the subject that it
+// was opened over.
+fn close_form_and_show(take subject: Subject) {
+  close_form()
+  @subject = subject
+}
+
 pub fn choose_scene(scene: Scene) {
-  if scene != @session.scene { start(Session(scene, 1)) }
+  if scene != @session.scene { start_over(Session(scene, 1)) }
 }
 
 pub live next_variation = @session.scene.variation_after(@session.variation)
 
 pub fn repaint() {
-  if @next_variation is some(variation) { start(Session(@session.scene, variation)) }
+  if @next_variation is some(variation) { start_over(Session(@session.scene, variation)) }
 }
 
-// Starting over is a step like any other, so Undo brings the earlier work back.
-fn start(take fresh: Session) {
+// Undo brings the earlier work back, as it does after a step.
+fn start_over(take fresh: Session) {
   @history.record(@session)
-  @session = fresh
-  @openings += 1
-  show_example()
+  take_up(fresh)
 }
 
-// Takes up the work from an address, with nothing else behind it or ahead of it.
+// Undo goes back through the steps of work from an address, and no further.
 pub fn open(take opened: Session) {
   @history.clear()
   for count in 0..opened.changes.size { @history.record(opened.back_to(count)) }
-  @session = opened
-  @openings += 1
-  show_example()
+  take_up(opened)
 }
 
-// A scene that has steps shows the last of those instead.
-fn show_example() {
+// All other work comes in here, whether from an address, another scene or Repaint.
+fn take_up(take other: Session) {
+  @session = other
+  @times_opened += 1
   @selected_id = none
-  look_at(:last_step)
-  if not @session.changes.is_empty() { return }
+  show_last_step()
+  if @session.changes.is_empty() { preview_example() }
+}
 
+fn preview_example() {
   name = @session.scene.example else return
   example = all_layers(@layers).first_where(layer => layer.name == name)?.id
   run = find(@layers, example else panic("a scene has its example")) else panic("it was just found")
@@ -142,24 +150,28 @@ pub fn preview_merge(run: Run) {
 
 pub fn set_reach(count: Size) {
   @reach = count
-  if @subject is :preview(_) | :refusal(_, _) { end_preview() }
+  if @subject is :preview(_) | :refusal(_, _) { show_last_step() }
 }
 
+pub fn preview(step: Step) { close_form_and_show(subject_for(step)) }
+
 // A step that would do nothing has no preview, and ends any that was showing.
-pub fn preview(step: Step) {
-  if step.obstacle(@layers) is some(obstacle) { return look_at(:refusal(step, obstacle)) }
-  look_at(if try_step(@picture, step) is some(change) { :preview(change) } else { :last_step })
+fn subject_for(step: Step) -> Subject {
+  if step.obstacle(@layers) is some(obstacle) { return :refusal(step, obstacle) }
+  if try_step(@picture, step) is some(change) { :preview(change) } else { :last_step }
 }
 
 pub fn is_previewing(step: Step) -> Bool { @subject is :preview(change) and change.step == step }
 
-pub fn end_preview() { look_at(:last_step) }
+// Returns to today from whatever is shown: a preview, a refusal, an earlier step or Since the
+// start. Each change to the work ends here, so that no preview or form outlives its picture.
+pub fn show_last_step() { close_form_and_show(:last_step) }
 
 pub fn toggle_since_start() {
-  look_at(if @subject == :since_start { :last_step } else { :since_start })
+  close_form_and_show(if @subject == :since_start { :last_step } else { :since_start })
 }
 
-pub fn look_back(index: Size) { look_at(:earlier(index)) }
+pub fn show_earlier_step(index: Size) { close_form_and_show(:earlier(index)) }
 
 pub fn apply_preview() {
   if @subject is :preview(change) { apply(copy change.step) }
@@ -170,37 +182,34 @@ pub fn apply(step: Step) {
   @history.record(@session)
   @session = next
   if @session.last_change()?.made_id() is some(id) { select(id) }
-  look_at(:last_step)
+  show_last_step()
 }
 
 pub fn set(id: Int, setting: Setting) {
   if find(@layers, id) is some(run) { apply(:set(run, setting)) }
 }
 
-pub fn go_back() {
-  was = selected_layer()
-  if @history.undo(edit @session) { resume(was) }
+pub fn undo() {
+  was_selected = selected_identity()
+  if @history.undo(edit @session) { after_undo_or_redo(was_selected) }
 }
 
-pub fn go_forward() {
-  was = selected_layer()
-  if @history.redo(edit @session) { resume(was) }
+pub fn redo() {
+  was_selected = selected_identity()
+  if @history.redo(edit @session) { after_undo_or_redo(was_selected) }
 }
 
 // At another point in the history, the selected id may belong to some other layer.
-fn resume(was: (Scene, Int, Int)?) {
-  if selected_layer() != was { @selected_id = none }
-  look_at(:last_step)
+fn after_undo_or_redo(was_selected: LayerIdentity?) {
+  if selected_identity() != was_selected { @selected_id = none }
+  show_last_step()
 }
 
-// Within a scene, one step never passes an id to another layer. A name would be no guide, since
-// names change and repeat.
-fn selected_layer() -> (Scene, Int, Int)? {
-  @selection.map(run => (@session.scene, @session.variation, run.members(@layers)[0].id))
-}
+// Ids repeat from one scene or variation to the next, but within one, a single step never passes an
+// id to another layer. A name would be no guide, since names change and repeat.
+data LayerIdentity { scene: Scene, variation: Int, id: Int }
 
-// Whatever changes the work ends by calling this, so no preview or form outlives its picture.
-fn look_at(take subject: Subject) {
-  @subject = subject
-  close_form()
+fn selected_identity() -> LayerIdentity? {
+  id = (try @selection).members(@layers)[0].id
+  LayerIdentity { scene: @session.scene, variation: @session.variation, id }
 }

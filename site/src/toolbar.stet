@@ -24,10 +24,10 @@ pub view Toolbar() {
         <Icon name={icons.dices}/><span>"Repaint"</span>
       </button>
     }
-    <button class="ghost end" disabled={not studio.history.can_undo()} on.click={studio.go_back()}>
+    <button class="ghost end" disabled={not studio.history.can_undo()} on.click={studio.undo()}>
       <Icon name={icons.undo_2}/><span>"Undo"</span>
     </button>
-    <button class="ghost" disabled={not studio.history.can_redo()} on.click={studio.go_forward()}>
+    <button class="ghost" disabled={not studio.history.can_redo()} on.click={studio.redo()}>
       <Icon name={icons.redo_2}/><span>"Redo"</span>
     </button>
     <button class="ghost" disabled={address.is_full} on.click={address.copy_link()}>

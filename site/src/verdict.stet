@@ -30,13 +30,13 @@ pub view Banner() {
     </div>
     if studio.subject is :preview(_) and @is_tidying {
       <div class="buttons">
-        <button class="ghost" on.click={studio.end_preview()}>"Cancel"</button>
+        <button class="ghost" on.click={studio.show_last_step()}>"Cancel"</button>
         <button class.primary={@verdict == :safe} on.click={studio.apply_preview()}>
           if @verdict == :safe { "Apply" } else { "Apply anyway" }
         </button>
       </div>
     } else if studio.subject is :earlier(_) {
-      <div class="buttons"><button on.click={studio.end_preview()}>"Back to today"</button></div>
+      <div class="buttons"><button on.click={studio.show_last_step()}>"Back to today"</button></div>
     }
     <p class="cause">
       if studio.change is some(change) and change.rounds > 0 {
