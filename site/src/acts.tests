@@ -4,9 +4,9 @@ import ./build { place_to_add }
 import ./entry { Patch }
 import ./layer { Layer, all_layers }
 import ./merge_all { Edition }
-import ./options { steps_for }
-import ./samples { run_of }
+import ./offered_steps { steps_for }
 import ./run
+import ./samples { run_of }
 import ./step { Step }
 
 // Each number picks one of the layers or steps that there are at the time.

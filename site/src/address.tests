@@ -1,8 +1,5 @@
 import test_tabs { BrowserTab, css, open_tab }
-import ./driver {
-  add_layer, headline, link_to, merge_down, notice, progress, rename, reported_rows, row, row_names,
-  selected, step_row, step_rows, subject, take_reported_steps,
-}
+import ./driver { add_layer, headline, link_to, merge_down, notice, rename, reported_rows, row, row_names, selected, since_start, step_row, step_rows, subject, take_reported_steps }
 import ./run { Run }
 import ./samples { top_level }
 import ./step { Step }
@@ -25,7 +22,7 @@ fn passed_on(tab: BrowserTab) -> BrowserTab { open_at(copied_address(tab), brows
 const sea = top_level(1, 2)
 
 fn expect_untouched(tab: BrowserTab) {
-  expect progress(tab) == "Since the start 22 → 22 layers Same" and step_rows(tab).is_empty()
+  expect since_start(tab) == "Since the start 22 → 22 layers Same" and step_rows(tab).is_empty()
   expect tab.is_disabled("Undo") and headline(tab) == "Not safe: 919 of 6,144 pixels differ"
 }
 
@@ -37,7 +34,7 @@ test "a link opens the same layers and steps in another browser, and Undo goes b
   for size in 0..whole.size { expect link.open(whole[..size]) is none }
   tab = passed_on(first)
   expect step_rows(tab) == reported_rows and subject(tab) == "Last step: Merge Sun into Dusk"
-  expect progress(tab) == "Since the start 22 → 15 layers 1,726" and selected(tab) == ""
+  expect since_start(tab) == "Since the start 22 → 15 layers 1,726" and selected(tab) == ""
   tab.click(row("Storm"))
   expect row_names(tab) == row_names(first)
 
@@ -45,7 +42,7 @@ test "a link opens the same layers and steps in another browser, and Undo goes b
   tab.reload()
   expect step_rows(tab) == reported_rows[..3] and tab.is_disabled("Redo")
   for _ in 0..3 { tab.click("Undo") }
-  expect progress(tab) == "Since the start 22 → 22 layers Same" and step_rows(tab).is_empty()
+  expect since_start(tab) == "Since the start 22 → 22 layers Same" and step_rows(tab).is_empty()
   expect tab.is_disabled("Undo") and tab.address() == "/"
 }
 
@@ -126,10 +123,10 @@ test "a backslash in the query, or a second slash in the path, doesn't lose the 
   for button in ["Hide Sea", "Merge all"] { first.click(button) }
   first.reload()
   for tab in [first, passed_on(first)] {
-    expect step_rows(tab).size == 2 and progress(tab).starts_with("Since the start 22 → 16 layers")
+    expect step_rows(tab).size == 2 and since_start(tab).starts_with("Since the start 22 → 16 layers")
     tab.click("Show Sea")
     tab.reload()
-    expect step_rows(tab).size == 3 and progress(tab) == "Since the start 22 → 16 layers Same"
+    expect step_rows(tab).size == 3 and since_start(tab) == "Since the start 22 → 16 layers Same"
   }
 }
 

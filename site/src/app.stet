@@ -7,14 +7,15 @@ import ./help { Help }
 import ./inspector { Inspector }
 import ./outline { Outline }
 import ./settings { Settings }
+import ./since_start { SinceStart }
 import ./stage { Stage }
-import ./steps { Steps }
-import ./suggestions { Progress, Suggestions }
-import ./tidy { TidyOptions }
-import ./toolbar { Toolbar }
-import ./top { StartAtTop }
-import ./verdict { Banner }
+import ./start_at_top { StartAtTop }
+import ./step_list { Steps }
 import ./studio
+import ./suggestions { Suggestions }
+import ./toolbar { Toolbar }
+import ./try_a_step { TryAStep }
+import ./verdict { Banner }
 
 with Copier = BrowserCopier {}
 
@@ -36,7 +37,7 @@ view Page() {
       </section>
       <div class="bench">
         <div class="middle"><Banner/><Stage/><Inspector/></div>
-        <div class="advice"><Progress/><Suggestions/><TidyOptions/><Steps/></div>
+        <div class="advice"><SinceStart/><Suggestions/><TryAStep/><Steps/></div>
       </div>
     </main>
     if commands.is_help_open { <Help/> }

@@ -1,4 +1,4 @@
-// The edits that can be taken back by hand: a layer's settings, grouping, ungrouping and moving.
+// The steps that can be taken back by hand: a layer's settings, grouping, ungrouping and moving.
 import ./color { Blend }
 import ./layer {
   Content, Grouping, Layer, Percent, all_layers, emptied, has_distinct_ids, inventory, rows_with_id,

@@ -1,8 +1,5 @@
 import test_tabs { css, open_tab, role }
-import ./driver {
-  cause_line, headline, progress, progress_button, row, row_names, selected, set_opacity, step_rows,
-  subject,
-}
+import ./driver { cause_line, headline, row, row_names, selected, set_opacity, since_start, since_start_button, step_rows, subject }
 
 with test_tabs
 
@@ -36,13 +33,13 @@ test "the key for a merge flattens a group that has nothing beneath it" {
   tab.press("ctrl+e")
   expect subject(tab) == "Preview: Flatten Sky" and headline(tab) == "Safe: all 6,144 pixels match"
   tab.press("ctrl+enter")
-  expect progress(tab) == "Since the start 22 → 18 layers Same" and selected(tab) == "Sky"
+  expect since_start(tab) == "Since the start 22 → 18 layers Same" and selected(tab) == "Sky"
   expect tab.texts(cause_line)[0].ends_with("Layers above it cover a difference of 671 pixels.")
 }
 
 test "Escape leaves Since the start or a form, and Ctrl+Z in a form undoes no step" {
   tab = open_tab("/")
-  for target in ["Hide Sea", progress_button] { tab.click(target) }
+  for target in ["Hide Sea", since_start_button] { tab.click(target) }
   expect subject(tab) == "Since the start"
   tab.press("escape")
   expect subject(tab) == "Last step: Hide Sea"

@@ -12,7 +12,7 @@ pub const picture_overlay = css(".picture svg")
 
 pub const cause_line = css(".cause")
 pub const notice = css(".alert")
-pub const progress_button = css(".progress .choice")
+pub const since_start_button = css(".progress .choice")
 
 // The default size is the one that `open_tab` gives.
 pub fn open_in_window(
@@ -93,7 +93,7 @@ pub fn rename(tab: BrowserTab, name: Str) {
 
 pub fn selected(tab: BrowserTab) -> Text { tab.texts(css(".settings h2")).join("") }
 
-pub fn progress(tab: BrowserTab) -> Text { tab.texts(progress_button).join("") }
+pub fn since_start(tab: BrowserTab) -> Text { tab.texts(since_start_button).join("") }
 
 pub fn step_rows(tab: BrowserTab) -> List<Text> { tab.texts(css(".steps .choice")) }
 

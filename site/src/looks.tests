@@ -2,7 +2,7 @@ import ./arrange
 import ./change { try_step }
 import ./color { Blend, white }
 import ./layer { Grouping }
-import ./options { steps_for }
+import ./offered_steps { steps_for }
 import ./render { render }
 import ./samples {
   first, gray, group, hidden, orange, run_of, shadow, slate, top_level, tried_on_orange, wash,

@@ -1,6 +1,6 @@
 // Links that earlier versions of the page wrote. People keep them, so each has to open as it did.
 import test_tabs { open_tab }
-import ./driver { cause_line, link_to, progress, reported_rows, row_names, step_row, step_rows }
+import ./driver { cause_line, link_to, reported_rows, row_names, since_start, step_row, step_rows }
 import ./entry { Patch }
 import ./link { work_of, work_with }
 import ./run { Run }
@@ -68,13 +68,13 @@ test "a link from when Merge all made one round gives back the layers and steps 
     + "JAgBBBsFR_4NhCrgVsckCAEEAwPJV"
   tab = open_tab(address)
   expect step_rows(tab) == reported_rows and tab.address() == address
-  expect progress(tab) == "Since the start 22 → 16 layers 1,726"
+  expect since_start(tab) == "Since the start 22 → 16 layers 1,726"
   expect row_names(tab).last_items(9)
     == ["Beam", "Lighthouse", "Rocks", "Shadows", "Glitter", "Sea", "Sky", "Clouds", "Dusk"]
 
   for _ in 0..4 { tab.click("Undo") }
   tab.reload()
-  expect progress(tab) == "Since the start 22 → 17 layers Same"
+  expect since_start(tab) == "Since the start 22 → 17 layers Same"
   expect tab.has_text(cause_line, "22 → 17 layers, in 1 round.")
 
   // A press today finishes the job.
@@ -88,7 +88,7 @@ test "a link from before the last look keeps the merges that its Merge all made,
   tab = open_tab(hidden_sea_link)
   expect step_rows(tab)
     == ["1. Hide Sea 1,702", "2. Make all the suggested merges Safe", "3. Show Sea 2,045"]
-  expect progress(tab) == "Since the start 22 → 16 layers 343" and tab.address() == hidden_sea_link
+  expect since_start(tab) == "Since the start 22 → 16 layers 343" and tab.address() == hidden_sea_link
   expect row_names(tab).last_items(9)
     == ["Beam", "Boat", "Shadows", "Glitter", "Sea", "Sky", "Clouds", "Sun", "Dusk"]
   tab.click(step_row(2))
@@ -102,7 +102,7 @@ test "the other steps of a link from before the last look are given one" {
   tab = open_tab(
     "/#work=pSLzF4PhVQGdcOsBY8IkwYNhCrgVsckCAUDBW80Aw18YB-ABwiTBg2EKuBWxyQMCQMFbzQHA8lU"
   )
-  expect progress(tab) == "Since the start 22 → 22 layers 207"
+  expect since_start(tab) == "Since the start 22 → 22 layers 207"
   expect step_rows(tab)[..2]
     == ["1. Hide Sea 1,702", "2. Move Glitter above Sky 207 Only while hidden First to go wrong"]
   expect step_rows(tab) is [_, _, last] and last.starts_with("3. Show Sea ")
@@ -120,18 +120,18 @@ test "today's Merge all goes on from an old one, and the new link keeps each as 
   tab.reload()
   tab.click(step_row(1))
   expect tab.has_text(cause_line, "22 → 17 layers, in 1 round.")
-  expect progress(tab) == "Since the start 22 → 16 layers Same"
+  expect since_start(tab) == "Since the start 22 → 16 layers Same"
 }
 
 test "Redo brings an old Merge all back with its very link, and a fresh press is today's" {
   set_time_limit(120s)
   tab = open_tab(one_round_link)
   tab.click("Undo")
-  expect progress(tab) == "Since the start 22 → 22 layers Same" and tab.address() == "/"
+  expect since_start(tab) == "Since the start 22 → 22 layers Same" and tab.address() == "/"
   tab.click("Redo")
-  expect progress(tab) == "Since the start 22 → 17 layers Same" and tab.address() == one_round_link
+  expect since_start(tab) == "Since the start 22 → 17 layers Same" and tab.address() == one_round_link
   for button in ["Undo", "Merge all"] { tab.click(button) }
-  expect progress(tab) == "Since the start 22 → 16 layers Same"
+  expect since_start(tab) == "Since the start 22 → 16 layers Same"
   expect tab.address() == "/#work=hS4-vYPhVQGdcOsBYcA-WMDyVQ"
 }
 
@@ -143,7 +143,7 @@ test "a Merge all from before the last look is given one if it's undone and pres
   for button in ["Merge all", "Show Sea"] { tab.click(button) }
   expect step_rows(tab)
     == ["1. Hide Sea 1,702", "2. Make all the suggested merges Safe", "3. Show Sea 1,702"]
-  expect progress(tab) == "Since the start 22 → 16 layers Same"
+  expect since_start(tab) == "Since the start 22 → 16 layers Same"
   expect tab.address()
     == "/#work=LwGO8IPhVQGdcOsBY8IkwYNhCrgVsckCAUDBW80AwD5YwiTBg2EKuBWxyQIBQMFbzQHA8lU"
 }

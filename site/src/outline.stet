@@ -3,13 +3,13 @@ import icons { Icon }
 import extra/tree_view
 import extra/tree_view/movable { Movable }
 import extra/viewers/trees
+import ./build_controls { BuildControls }
 import ./canvas { Canvas }
 import ./color { clear }
 import ./commands
-import ./edits { EditButtons }
 import ./layer { Layer }
+import ./offered_steps { reach_down }
 import ./render { render }
-import ./options { reach_down }
 import ./run { Run, find }
 import ./studio
 import ./verdict { Badge, short_verdict }
@@ -34,7 +34,7 @@ pub view Outline() {
       }
     </small>
   </header>
-  <EditButtons/>
+  <BuildControls/>
 
   // The tree takes any typed character as the start of a name, so the page never hears this one.
   <Movable

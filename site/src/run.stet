@@ -1,4 +1,4 @@
-// A run is some neighboring layers of one group. Every edit replaces a run with other layers, so
+// A run is some neighboring layers of one group. Every step replaces a run with other layers, so
 // this is the only code that has to find its way around the tree.
 import ./layer { Layer, emptied, has_distinct_ids, inventory, rows_with_id }
 import ./render { look_alike }

@@ -4,7 +4,7 @@ import ./arrange { Setting }
 import ./change { Change, try_step }
 import ./comparison { Comparison }
 import ./layer { Layer, all_layers }
-import ./options
+import ./offered_steps
 import ./run { Run, find }
 import ./scene { Scene }
 import ./session { Session }
@@ -44,7 +44,8 @@ tested claim if @subject is :preview(shown) { shown.comparison.before == @sessio
 
 // Nor does it outlive its selection, so Apply takes in no layer that the outline doesn't mark.
 tested claim if @subject is :preview(shown) and shown.is_tidying() {
-  @selection is some(selected) and options.steps_for(@layers, selected, @reach).has(shown.step)
+  @selection is some(selected)
+    and offered_steps.steps_for(@layers, selected, @reach).has(shown.step)
 }
 
 // The same goes for a refusal, so it never names a layer that has since been shown.
@@ -54,7 +55,7 @@ tested claim if @subject is :refusal(step, obstacle) {
 
 pub live picture = @session.picture
 pub live layers = @picture.layers
-pub live merges_down = options.merges_down(@picture)
+pub live merges_down = offered_steps.merges_down(@picture)
 
 pub live change: Change? = match @subject {
   :last_step => @session.last_change()
@@ -83,7 +84,7 @@ pub live supposing: Text? = match @change?.switched_on() else [] {
 // The selected layer's place. It's none once a step or Undo has removed that layer.
 pub live selection: Run? = if @selected_id is some(id) { find(@layers, id) } else { none }
 
-pub live reached: Run? = @selection.map(run => options.reach_down(run, @reach))
+pub live reached: Run? = @selection.map(run => offered_steps.reach_down(run, @reach))
 
 pub fn select(id: Int) {
   if @selected_id == id { return }
@@ -138,7 +139,7 @@ fn preview_example() {
   name = @session.scene.example else return
   example = all_layers(@layers).first_where(layer => layer.name == name)?.id
   run = find(@layers, example else panic("a scene has its example")) else panic("it was just found")
-  preview_merge(options.reach_down(run, 1))
+  preview_merge(offered_steps.reach_down(run, 1))
 }
 
 // The selection follows, so that the outline shows which layers the merge takes in.

@@ -1,9 +1,7 @@
-// The merges that are safe to make now, and how the stack has shrunk since the start.
-import ./layer { all_layers }
+// The Safe merges panel, which lists the suggestions and has the Merge all button.
 import ./step { Step }
 import ./studio
 import ./suggest { Suggestion, suggest }
-import ./verdict { Badge }
 
 pub view Suggestions() {
   live found = suggest(studio.picture)
@@ -40,34 +38,4 @@ view SuggestionRow(suggestion: Suggestion) {
     <span class="choice-title">{@title}</span>
     <span class="saving">"−{suggestion.saving().with_noun("layer", "layers")}"</span>
   </button>
-}
-
-// Several small steps can add up to a change, or cancel out, so this looks back to the start.
-pub view Progress() {
-  live started_with = all_layers(studio.session.original().layers).size
-  live left = all_layers(studio.layers).size
-
-  <section class="panel progress" aria-label="Since the start">
-    <button
-      class="plain choice"
-      aria-pressed={studio.subject == :since_start}
-      on.click={studio.toggle_since_start()}
-    >
-      <span class="choice-title">
-        "Since the start " <small>"{@started_with} → {@left.with_noun("layer", "layers")}"</small>
-      </span>
-      <Badge
-        verdict={studio.since_start.verdict()}
-        comparison={studio.since_start}
-        safe_word="Same"
-      />
-    </button>
-    <button
-      class="small"
-      data-tip="Compare with the layers as they are now"
-      on.click={studio.apply(:start_here)}
-    >
-      "Start from here"
-    </button>
-  </section>
 }

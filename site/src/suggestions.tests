@@ -1,7 +1,7 @@
 import test_tabs { BrowserTab, css, open_tab }
 import ./driver {
-  add_layer, cause_line, choice, drag_row, headline, merge_down, progress, progress_button, row,
-  row_names, set_opacity, step_row, step_rows, subject,
+  add_layer, cause_line, choice, drag_row, headline, merge_down, row, row_names, set_opacity,
+  since_start, step_row, step_rows, subject,
 }
 
 with test_tabs
@@ -21,7 +21,7 @@ test "a suggestion selects its layers, and merges just those" {
   expect headline(tab) == "Safe: all 6,144 pixels match"
   tab.click("Apply")
   expect row_names(tab)[7..10] == ["Tower", "Rocks", "Shadows"]
-  expect progress(tab) == "Since the start 22 → 20 layers Same"
+  expect since_start(tab) == "Since the start 22 → 20 layers Same"
 }
 
 fn top_level_names(tab: BrowserTab) -> List<Text> {
@@ -42,13 +42,13 @@ test "merging all is one step, which keeps the picture and the hidden storm" {
   expect_finished(tab, "22 → 16 layers, in 2 rounds.")
   expect top_level_names(tab)
     == ["Vignette", "Storm", "Light", "Rocks", "Shadows", "Glitter", "Sea", "Sky"]
-  expect progress(tab) == "Since the start 22 → 16 layers Same"
+  expect since_start(tab) == "Since the start 22 → 16 layers Same"
   expect tab.is_visible("Show Storm")
     and step_rows(tab) == ["1. Make all the suggested merges Safe"]
   tab.click("Undo")
-  expect progress(tab) == "Since the start 22 → 22 layers Same" and tab.count(listed) == 3
+  expect since_start(tab) == "Since the start 22 → 22 layers Same" and tab.count(listed) == 3
   tab.click("Redo")
-  expect progress(tab) == "Since the start 22 → 16 layers Same"
+  expect since_start(tab) == "Since the start 22 → 16 layers Same"
   expect_finished(tab, "22 → 16 layers, in 2 rounds.")
 }
 
@@ -59,7 +59,7 @@ test "one press finishes the lemons, and the aquarium" {
     tab.click(scene)
     tab.click("Merge all")
     expect_finished(tab, "{counts}, in 2 rounds.")
-    expect progress(tab) == "Since the start {counts} Same"
+    expect since_start(tab) == "Since the start {counts} Same"
   }
 
   expect top_level_names(tab) == ["Night", "Surface", "Water"]
@@ -86,7 +86,7 @@ test "Merge all over the hidden sea leaves the picture alone for when that's sho
   tab.click("Merge all")
   expect_finished(tab, "22 → 16 layers, in 2 rounds.")
   tab.click("Show Sea")
-  expect progress(tab) == "Since the start 22 → 16 layers Same"
+  expect since_start(tab) == "Since the start 22 → 16 layers Same"
 }
 
 test "Merge all over the hidden linen leaves the warp and the weft apart" {
@@ -96,7 +96,7 @@ test "Merge all over the hidden linen leaves the warp and the weft apart" {
   expect_finished(tab, "16 → 12 layers, in 1 round.")
   expect row_names(tab).has("Warp") and row_names(tab).has("Weft")
   tab.click("Show Linen")
-  expect progress(tab) == "Since the start 16 → 12 layers Same"
+  expect since_start(tab) == "Since the start 16 → 12 layers Same"
 }
 
 test "Merge all is offered for one suggestion, and goes further than that suggestion does" {
@@ -122,7 +122,7 @@ test "Merge all is offered for one suggestion, and goes further than that sugges
   tab.click(listed)
   expect subject(tab) == "Preview: Flatten Group 1" and tab.texts(cause_line) == [compared]
   tab.click("Apply")
-  expect progress(tab) == "Since the start 0 → 5 layers 6,144"
+  expect since_start(tab) == "Since the start 0 → 5 layers 6,144"
 }
 
 test "following every suggestion comes to an end, with the picture unchanged" {
@@ -136,20 +136,7 @@ test "following every suggestion comes to an end, with the picture unchanged" {
   expect tab.has_text(css(".suggestions"), "There's nothing more to suggest.")
 
   // The first three leave 17, and the flattened lighthouse then goes into the rocks.
-  expect progress(tab) == "Since the start 22 → 16 layers Same"
-}
-
-test "a safe step doesn't hide an earlier change from the comparison with the start" {
-  tab = open_tab("/")
-  tab.click("Hide Tower shade")
-  tab.click(merge_down("Boat"))
-  tab.click("Apply")
-  expect headline(tab) == "Safe: all 6,144 pixels match"
-  expect progress(tab) == "Since the start 22 → 21 layers 78"
-  tab.click(progress_button)
-  expect subject(tab) == "Since the start" and headline(tab) == "78 of 6,144 pixels differ"
-  tab.click(progress_button)
-  expect subject(tab) == "Last step: Merge Boat into Rocks"
+  expect since_start(tab) == "Since the start 22 → 16 layers Same"
 }
 
 test "a merge that would spoil another by being covered up isn't listed beside it" {
@@ -188,7 +175,7 @@ test "a group at 0% is in no merge, so it's all there when it's turned up again"
     == ["Merge Gulls and Boat into Rocks −2 layers", "Merge Stars into Dusk −1 layer"]
   tab.click("Merge all")
   set_opacity(tab, "Lighthouse", 100)
-  expect progress(tab) == "Since the start 22 → 19 layers Same"
+  expect since_start(tab) == "Since the start 22 → 19 layers Same"
 }
 
 test "a layer is left out of the suggestions at 0%, and not at 5%" {
@@ -197,20 +184,6 @@ test "a layer is left out of the suggestions at 0%, and not at 5%" {
   expect tab.texts(listed) == ["Flatten Lighthouse −2 layers", "Merge Stars into Dusk −1 layer"]
   set_opacity(tab, "Boat", 5)
   expect tab.texts(listed).has("Merge Gulls and Boat into Rocks −2 layers")
-}
-
-test "Start from here is a step, after which only later changes count" {
-  tab = open_tab("/")
-  tab.click(row("Gulls"))
-  tab.click("Delete")
-  tab.click("Start from here")
-  expect subject(tab) == "Last step: Start from here" and headline(tab) == "All 6,144 pixels match"
-  expect progress(tab) == "Since the start 21 → 21 layers Same"
-  tab.click("Hide Tower shade")
-  expect progress(tab) == "Since the start 21 → 21 layers 78"
-  tab.click("Undo")
-  tab.click("Undo")
-  expect progress(tab) == "Since the start 22 → 21 layers 15"
 }
 
 test "Merge all names the merge that it left out, and so does its row in Steps, even from a link" {

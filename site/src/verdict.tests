@@ -1,8 +1,5 @@
 import test_tabs { BrowserTab, css, open_tab }
-import ./driver {
-  add_layer, cause_line, choice, drag_row, drawn_color, merge_down, picture, progress_button, row,
-  step_rows,
-}
+import ./driver { add_layer, cause_line, choice, drag_row, drawn_color, merge_down, picture, row, since_start_button, step_rows }
 
 with test_tabs
 
@@ -32,7 +29,7 @@ test "a grouping that would spoil a hidden layer isn't safe, but can be applied"
     and driver.headline(tab) == verdict
   expect tab.is_visible("Show Storm") and tab.is_visible("Show Lightning")
   expect tab.texts(css(".progress .chip")) == ["Same"]
-  tab.click(progress_button)
+  tab.click(since_start_button)
   expect driver.headline(tab) == "All 6,144 pixels match" and tab.count(css(".supposing")) == 0
 }
 

@@ -1,9 +1,6 @@
 import test_tabs { BrowserTab, css, open_tab, role }
+import ./driver { add_layer, drawn_color, headline, link_to, merge_down, picture, rename, row, row_names, selected, since_start, step_rows, subject }
 import ./entry { Patch }
-import ./driver {
-  add_layer, drawn_color, headline, link_to, merge_down, picture, progress, rename, row, row_names,
-  selected, step_rows, subject,
-}
 import ./old_links { one_round_link }
 import ./samples { top_level }
 import ./step { Step }
@@ -36,7 +33,7 @@ test "one pixel is counted in either corner, and a faint one counts since the st
   expect headline(tab) == "1 of 6,144 pixels differs"
   add_layer(tab, "#fefefe", [0, 0, 1, 1])
   expect headline(tab) == "1 of 6,144 pixels differs faintly"
-  expect progress(tab) == "Since the start 0 → 2 layers 2"
+  expect since_start(tab) == "Since the start 0 → 2 layers 2"
 }
 
 test "the last layer can be deleted, and Undo brings it back" {
@@ -61,10 +58,10 @@ test "a duplicate of a hidden group is hidden too, and has switches of its own" 
     tab.click(button)
   }
 
-  expect progress(tab) == "Since the start 26 → 26 layers Same"
+  expect since_start(tab) == "Since the start 26 → 26 layers Same"
   tab.click(row("Storm"))
   tab.click("Delete")
-  expect headline(tab) == "All 6,144 pixels match" and progress(tab).contains("26 → 22 layers")
+  expect headline(tab) == "All 6,144 pixels match" and since_start(tab).contains("26 → 22 layers")
 }
 
 fn expect_refusal(tab: BrowserTab, words: Str) {
@@ -124,10 +121,10 @@ test "Back closes Rename, and no layer is renamed on either side of it" {
   tab.visit(one_round_link)
   for target in [row("Sea"), "Rename"] { tab.click(target) }
   tab.type("Name", "Ocean")
-  expect has_form(tab) and progress(tab) == "Since the start 22 → 17 layers Same"
+  expect has_form(tab) and since_start(tab) == "Since the start 22 → 17 layers Same"
   tab.back()
   expect not has_form(tab) and step_rows(tab).is_empty()
-  expect progress(tab) == "Since the start 22 → 22 layers Same"
+  expect since_start(tab) == "Since the start 22 → 22 layers Same"
   expect row_names(tab).has("Light") and row_names(tab).has("Sea")
   tab.forward()
   expect not has_form(tab) and step_rows(tab).size == 1 and row_names(tab).has("Sea")
@@ -152,7 +149,7 @@ test "Back closes Add layer, which then works as usual" {
   tab.visit(one_round_link)
   tab.click("Add layer")
   tab.back()
-  expect not has_form(tab) and progress(tab) == "Since the start 22 → 22 layers Same"
+  expect not has_form(tab) and since_start(tab) == "Since the start 22 → 22 layers Same"
   add_layer(tab, "#3366cc")
   expect row_names(tab)[..4] == ["Vignette", "Storm", "Layer 1", "Light"]
 }
@@ -225,7 +222,7 @@ test "the longest name stays clear of its buttons, and widens nothing" {
 test "an Add or a Duplicate that would make over 100 layers is refused, with the limit" {
   set_time_limit(400s)
   tab = open_tab(link_to(List.filled(15, Step.build(top_level(0, 1), :duplicate))))
-  expect progress(tab).contains("22 → 97 layers")
+  expect since_start(tab).contains("22 → 97 layers")
   for key in ["end", "left", "enter"] { tab.press_in(css("[role=tree]"), key) }
   expect selected(tab) == "Sky"
   tab.click("Duplicate")

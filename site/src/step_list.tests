@@ -1,8 +1,5 @@
 import test_tabs { BrowserTab, css, open_tab }
-import ./driver {
-  add_layer, cause_line, drawn_color, headline, link_to, merge_down, progress, reported_rows, row,
-  row_names, step_row, step_rows, subject, take_reported_steps,
-}
+import ./driver { add_layer, cause_line, drawn_color, headline, link_to, merge_down, reported_rows, row, row_names, since_start, step_row, step_rows, subject, take_reported_steps }
 import ./step { Step }
 
 with test_tabs
@@ -17,7 +14,7 @@ test "a report is rebuilt from nothing, and its merge is marked" {
   add_layer(tab, "#808080", [32, 16, 32, 32])
   tab.type("Blend", "Screen")
   tab.click("Start from here")
-  expect progress(tab) == "Since the start 3 → 3 layers Same"
+  expect since_start(tab) == "Since the start 3 → 3 layers Same"
 
   tab.click(merge_down("Layer 3"))
   tab.click("Apply anyway")
@@ -28,7 +25,7 @@ test "a report is rebuilt from nothing, and its merge is marked" {
   }
 
   expect tab.has_text(css(".summary"), "Pixel (40, 20) goes from #999b80 to #334e66")
-  expect progress(tab) == "Since the start 3 → 2 layers 1,024"
+  expect since_start(tab) == "Since the start 3 → 2 layers 1,024"
   expect step_rows(tab) == [
     "1. Add Layer 1 6,144",
     "2. Add Layer 2 3,072",
@@ -41,7 +38,7 @@ test "a report is rebuilt from nothing, and its merge is marked" {
 
   tab.click("Undo")
   tab.click("Undo")
-  expect progress(tab) == "Since the start 0 → 3 layers 6,144" and step_rows(tab).size == 5
+  expect since_start(tab) == "Since the start 0 → 3 layers 6,144" and step_rows(tab).size == 5
 }
 
 // The verdict and its cause, the pixel's explanation, and the three pictures in the sun's glow.
@@ -68,7 +65,7 @@ test "an earlier step is shown just as it was, and changes nothing" {
   expect tab.texts(css(".banner button")) == ["Back to today"]
   tab.press("ctrl+enter")
   expect row_names(tab) == names and step_rows(tab) == reported_rows
-  expect progress(tab) == "Since the start 22 → 15 layers 1,726"
+  expect since_start(tab) == "Since the start 22 → 15 layers 1,726"
 
   tab.press("escape")
   expect subject(tab) == "Last step: Merge Sun into Dusk" and evidence(tab) == today

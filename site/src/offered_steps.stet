@@ -1,4 +1,4 @@
-// The ways to tidy a layer that the page offers to try.
+// The steps that the page offers for a layer: the merge on its badge, and those in Try a step.
 import ./change { Change, try_step }
 import ./comparison { Picture }
 import ./layer { Layer, all_layers, has_distinct_ids }

@@ -1,13 +1,14 @@
-// The ways to merge and group the selected layer, each with what it would do to the picture.
+// The Try a step panel, which lists the ways to merge and group the selected layer, each with what
+// it would do to the picture.
 import icons { Icon }
 import ./change { try_step }
-import ./options { reach_down, steps_for }
+import ./offered_steps { reach_down, steps_for }
 import ./run { Run }
 import ./step { Step }
 import ./studio
 import ./verdict { Badge, how_hidden, how_to_show }
 
-pub view TidyOptions() {
+pub view TryAStep() {
   <section class="panel options" aria-label="Try a step">
     <h2>"Try a step"</h2>
     if studio.selection is some(selected) {

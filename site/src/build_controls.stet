@@ -1,4 +1,5 @@
-// The buttons that add, duplicate, rename and delete a layer, and the forms that two of them open.
+// The buttons for build.stet's edits, which add, duplicate, rename and delete a layer, and the forms
+// that two of them open.
 import icons { Icon }
 import widgets/dialog
 import widgets/toasts
@@ -10,7 +11,7 @@ import ./studio
 
 const too_many = "That would make over {max_layers} layers, which is the limit."
 
-pub view EditButtons() {
+pub view BuildControls() {
   live is_idle = studio.selection is none
 
   <div class="edits" role="group" aria-label="Edit the layers">

@@ -1,4 +1,4 @@
-// Every step since the scene began, each with the verdict that it had when it was taken.
+// The Steps panel: every step since the scene began, each with the verdict that it had then.
 import ./change { Change }
 import ./studio
 import ./verdict { Badge, PlainCount }
