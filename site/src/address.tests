@@ -1,5 +1,8 @@
 import test_tabs { BrowserTab, css, open_tab }
-import ./driver { add_layer, headline, link_to, merge_down, notice, rename, reported_rows, row, row_names, selected, since_start, step_row, step_rows, subject, take_reported_steps }
+import ./driver {
+  add_layer, headline, link_to, merge_down, notice, rename, reported_rows, row, row_names, selected,
+  since_start, step_row, step_rows, subject, take_reported_steps,
+}
 import ./run { Run }
 import ./samples { top_level }
 import ./step { Step }
@@ -123,7 +126,8 @@ test "a backslash in the query, or a second slash in the path, doesn't lose the 
   for button in ["Hide Sea", "Merge all"] { first.click(button) }
   first.reload()
   for tab in [first, passed_on(first)] {
-    expect step_rows(tab).size == 2 and since_start(tab).starts_with("Since the start 22 → 16 layers")
+    expect step_rows(tab).size == 2
+      and since_start(tab).starts_with("Since the start 22 → 16 layers")
     tab.click("Show Sea")
     tab.reload()
     expect step_rows(tab).size == 3 and since_start(tab) == "Since the start 22 → 16 layers Same"

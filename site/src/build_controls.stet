@@ -1,5 +1,5 @@
-// The buttons for build.stet's edits, which add, duplicate, rename and delete a layer, and the forms
-// that two of them open.
+// The buttons for build.stet's edits, which add, duplicate, rename and delete a layer, and the
+// forms that two of them open.
 import icons { Icon }
 import widgets/dialog
 import widgets/toasts

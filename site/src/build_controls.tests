@@ -1,5 +1,8 @@
 import test_tabs { BrowserTab, css, open_tab, role }
-import ./driver { add_layer, drawn_color, headline, link_to, merge_down, picture, rename, row, row_names, selected, since_start, step_rows, subject }
+import ./driver {
+  add_layer, drawn_color, headline, link_to, merge_down, picture, rename, row, row_names, selected,
+  since_start, step_rows, subject,
+}
 import ./entry { Patch }
 import ./old_links { one_round_link }
 import ./samples { top_level }

@@ -1,5 +1,8 @@
 import test_tabs { css, open_tab, role }
-import ./driver { cause_line, headline, row, row_names, selected, set_opacity, since_start, since_start_button, step_rows, subject }
+import ./driver {
+  cause_line, headline, row, row_names, selected, set_opacity, since_start, since_start_button,
+  step_rows, subject,
+}
 
 with test_tabs
 

@@ -88,7 +88,8 @@ test "a link from before the last look keeps the merges that its Merge all made,
   tab = open_tab(hidden_sea_link)
   expect step_rows(tab)
     == ["1. Hide Sea 1,702", "2. Make all the suggested merges Safe", "3. Show Sea 2,045"]
-  expect since_start(tab) == "Since the start 22 → 16 layers 343" and tab.address() == hidden_sea_link
+  expect since_start(tab) == "Since the start 22 → 16 layers 343"
+    and tab.address() == hidden_sea_link
   expect row_names(tab).last_items(9)
     == ["Beam", "Boat", "Shadows", "Glitter", "Sea", "Sky", "Clouds", "Sun", "Dusk"]
   tab.click(step_row(2))
@@ -129,7 +130,8 @@ test "Redo brings an old Merge all back with its very link, and a fresh press is
   tab.click("Undo")
   expect since_start(tab) == "Since the start 22 → 22 layers Same" and tab.address() == "/"
   tab.click("Redo")
-  expect since_start(tab) == "Since the start 22 → 17 layers Same" and tab.address() == one_round_link
+  expect since_start(tab) == "Since the start 22 → 17 layers Same"
+    and tab.address() == one_round_link
   for button in ["Undo", "Merge all"] { tab.click(button) }
   expect since_start(tab) == "Since the start 22 → 16 layers Same"
   expect tab.address() == "/#work=hS4-vYPhVQGdcOsBYcA-WMDyVQ"

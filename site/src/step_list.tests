@@ -1,5 +1,8 @@
 import test_tabs { BrowserTab, css, open_tab }
-import ./driver { add_layer, cause_line, drawn_color, headline, link_to, merge_down, reported_rows, row, row_names, since_start, step_row, step_rows, subject, take_reported_steps }
+import ./driver {
+  add_layer, cause_line, drawn_color, headline, link_to, merge_down, reported_rows, row, row_names,
+  since_start, step_row, step_rows, subject, take_reported_steps,
+}
 import ./step { Step }
 
 with test_tabs

@@ -1,5 +1,8 @@
 import test_tabs { BrowserTab, css, open_tab }
-import ./driver { add_layer, cause_line, choice, drag_row, drawn_color, merge_down, picture, row, since_start_button, step_rows }
+import ./driver {
+  add_layer, cause_line, choice, drag_row, drawn_color, merge_down, picture, row,
+  since_start_button, step_rows,
+}
 
 with test_tabs
 
