@@ -114,9 +114,3 @@ code {
   border: 1px dashed var(--muted-foreground);
   box-shadow: none;
 }
-
-@media (width < 560px) {
-  header h2 {
-    width: 100%;
-  }
-}

@@ -1,4 +1,4 @@
-// How the page is laid out in windows of each size.
+// How the page is laid out in windows of each size. site/layout.css gives the account.
 import test_tabs { BoundingBox, BrowserTab, css, open_tab }
 import ./boxes {
   is_at_top, is_beside, is_inside, is_over, outline_box, scene_buttons, shows_whole, window_box,

@@ -4,13 +4,6 @@
   min-height: 0;
 }
 
-/* Beside the picture, a short window scrolls the panel before it leaves the rows no room. */
-@media (width >= 860px) and (height < 600px) {
-  .outline {
-    min-height: 10rem;
-  }
-}
-
 /* A row needs 17rem for its thumbnail, name, badge and eye, and the levels share what's left. */
 .outline :global(.tree-row) {
   --step: clamp(0px, (100cqw - 17rem) / var(--deepest), 1rem);

@@ -113,22 +113,3 @@
   font-size: inherit;
   font-weight: 400;
 }
-
-@media (width < 560px) {
-  .stage {
-    grid-template-columns: minmax(0, 1fr);
-    gap: 0.4rem;
-  }
-
-  .sides {
-    grid-template-columns: repeat(3, minmax(0, 1fr));
-  }
-}
-
-/* A finger pans a zoomed picture, so one that filled the window would leave nothing to scroll by. */
-@media (height < 480px) {
-  .easel {
-    justify-self: center;
-    width: min(100%, (100dvh - 7rem) * 1.5);
-  }
-}

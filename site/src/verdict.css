@@ -82,40 +82,3 @@
 .subject {
   color: var(--muted-foreground);
 }
-
-/* The verdict stays in sight if there's room, but however many names it has, it can't cover all. */
-@media (width < 1180px) and (height >= 480px) {
-  .banner {
-    position: sticky;
-    top: 0;
-    z-index: 2;
-    flex: none;
-    max-height: calc(100dvh - 15rem);
-    overflow-y: auto;
-    box-shadow: 0 -0.4rem 0 0.4rem var(--background);
-  }
-}
-
-@media (width < 1180px) {
-  .banner h2 {
-    font-size: 1rem;
-  }
-}
-
-@media (width < 860px) {
-  .banner {
-    column-gap: 0.4rem;
-    padding: 0.5rem 0.6rem;
-    font-size: 0.9rem;
-  }
-
-  .buttons {
-    flex-direction: column-reverse;
-    gap: 0.1rem;
-  }
-
-  .buttons button {
-    min-height: 2rem;
-    padding-block: 0;
-  }
-}
